@@ -1,0 +1,31 @@
+import server/scenarios { anonymous, kill, start }
+import /src/newsroom { developer, editor, page_server, with_server }
+
+with scenarios
+
+test "a story keeps its date through a crash and an edit" {
+  with_server(() => {
+    expect editor().put("/stories/flood", `{"published_at":"2026-11-03T20:00:00Z"}`).status() == 201
+    kill()
+    start([])
+    edited = editor().put("/stories/flood", `{"priority":9}`)
+    expect edited.status() == 200 and edited.int_at("priority") == 9
+    expect edited.text_at("published_at") == "2026-11-03T20:00:00.000Z"
+  })
+}
+
+test "a story needs a plain id and a priority from 1 to 10" {
+  with_server(() => {
+    expect editor().put("/stories/Flood!", `{}`).status() == 404
+    expect editor().put("/stories/flood", `{"priority":0}`).status() == 400
+    expect editor().put("/stories/flood", `{"priority":11}`).status() == 400
+  })
+}
+
+test "only an editor may describe a story" {
+  with_server(() => {
+    expect anonymous().put("/stories/flood", `{}`).status() == 401
+    expect developer().put("/stories/flood", `{}`).status() == 403
+    expect page_server().put("/stories/flood", `{}`).status() == 403
+  })
+}

@@ -1,0 +1,8 @@
+// The names and numbers that the service takes, with their limits.
+
+// The id of a story, a graphic, a version or an event. Callers choose these.
+pub type Name = Text where is_name(it), "must be 1 to 64 of a-z, 0-9, - and _"
+
+fn is_name(text: Str) -> Bool {
+  1 <= text.size <= 64 and text.bytes.all(byte => byte is 'a'..='z' | '0'..='9' | '-' | '_')
+}
