@@ -49,3 +49,13 @@ pub Editor is verbs.Caller<Text> {
     Editor { caller: by }
   }
 }
+
+pub check Developer { pub caller: SignedIn<Text> }
+
+pub Developer is verbs.Caller<Text> {
+  checks = ["developer"]
+  fn admit(take by: SignedIn<Text>, _given: (), edit _tx: verbs.NoDatabase) -> Developer {
+    if by.role != developer_role { fail error.forbidden("only a developer may do this") }
+    Developer { caller: by }
+  }
+}

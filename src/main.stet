@@ -8,11 +8,13 @@ import server/config
 import server/http
 import server/saved_state
 import ./access
+import ./routes/graphics
 import ./routes/stories
 import ./state { database }
 
 fn add_routes(edit router: http.Router<Text>) {
   stories.add_routes(edit router)
+  graphics.add_routes(edit router)
   router.health("/healthz", () => true)
 }
 

@@ -1,6 +1,6 @@
 // Helpers for tests that run the real server on a simulated network, disk and clock. The clock
 // starts just after 09:00 UTC on 2027-03-01.
-import server/scenarios { TestClient, as_user }
+import server/scenarios { Reply, TestClient, as_user }
 import ./main
 
 pub fn with_server(scene: fn()) {
@@ -20,3 +20,17 @@ fn client(name: Str) -> TestClient {
 pub fn editor() -> TestClient { client("editor") }
 pub fn developer() -> TestClient { client("developer") }
 pub fn page_server() -> TestClient { client("page-server") }
+
+// Registers a graphic whose versions are full, lite and still, at 10, 2 and 0 units a view.
+pub fn register(id: Str, story: Str) -> Reply {
+  versions = `[{"name":"full","cost":10},{"name":"lite","cost":2},{"name":"still","cost":0}]`
+  developer().put("/graphics/{id}", "\{\"story\":\"{story}\",\"versions\":{versions}}")
+}
+
+// Adds a story that has one such graphic, with the same id.
+pub fn publish(id: Str, story_json: Str = `{}`) {
+  expect editor().put("/stories/{id}", story_json).status() == 201
+  expect register(id, story: id).status() == 201
+}
+
+pub fn served(id: Str) -> Text { page_server().get("/graphics/{id}").text_at("version") }

@@ -1,16 +1,43 @@
 // The stored data, and the rules that every change to it has to pass.
 import server/saved_state { Tx }
 import server/store
+import ./graphic { Graphic }
 import ./story { Story }
 
-pub type State { pub stories: store.Table<Text, Story> = store.Table() }
+pub type State {
+  pub stories: store.Table<Text, Story> = store.Table(),
+  pub graphics: store.Table<Text, Graphic, store.InMemory, GraphicIndexes> = store.Table(),
+}
+
 pub State is store.Tables
+
+pub data GraphicIndexes { story: store.Index<Text> }
+
+GraphicIndexes is store.Indexes<Text, Graphic> {
+  fn add_keys(edit self, _id: Text, graphic: Graphic) { @story.add(graphic.story) }
+}
 
 pub const database = saved_state.Database<State>.new()
 
 pub State is saved_state.Stored {
-  fn rules(_before: State, after: State, edit _tx: Tx) {
+  fn rules(before: State, after: State, edit tx: Tx) {
     // A new table won't compile until it's listed here. Give it a rule, or write `name: _`.
-    State { stories: _ } = after
+    State { stories, graphics } = after
+
+    has_story = graphics.all_new_values(before.graphics, it => it.story, id => stories.has(id))
+    tx.guard_rule("a graphic's story exists", has_story)
+
+    none_orphaned = stories.all_changes(before.stories, (id, _, _) => {
+      stories.has(id) or graphics.count_by(it => it.story, id) == 0
+    })
+
+    tx.guard_rule("a story in use is kept", none_orphaned, message: "The story is still in use.")
+
+    // Every plan reads every graphic, so this bounds how long a change takes.
+    tx.guard_rule(
+      "there are at most 10,000 graphics",
+      graphics.size() <= 10_000,
+      message: "There are already 10,000 graphics.",
+    )
   }
 }

@@ -6,3 +6,6 @@ pub type Name = Text where is_name(it), "must be 1 to 64 of a-z, 0-9, - and _"
 fn is_name(text: Str) -> Bool {
   1 <= text.size <= 64 and text.bytes.all(byte => byte is 'a'..='z' | '0'..='9' | '-' | '_')
 }
+
+// What one view costs, in the units that the supplier's quota counts.
+pub type Cost = Int where 0 <= it <= 1_000_000

@@ -1,13 +1,18 @@
 // The routes by which editors describe their stories.
+import error
 import json { Json }
-import server/http { Request, Response }
+import server/http { Request, Response, SignedIn }
 import server/verbs { Verbs }
 import /src/access { Editor }
 import /src/state { database }
 import /src/story { Priority, Story }
 import /src/values { Name }
 
-pub fn add_routes(edit router: http.Router<Text>) { router.write("PUT /stories/:id", put) }
+pub fn add_routes(edit router: http.Router<Text>) {
+  router.read("GET /stories/:id", show)
+  router.write("PUT /stories/:id", put)
+  router.write("DELETE /stories/:id", delete)
+}
 
 data StoryReply { id: Text, published_at: Moment, priority: Int, breaking_until: Moment? }
 StoryReply is Json { writes_null = true }
@@ -19,6 +24,10 @@ fn reply_for(id: Str, story: Story) -> StoryReply {
     priority: story.priority,
     breaking_until: story.breaking_until,
   }
+}
+
+fn show(_: SignedIn<Text>, request: Request, id: Name) -> StoryReply {
+  database.read(request, state => reply_for(id, error.found(state.stories.get(id))))
 }
 
 data StoryBody is Json {
@@ -36,5 +45,13 @@ fn put(editor: Editor, request: Request, id: Name, body: StoryBody) -> Response 
     story = Story { published_at, priority: body.priority, breaking_until: body.breaking_until }
     state.stories.put(id, story)
     http.json_of(if existing is none { 201 } else { 200 }, reply_for(id, story))
+  })
+}
+
+fn delete(editor: Editor, request: Request, id: Name) -> Response {
+  database.write(request, editor.caller, (state, _) => {
+    if not state.stories.has(id) { fail error.not_found() }
+    state.stories.remove(id)
+    http.empty(204)
   })
 }

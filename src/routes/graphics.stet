@@ -1,0 +1,78 @@
+// The routes by which developers register graphics, and page servers ask which version to serve.
+import error
+import json { Json }
+import server/http { Request, Response, SignedIn }
+import server/verbs { Verbs }
+import /src/access { Developer }
+import /src/graphic { Graphic, Version, Versions }
+import /src/state { database }
+import /src/values { Name }
+
+pub fn add_routes(edit router: http.Router<Text>) {
+  router.read("GET /graphics", list)
+  router.read("GET /graphics/:id", show)
+  router.write("PUT /graphics/:id", register)
+}
+
+data GraphicReply { id: Text, story: Text, version: Text, versions: List<Version> }
+GraphicReply is Json { writes_null = true }
+
+fn reply_for(id: Str, graphic: Graphic) -> GraphicReply {
+  GraphicReply {
+    id,
+    story: graphic.story,
+    version: graphic.served().name,
+    versions: graphic.versions,
+  }
+}
+
+type PageSize = Int where 1 <= it <= 1_000
+data Wanted is http.Query { from: Text = "", limit: PageSize = 100 }
+
+data GraphicsReply { graphics: List<GraphicReply>, next: Text? }
+GraphicsReply is Json { writes_null = true }
+
+fn list(_: SignedIn<Text>, request: Request, wanted: Wanted) -> GraphicsReply {
+  database.read(request, state => {
+    rows = state.graphics.all()
+    page = rows.page(wanted.from, wanted.limit, (id, graphic) => some(reply_for(id, graphic)))
+    GraphicsReply { graphics: page.items, next: page.next }
+  })
+}
+
+fn show(_: SignedIn<Text>, request: Request, id: Name) -> GraphicReply {
+  database.read(request, state => reply_for(id, error.found(state.graphics.get(id))))
+}
+
+data Registration is Json { story: Name, versions: Versions }
+
+fn register(developer: Developer, request: Request, id: Name, body: Registration) -> Response {
+  database.write(request, developer.caller, (state, _) => {
+    if not state.stories.has(body.story) {
+      fail error.new(422, "there's no such story", code: "unknown_story")
+    }
+
+    existing = state.graphics.get(id)
+    graphic = if existing is some(registered) {
+      revised(registered, body)
+    } else {
+      Graphic(body.story, body.versions)
+    }
+
+    state.graphics.put(id, graphic)
+    http.json_of(if existing is none { 201 } else { 200 }, reply_for(id, graphic))
+  })
+}
+
+fn revised(take graphic: Graphic, body: Registration) -> Graphic {
+  // Otherwise a developer could move a graphic to another story's priority or reservation.
+  if graphic.story != body.story {
+    fail error.conflict("a graphic can't move to another story", code: "story_fixed")
+  }
+
+  if not graphic.revise(body.versions) {
+    fail error.conflict("versions can't be removed, renamed or reordered", code: "versions_fixed")
+  }
+
+  graphic
+}

@@ -1,0 +1,58 @@
+import server/scenarios { Reply }
+import /src/newsroom { developer, editor, page_server, publish, served, with_server }
+
+with scenarios
+
+fn put_versions(id: Str, versions: [(Str, Int)]) -> Reply {
+  items = versions.map(((name, cost)) => json.object().put("name", name).put("cost", cost).finish())
+  developer().put("/graphics/{id}", "\{\"story\":\"flood\",\"versions\":[{items.join(",")}]}")
+}
+
+test "graphics are registered under a story, and listed in pages" {
+  with_server(() => {
+    expect newsroom.register("flood", story: "flood").text_at("error") == "unknown_story"
+    publish("flood")
+    expect newsroom.register("rainfall", story: "flood").status() == 201
+    expect served("flood") == "still"
+
+    first = page_server().get("/graphics?limit=1")
+    expect first.text_at("graphics.0.id") == "flood"
+    second = page_server().get("/graphics?limit=1&from={first.text_at("next")}")
+    expect second.text_at("graphics.0.id") == "rainfall"
+  })
+}
+
+test "versions have different names, and each is cheaper than the last" {
+  with_server(() => {
+    publish("flood")
+    expect put_versions("map", []).status() == 400
+    expect put_versions("map", [("full", 1), ("still", 2)]).status() == 400
+    expect put_versions("map", [("full", 1), ("still", 1)]).status() == 400
+    expect put_versions("map", [("full", 2), ("full", 1)]).status() == 400
+    expect put_versions("map", [("full", -1)]).status() == 400
+    expect put_versions("map", [("full", 1)]).status() == 201
+  })
+}
+
+test "costs can change and versions can be added, but nothing else" {
+  with_server(() => {
+    publish("flood")
+    publish("fire")
+    expect put_versions("map", [("full", 5), ("lite", 3)]).status() == 201
+    revised = put_versions("map", [("full", 8), ("lite", 3), ("still", 0)])
+    expect revised.status() == 200 and revised.int_at("versions.0.cost") == 8
+    expect put_versions("map", [("full", 8), ("lite", 3)]).text_at("error") == "versions_fixed"
+    expect put_versions("map", [("lite", 8), ("full", 3), ("still", 0)]).status() == 409
+    expect newsroom.register("map", story: "fire").text_at("error") == "story_fixed"
+  })
+}
+
+test "a story can be deleted only while it has no graphics" {
+  with_server(() => {
+    publish("flood")
+    expect editor().delete("/stories/flood").status() == 409
+    expect editor().put("/stories/fire", `{}`).status() == 201
+    expect editor().delete("/stories/fire").status() == 204
+    expect editor().get("/stories/fire").status() == 404
+  })
+}
