@@ -18,22 +18,65 @@ fn is_ladder(versions: [Version]) -> Bool {
   }
 }
 
+pub type WaitMinutes = Int where 0 <= it <= 44_640  // 31 days
+
+// `current` and `minimum` are positions in `versions`.
 pub type Graphic {
   pub readonly story: Text,
   pub readonly versions: Versions,
-  pub readonly current: Size,  // a position in `versions`
+  pub readonly current: Size,
+  pub readonly minimum: Size,
+  pub wait_minutes: WaitMinutes = 60,  // the length of the next waiting period
+  pub readonly wait_ends: Moment? = none,
 }
-  claim @current < @versions.size
+  // A graphic is never below its editor's minimum.
+  claim @current <= @minimum < @versions.size
 
 pub Graphic is store.Row
 
 // A graphic starts at its cheapest version, which is the only one that's known to be safe.
 pub fn Graphic.new(story: Str, take versions: Versions) -> Graphic {
   cheapest = versions.size - 1
-  Graphic { story, versions, current: cheapest }
+  Graphic { story, versions, current: cheapest, minimum: cheapest }
 }
 
 pub fn Graphic.served(self) -> Version { @versions[@current] }
+
+pub fn Graphic.position_of(self, version: Str) -> Size? {
+  @versions.find_where(it => it.name == version)
+}
+
+pub fn Graphic.is_waiting(self, now: Moment) -> Bool { @wait_ends is some(ends) and now < ends }
+
+// The position of the best version that it may have now.
+pub fn Graphic.best_allowed(self, now: Moment) -> Size {
+  if @is_waiting(now) { @current } else { 0 }
+}
+
+// Each step down starts a waiting period, which never replaces a longer one.
+pub fn Graphic.move_to(edit self, position: Size, now: Moment) {
+  require @best_allowed(now) <= position <= @minimum
+  claim @current == position and @minimum == old @minimum
+
+  if position > @current {
+    ends = now + 1m * @wait_minutes
+    @wait_ends = max(ends, @wait_ends else ends)
+  }
+
+  @current = position
+}
+
+// Steps the graphic up to its new minimum if it has to. Returns false, and changes nothing, if that
+// would cut a waiting period short.
+pub fn Graphic.set_minimum(edit self, position: Size, now: Moment) -> Bool {
+  require position < @versions.size
+  claim if result { @minimum == position } else { identical(self, old self) }
+
+  if position < @best_allowed(now) { return false }
+  @current = min(@current, position)
+  @minimum = position
+  true
+}
 
 // Changes the costs, or adds cheaper versions. Returns false if a version would be removed, renamed
 // or moved, since page servers may still report it, and editors' choices go by position.

@@ -24,6 +24,13 @@ pub State is saved_state.Stored {
     // A new table won't compile until it's listed here. Give it a rule, or write `name: _`.
     State { stories, graphics } = after
 
+    waits_hold = graphics.all_changes(before.graphics, (_, earlier, later) => {
+      keeps_wait(earlier else return true, later, tx.now)
+    })
+
+    kept_waits = tx.keeps_rule("a graphic doesn't step up while it waits", waits_hold)
+    proved require kept_waits
+
     has_story = graphics.all_new_values(before.graphics, it => it.story, id => stories.has(id))
     tx.guard_rule("a graphic's story exists", has_story)
 
@@ -40,4 +47,17 @@ pub State is saved_state.Stored {
       message: "There are already 10,000 graphics.",
     )
   }
+}
+
+// A step down starts a waiting period. Until that ends, the graphic doesn't step up, its wait isn't
+// shortened, and it isn't deleted, since it could then be registered afresh.
+fn keeps_wait(earlier: Graphic, later: Graphic?, now: Moment) -> Bool {
+  if earlier.wait_ends is some(ends) and now < ends {
+    kept = later else return false
+    if kept.current < earlier.current or (kept.wait_ends else now) < ends { return false }
+  }
+
+  moved = later else return true
+  moved.current <= earlier.current
+    or (moved.wait_ends is some(new_end) and new_end >= now + 1m * moved.wait_minutes)
 }

@@ -3,8 +3,8 @@ import error
 import json { Json }
 import server/http { Request, Response, SignedIn }
 import server/verbs { Verbs }
-import /src/access { Developer }
-import /src/graphic { Graphic, Version, Versions }
+import /src/access { Developer, Editor }
+import /src/graphic { Graphic, Version, Versions, WaitMinutes }
 import /src/state { database }
 import /src/values { Name }
 
@@ -12,17 +12,31 @@ pub fn add_routes(edit router: http.Router<Text>) {
   router.read("GET /graphics", list)
   router.read("GET /graphics/:id", show)
   router.write("PUT /graphics/:id", register)
+  router.write("PATCH /graphics/:id", set_limits)
+  router.write("DELETE /graphics/:id", delete)
 }
 
-data GraphicReply { id: Text, story: Text, version: Text, versions: List<Version> }
+data GraphicReply {
+  id: Text,
+  story: Text,
+  version: Text,
+  versions: List<Version>,
+  minimum: Text,
+  wait_minutes: Int,
+  waiting_until: Moment?,
+}
+
 GraphicReply is Json { writes_null = true }
 
-fn reply_for(id: Str, graphic: Graphic) -> GraphicReply {
+fn reply_for(id: Str, graphic: Graphic, now: Moment) -> GraphicReply {
   GraphicReply {
     id,
     story: graphic.story,
     version: graphic.served().name,
     versions: graphic.versions,
+    minimum: graphic.versions[graphic.minimum].name,
+    wait_minutes: graphic.wait_minutes,
+    waiting_until: if graphic.is_waiting(now) { graphic.wait_ends } else { none },
   }
 }
 
@@ -33,21 +47,23 @@ data GraphicsReply { graphics: List<GraphicReply>, next: Text? }
 GraphicsReply is Json { writes_null = true }
 
 fn list(_: SignedIn<Text>, request: Request, wanted: Wanted) -> GraphicsReply {
+  now = Clock.now()
   database.read(request, state => {
     rows = state.graphics.all()
-    page = rows.page(wanted.from, wanted.limit, (id, graphic) => some(reply_for(id, graphic)))
+    page = rows.page(wanted.from, wanted.limit, (id, graphic) => some(reply_for(id, graphic, now)))
     GraphicsReply { graphics: page.items, next: page.next }
   })
 }
 
 fn show(_: SignedIn<Text>, request: Request, id: Name) -> GraphicReply {
-  database.read(request, state => reply_for(id, error.found(state.graphics.get(id))))
+  now = Clock.now()
+  database.read(request, state => reply_for(id, error.found(state.graphics.get(id)), now))
 }
 
 data Registration is Json { story: Name, versions: Versions }
 
 fn register(developer: Developer, request: Request, id: Name, body: Registration) -> Response {
-  database.write(request, developer.caller, (state, _) => {
+  database.write(request, developer.caller, (state, tx) => {
     if not state.stories.has(body.story) {
       fail error.new(422, "there's no such story", code: "unknown_story")
     }
@@ -60,7 +76,7 @@ fn register(developer: Developer, request: Request, id: Name, body: Registration
     }
 
     state.graphics.put(id, graphic)
-    http.json_of(if existing is none { 201 } else { 200 }, reply_for(id, graphic))
+    http.json_of(if existing is none { 201 } else { 200 }, reply_for(id, graphic, tx.now))
   })
 }
 
@@ -75,4 +91,34 @@ fn revised(take graphic: Graphic, body: Registration) -> Graphic {
   }
 
   graphic
+}
+
+data Limits { minimum: Name? = none, wait_minutes: WaitMinutes? = none }
+Limits is Json { null_is_none = false }
+
+fn set_limits(editor: Editor, request: Request, id: Name, limits: Limits) -> Response {
+  database.write(request, editor.caller, (state, tx) => {
+    var graphic = error.found(state.graphics.get(id))
+    if limits.wait_minutes is some(minutes) { graphic.wait_minutes = minutes }
+    if limits.minimum is some(name) {
+      position = graphic.position_of(name)
+        else fail error.new(422, "the graphic has no such version", code: "unknown_version")
+      if not graphic.set_minimum(position, tx.now) { fail still_waiting() }
+    }
+
+    state.graphics.put(id, graphic)
+    http.json_of(200, reply_for(id, graphic, tx.now))
+  })
+}
+
+fn delete(editor: Editor, request: Request, id: Name) -> Response {
+  database.write(request, editor.caller, (state, tx) => {
+    if error.found(state.graphics.get(id)).is_waiting(tx.now) { fail still_waiting() }
+    state.graphics.remove(id)
+    http.empty(204)
+  })
+}
+
+fn still_waiting() -> error.Error {
+  error.conflict("the graphic's waiting period hasn't ended", code: "still_waiting")
 }

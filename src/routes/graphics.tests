@@ -56,3 +56,18 @@ test "a story can be deleted only while it has no graphics" {
     expect editor().get("/stories/fire").status() == 404
   })
 }
+
+test "an editor's minimum lifts a graphic, and outlasts a new registration" {
+  with_server(() => {
+    publish("flood")
+    expect developer().patch("/graphics/flood", `{"minimum":"lite"}`).status() == 403
+    expect editor().patch("/graphics/flood", `{"minimum":"video"}`).status() == 422
+    expect editor().patch("/graphics/flood", `{"minimum":"lite"}`).text_at("version") == "lite"
+    expect editor().patch("/graphics/flood", `{"wait_minutes":5}`).status() == 200
+    again = newsroom.register("flood", story: "flood")
+    expect again.text_at("minimum") == "lite" and again.int_at("wait_minutes") == 5
+
+    expect editor().delete("/graphics/flood").status() == 204
+    expect editor().get("/graphics/flood").status() == 404
+  })
+}

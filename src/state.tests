@@ -1,0 +1,39 @@
+// These tests break the rules in `State.rules` on purpose. The routes don't, so nothing else would
+// notice if a rule were weakened.
+import ./samples { full_map }
+
+const start = Moment.epoch()
+
+// Returns whether the rules allow this edit at `now`, if the graphic "map" was stepped down at
+// `start`.
+fn is_allowed(now: Moment, make_edit: fn(edit State)) -> Bool {
+  var before = State {}, map = full_map("flood")
+  map.move_to(1, start)
+  before.stories.put("flood", Story { published_at: start, priority: 5 })
+  before.graphics.put("map", map)
+
+  var after = copy before, tx = saved_state.fake_tx("", now)
+  make_edit(edit after)
+  saved_state.run_rules(before, after, edit tx)
+  tx.broken_rule is none
+}
+
+test "a waiting graphic is neither stepped up nor deleted" {
+  for (now, is_over) in [(start + 59m, false), (start + 1h, true)] {
+    expect is_allowed(now, state => state.graphics.put("map", full_map("flood"))) == is_over
+    expect is_allowed(now, state => state.graphics.remove("map")) == is_over
+  }
+}
+
+test "a step down starts a whole waiting period" {
+  for (stepped_at, is_whole) in [(start + 119m, false), (start + 2h, true)] {
+    expect is_whole == is_allowed(start + 2h, state => {
+      _ = state.graphics.update("map", map => map.move_to(2, stepped_at))
+    })
+  }
+}
+
+test "a graphic always has its story" {
+  expect not is_allowed(start, state => state.graphics.put("other", full_map("fire")))
+  expect not is_allowed(start, state => state.stories.remove("flood"))
+}
