@@ -59,3 +59,13 @@ pub Developer is verbs.Caller<Text> {
     Developer { caller: by }
   }
 }
+
+pub check PageServer { pub caller: SignedIn<Text> }
+
+pub PageServer is verbs.Caller<Text> {
+  checks = ["page server"]
+  fn admit(take by: SignedIn<Text>, _given: (), edit _tx: verbs.NoDatabase) -> PageServer {
+    if by.role != page_server_role { fail error.forbidden("only a page server may do this") }
+    PageServer { caller: by }
+  }
+}

@@ -9,12 +9,16 @@ import server/http
 import server/saved_state
 import ./access
 import ./routes/graphics
+import ./routes/quota
 import ./routes/stories
+import ./routes/views
 import ./state { database }
 
 fn add_routes(edit router: http.Router<Text>) {
   stories.add_routes(edit router)
   graphics.add_routes(edit router)
+  quota.add_routes(edit router)
+  views.add_routes(edit router)
   router.health("/healthz", () => true)
 }
 

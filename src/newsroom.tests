@@ -1,5 +1,6 @@
 // Helpers for tests that run the real server on a simulated network, disk and clock. The clock
 // starts just after 09:00 UTC on 2027-03-01.
+import json { Json }
 import server/scenarios { Reply, TestClient, as_user }
 import ./main
 
@@ -34,3 +35,28 @@ pub fn publish(id: Str, story_json: Str = `{}`) {
 }
 
 pub fn served(id: Str) -> Text { page_server().get("/graphics/{id}").text_at("version") }
+
+pub fn set_quota(units: Int) -> Reply {
+  editor().put("/quota", json.object().put("monthly_units", units).finish())
+}
+
+pub fn quota(field: Str) -> Int { editor().get("/quota").int_at(field) }
+
+data Count is Json { graphic: Text, version: Text, views: Int }
+
+// The body of a report. Each count is a graphic, a version and a number of views.
+pub fn report_of(counts: [(Str, Str, Int)]) -> Text {
+  items = counts.map(((graphic, version, views)) => Count { graphic, version, views })
+  json.object().put("counts", items).finish()
+}
+
+pub fn report(graphic: Str, version: Str, views: Int) {
+  expect page_server().post("/views", report_of([(graphic, version, views)])).status() == 204
+}
+
+// Lets time pass with the server stopped, which is much quicker than simulating its timers.
+pub fn restart_after(time: Duration) {
+  scenarios.kill()
+  scenarios.wait(time)
+  scenarios.start([])
+}

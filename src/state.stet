@@ -3,8 +3,14 @@ import server/saved_state { Tx }
 import server/store
 import ./graphic { Graphic }
 import ./story { Story }
+import ./values { Units }
+
+// What one month has used. `unpaid_views` had no quota to pay for them when they were reported.
+pub data Usage { spent: Units = 0, unpaid_views: Size = 0 }
 
 pub type State {
+  pub monthly_quota: Units = 0,
+  pub usage: store.Table<Moment, Usage> = store.Table(),  // by the start of the month
   pub stories: store.Table<Text, Story> = store.Table(),
   pub graphics: store.Table<Text, Graphic, store.InMemory, GraphicIndexes> = store.Table(),
 }
@@ -22,7 +28,7 @@ pub const database = saved_state.Database<State>.new()
 pub State is saved_state.Stored {
   fn rules(before: State, after: State, edit tx: Tx) {
     // A new table won't compile until it's listed here. Give it a rule, or write `name: _`.
-    State { stories, graphics } = after
+    State { monthly_quota: _, usage: _, stories, graphics } = after
 
     waits_hold = graphics.all_changes(before.graphics, (_, earlier, later) => {
       keeps_wait(earlier else return true, later, tx.now)

@@ -9,3 +9,8 @@ fn is_name(text: Str) -> Bool {
 
 // What one view costs, in the units that the supplier's quota counts.
 pub type Cost = Int where 0 <= it <= 1_000_000
+
+// An amount of quota. The limit keeps it exact in every reader of JSON.
+pub type Units = Int where 0 <= it <= 1_000_000_000_000_000
+
+pub type Views = Int where 0 <= it <= 1_000_000_000

@@ -1,0 +1,64 @@
+import tasks
+import server/scenarios { Reply, day }
+import /src/newsroom {
+  editor, page_server, publish, quota, report, report_of, set_quota, with_server,
+}
+
+with scenarios
+
+test "views are charged at the cost of the version that was served" {
+  with_server(() => {
+    _ = set_quota(1_000)
+    publish("flood")
+    counts = report_of([("flood", "full", 30), ("flood", "lite", 7), ("flood", "still", 900)])
+    expect page_server().post("/views", counts).status() == 204
+    expect quota("spent_units") == 314 and quota("available_units") == 686
+  })
+}
+
+test "views beyond the quota are an overrun, which the next month doesn't inherit" {
+  with_server(() => {
+    _ = set_quota(95)
+    publish("flood")
+    report("flood", "full", 12)
+    expect quota("available_units") == 0 and quota("overrun_units") == 25
+    expect quota("unpaid_views") == 3
+
+    newsroom.restart_after(day * 31)
+    expect editor().get("/quota").text_at("month") == "2027-04"
+    expect quota("available_units") == 95 and quota("unpaid_views") == 0
+  })
+}
+
+test "a report with one bad count is refused whole, and names that count" {
+  with_server(() => {
+    publish("flood")
+    for (bad, status, field) in [
+      (("fire", "full", 1), 422, "counts[1].graphic"),
+      (("flood", "video", 1), 422, "counts[1].version"),
+      (("flood", "full", -1), 400, "counts[1].views"),
+    ] {
+      reply = page_server().post("/views", report_of([("flood", "full", 1), bad]))
+      expect reply.status() == status and reply.text_at("field") == field
+    }
+
+    expect quota("spent_units") == 0
+  })
+}
+
+fn report_once(key: Int) -> Reply {
+  page_server()
+    .with_header("idempotency-key", "key-{key}")
+    .post("/views", report_of([("flood", "full", 1)]))
+}
+
+test "whatever fails, an acknowledged report is kept and a retry isn't counted twice" {
+  with_server(() => {
+    _ = set_quota(1_000)
+    publish("flood")
+    replies = simulate(() => tasks.map_index(3, key => report_once(key)))
+    expect quota("spent_units") >= 10 * replies.count(reply => reply.end is :status(204))
+    expect tasks.map_index(3, key => report_once(key)).all(reply => reply.status() == 204)
+    expect quota("spent_units") == 30
+  })
+}
