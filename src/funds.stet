@@ -1,19 +1,40 @@
 // The quota that's left, and how views are paid for from it.
 import ./values { Cost, Units }
 
-pub data Funds { available: Units }
+// `available` is for any story. `held` has what's left of each event's reservation, by its id.
+pub data Funds { available: Units, held: Map<Text, Units> }
 
-// Pays as much of `price` as there's quota for, and returns how much that was.
-pub fn Funds.pay(edit self, price: Size) -> Units {
-  claim result == min(price, old @available) and @available == old @available - result
+pub data Payment { from_event: Units = 0, from_available: Units = 0 }
 
-  paid = min(price, @available)
-  @available -= paid
-  paid
+pub fn Payment.total(self) -> Size { @from_event + @from_available }
+
+pub fn Funds.held_for(self, event: Text?) -> Units {
+  id = event else return 0
+  @held.get(id) else 0
+}
+
+// The most that a story can spend, if `event` is the one that covers it.
+pub fn Funds.reach(self, event: Text?) -> Size { @held_for(event) + @available }
+
+// Pays as much of `price` as there's quota for, using the event's own first.
+pub fn Funds.pay(edit self, event: Text?, price: Int) -> Payment {
+  require price >= 0
+  claim result.from_event == min(price, (old self).held_for(event))
+  claim result.total() == min(price, (old self).reach(event))
+  claim @available == old @available - result.from_available
+  claim every id: Text {
+    @held_for(id) == (old self).held_for(id) - if event == id { result.from_event } else { 0 }
+  }
+
+  from_event = min(price, @held_for(event))
+  from_available = min(price - from_event, @available)
+  if event is some(id) { @held[id] = @held_for(event) - from_event }
+  @available -= from_available
+  Payment { from_event, from_available }
 }
 
 // How many of `views` are left unpaid by `paid` units. A view that's only partly paid counts.
-pub fn unpaid_views(views: Size, cost: Cost, paid: Units) -> Size {
+pub fn unpaid_views(views: Size, cost: Cost, paid: Size) -> Size {
   claim result <= views and (views - result) * cost <= paid
   claim if result > 0 { (views - result + 1) * cost > paid }
 

@@ -1,41 +1,84 @@
-// The accounts: what each month has spent, and what it has left.
+// The accounts: what each month has spent, what its events hold, and what it has left.
 import error
 import ./funds { Funds, unpaid_views }
 import ./month { Month }
 import ./state { State, Usage }
 import ./values { Cost, Units, Views }
 
-pub data Balance { quota: Units, spent: Units }
+// `spent` includes what events have spent, and `held` is the rest of their reservations.
+pub data Balance { quota: Units, spent: Units, held: Size }
 
-pub fn Balance.available(self) -> Units { max(@quota - @spent, 0) }
+pub fn Balance.available(self) -> Units { max(@quota - @spent - @held, 0) }
 
-pub fn Balance.overrun(self) -> Int { max(@spent - @quota, 0) }
+pub fn Balance.overrun(self) -> Int { max(@spent + @held - @quota, 0) }
 
 pub fn usage_in(state: State, period: Month) -> Usage {
   state.usage.get(period.start) else Usage {}
 }
 
-pub fn balance_in(state: State, period: Month) -> Balance {
-  Balance { quota: state.monthly_quota, spent: usage_in(state, period).spent }
+// What each of the month's events holds.
+fn held_in(state: State, period: Month, now: Moment) -> Map<Text, Units> {
+  var held = Map<Text, Units>()
+  for row in state.events.all_by(it => it.starts).from(period.start).before(period.end) {
+    held[row.key()] = row.value().held(now)
+  }
+
+  held
 }
 
-pub fn funds_in(state: State, period: Month) -> Funds {
-  Funds { available: balance_in(state, period).available() }
+pub fn balance_in(state: State, period: Month, now: Moment) -> Balance {
+  Balance {
+    quota: state.monthly_quota,
+    spent: usage_in(state, period).spent,
+    held: held_in(state, period, now).values().sum(),
+  }
 }
 
-// Some views that were served, at `cost` each.
-pub data Charge { views: Views, cost: Cost }
+pub fn funds_at(state: State, now: Moment) -> Funds {
+  period = month.containing(now)
+  Funds { available: balance_in(state, period, now).available(), held: held_in(state, period, now) }
+}
+
+// The id of the event whose reservation pays for this story now.
+pub fn event_for(state: State, story: Str, now: Moment) -> Text? {
+  claim if result is some(id) {
+    state.events.row(id) is some(event) and event.covers(story, now)
+  }
+
+  for row in state.events.all_with_key(it => it.story, story) {
+    if row.value().covers(story, now) { return row.key() }
+  }
+
+  none
+}
+
+// Some views of a story's graphic, at `cost` each.
+pub data Charge { story: Text, views: Views, cost: Cost }
 
 // The views have already happened, so they're recorded whether or not there's quota for them.
 pub fn record(edit state: State, charges: [Charge], now: Moment) {
+  // A reservation is touched only by views of the event's own stories, while it's on.
+  claim every id: Text {
+    if (old state).events.row(id) is some(event)
+        and (every charge in charges { not event.covers(charge.story, now) }) {
+      state.events.row(id) == event
+    }
+  }
+
   period = month.containing(now)
-  var left = funds_in(state, period), usage = usage_in(state, period)
+  var left = funds_at(state, now), usage = usage_in(state, period)
   for charge in charges {
     price = charge.views * charge.cost
-    paid = left.pay(price)
     usage.spent = Units.of(usage.spent + price)
       else fail error.new(422, "a month can't record over 10^15 units", code: "too_many_views")
-    usage.unpaid_views += unpaid_views(charge.views, charge.cost, paid)
+
+    payer = event_for(state, charge.story, now)
+    payment = left.pay(payer, price)
+    if payer is some(id) {
+      _ = state.events.update(id, event => event.spent += payment.from_event)
+    }
+
+    usage.unpaid_views += unpaid_views(charge.views, charge.cost, payment.total())
   }
 
   state.usage.put(period.start, usage)

@@ -8,6 +8,7 @@ import server/config
 import server/http
 import server/saved_state
 import ./access
+import ./routes/events
 import ./routes/graphics
 import ./routes/quota
 import ./routes/stories
@@ -19,6 +20,7 @@ fn add_routes(edit router: http.Router<Text>) {
   graphics.add_routes(edit router)
   quota.add_routes(edit router)
   views.add_routes(edit router)
+  events.add_routes(edit router)
   router.health("/healthz", () => true)
 }
 

@@ -60,3 +60,13 @@ pub fn restart_after(time: Duration) {
   scenarios.wait(time)
   scenarios.start([])
 }
+
+// The body of an event. Its times are a month, a day and an hour of 2027, as in "03-01T20".
+pub fn event_of(starts: Str, ends: Str, stories: List<Text>, units: Int) -> Text {
+  json.object()
+    .put("starts", "2027-{starts}:00:00Z")
+    .put("ends", "2027-{ends}:00:00Z")
+    .put("stories", stories)
+    .put("reserved_units", units)
+    .finish()
+}

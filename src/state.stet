@@ -1,6 +1,7 @@
 // The stored data, and the rules that every change to it has to pass.
 import server/saved_state { Tx }
 import server/store
+import ./event { Event }
 import ./graphic { Graphic }
 import ./story { Story }
 import ./values { Units }
@@ -13,6 +14,7 @@ pub type State {
   pub usage: store.Table<Moment, Usage> = store.Table(),  // by the start of the month
   pub stories: store.Table<Text, Story> = store.Table(),
   pub graphics: store.Table<Text, Graphic, store.InMemory, GraphicIndexes> = store.Table(),
+  pub events: store.Table<Text, Event, store.InMemory, EventIndexes> = store.Table(),
 }
 
 pub State is store.Tables
@@ -23,12 +25,21 @@ GraphicIndexes is store.Indexes<Text, Graphic> {
   fn add_keys(edit self, _id: Text, graphic: Graphic) { @story.add(graphic.story) }
 }
 
+pub data EventIndexes { starts: store.Index<Moment>, story: store.Index<Text> }
+
+EventIndexes is store.Indexes<Text, Event> {
+  fn add_keys(edit self, _id: Text, event: Event) {
+    @starts.add(event.starts)
+    for story in event.stories { @story.add(story) }
+  }
+}
+
 pub const database = saved_state.Database<State>.new()
 
 pub State is saved_state.Stored {
   fn rules(before: State, after: State, edit tx: Tx) {
     // A new table won't compile until it's listed here. Give it a rule, or write `name: _`.
-    State { monthly_quota: _, usage: _, stories, graphics } = after
+    State { monthly_quota: _, usage: _, stories, graphics, events } = after
 
     waits_hold = graphics.all_changes(before.graphics, (_, earlier, later) => {
       keeps_wait(earlier else return true, later, tx.now)
@@ -41,16 +52,23 @@ pub State is saved_state.Stored {
     tx.guard_rule("a graphic's story exists", has_story)
 
     none_orphaned = stories.all_changes(before.stories, (id, _, _) => {
-      stories.has(id) or graphics.count_by(it => it.story, id) == 0
+      stories.has(id)
+        or graphics.count_by(it => it.story, id) + events.count_by(it => it.story, id) == 0
     })
 
     tx.guard_rule("a story in use is kept", none_orphaned, message: "The story is still in use.")
 
-    // Every plan reads every graphic, so this bounds how long a change takes.
+    // Every plan reads every graphic and event, so these bound how long a change takes.
     tx.guard_rule(
       "there are at most 10,000 graphics",
       graphics.size() <= 10_000,
       message: "There are already 10,000 graphics.",
+    )
+
+    tx.guard_rule(
+      "there are at most 1,000 events",
+      events.size() <= 1_000,
+      message: "There are already 1,000 events.",
     )
   }
 }

@@ -5,6 +5,7 @@ import server/verbs { Verbs }
 import /src/access { Editor }
 import /src/ledger
 import /src/month
+import /src/reservations
 import /src/state { State, database }
 import /src/values { Units }
 
@@ -17,6 +18,7 @@ data QuotaReply is Json {
   month: Text,
   monthly_units: Int,
   spent_units: Int,
+  held_units: Int,
   available_units: Int,
   overrun_units: Int,
   unpaid_views: Int,
@@ -24,11 +26,12 @@ data QuotaReply is Json {
 
 fn reply_for(state: State, now: Moment) -> QuotaReply {
   period = month.containing(now)
-  balance = ledger.balance_in(state, period)
+  balance = ledger.balance_in(state, period, now)
   QuotaReply {
     month: period.name(),
     monthly_units: balance.quota,
     spent_units: balance.spent,
+    held_units: balance.held,
     available_units: balance.available(),
     overrun_units: balance.overrun(),
     unpaid_views: ledger.usage_in(state, period).unpaid_views,
@@ -44,7 +47,7 @@ data QuotaBody is Json { monthly_units: Units }
 
 fn set(editor: Editor, request: Request, body: QuotaBody) -> Response {
   database.write(request, editor.caller, (state, tx) => {
-    state.monthly_quota = body.monthly_units
+    reservations.set_quota(edit state, body.monthly_units, tx.now)
     http.json_of(200, reply_for(state, tx.now))
   })
 }

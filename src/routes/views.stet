@@ -35,5 +35,5 @@ fn charge_for(state: State, count: Count, index: Int) -> Charge {
     fail error.with_field(unknown, "counts[{index}].version")
   }
 
-  Charge { views: count.views, cost: graphic.versions[position].cost }
+  Charge { story: graphic.story, views: count.views, cost: graphic.versions[position].cost }
 }

@@ -1,0 +1,19 @@
+// An event, and the quota that's reserved for its stories.
+import ./values { Name, Units }
+
+pub type Stories = List<Name> where it.size <= 200
+
+pub data Event { starts: Moment, ends: Moment, stories: Stories, reserved: Units, spent: Units = 0 }
+  where starts < ends and spent <= reserved
+
+// What nobody else may use. It's held from when it's reserved, and given back when the event ends.
+pub fn Event.held(self, now: Moment) -> Units {
+  if now < @ends { @reserved - @spent } else { 0 }
+}
+
+// Returns whether the reservation pays for this story's views now.
+pub fn Event.covers(self, story: Str, now: Moment) -> Bool {
+  @starts <= now < @ends and @stories.any(listed => listed[..] == story)
+}
+
+pub fn Event.overlaps(self, other: Event) -> Bool { @starts < other.ends and other.starts < @ends }

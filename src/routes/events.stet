@@ -1,0 +1,75 @@
+// The routes by which editors reserve quota for events.
+import error
+import json { Json }
+import server/http { Request, Response, SignedIn }
+import server/verbs { Verbs }
+import /src/access { Editor }
+import /src/event { Event, Stories }
+import /src/reservations
+import /src/state { database }
+import /src/values { Name, Units }
+
+pub fn add_routes(edit router: http.Router<Text>) {
+  router.read("GET /events", list)
+  router.write("PUT /events/:id", reserve)
+  router.write("DELETE /events/:id", delete)
+}
+
+data EventReply is Json {
+  id: Text,
+  starts: Moment,
+  ends: Moment,
+  stories: List<Name>,
+  reserved_units: Int,
+  spent_units: Int,
+  held_units: Int,
+}
+
+fn reply_for(id: Str, event: Event, now: Moment) -> EventReply {
+  EventReply {
+    id,
+    starts: event.starts,
+    ends: event.ends,
+    stories: event.stories,
+    reserved_units: event.reserved,
+    spent_units: event.spent,
+    held_units: event.held(now),
+  }
+}
+
+data EventsReply is Json { events: List<EventReply> }
+
+fn list(_: SignedIn<Text>, request: Request) -> EventsReply {
+  now = Clock.now()
+  database.read(request, state => {
+    EventsReply { events: state.events.all().map(row => reply_for(row.key(), row.value(), now)) }
+  })
+}
+
+data EventBody is Json { starts: Moment, ends: Moment, stories: Stories, reserved_units: Units }
+
+fn EventBody.event(self) -> Event {
+  if @ends <= @starts {
+    fail error.with_field(error.bad_request("must be after starts"), "ends")
+  }
+
+  Event { starts: @starts, ends: @ends, stories: @stories, reserved: @reserved_units }
+}
+
+fn reserve(editor: Editor, request: Request, id: Name, body: EventBody) -> Response {
+  wanted = body.event()
+  database.write(request, editor.caller, (state, tx) => {
+    status: u16 = if state.events.has(id) { 200 } else { 201 }
+    reservations.reserve(edit state, id, wanted, tx.now)
+    saved = state.events.get(id) else panic("the event was just saved")
+    http.json_of(status, reply_for(id, saved, tx.now))
+  })
+}
+
+fn delete(editor: Editor, request: Request, id: Name) -> Response {
+  database.write(request, editor.caller, (state, _) => {
+    if not state.events.has(id) { fail error.not_found() }
+    state.events.remove(id)
+    http.empty(204)
+  })
+}
