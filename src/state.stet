@@ -4,6 +4,7 @@ import server/store
 import ./event { Event }
 import ./graphic { Graphic }
 import ./story { Story }
+import ./traffic { Traffic }
 import ./values { Units }
 
 // What one month has used. `unpaid_views` had no quota to pay for them when they were reported.
@@ -14,6 +15,7 @@ pub type State {
   pub usage: store.Table<Moment, Usage> = store.Table(),  // by the start of the month
   pub stories: store.Table<Text, Story> = store.Table(),
   pub graphics: store.Table<Text, Graphic, store.InMemory, GraphicIndexes> = store.Table(),
+  pub traffic: store.Table<Text, Traffic> = store.Table(),  // by graphic
   pub events: store.Table<Text, Event, store.InMemory, EventIndexes> = store.Table(),
 }
 
@@ -39,7 +41,7 @@ pub const database = saved_state.Database<State>.new()
 pub State is saved_state.Stored {
   fn rules(before: State, after: State, edit tx: Tx) {
     // A new table won't compile until it's listed here. Give it a rule, or write `name: _`.
-    State { monthly_quota: _, usage: _, stories, graphics, events } = after
+    State { monthly_quota: _, usage: _, stories, graphics, traffic: _, events } = after
 
     waits_hold = graphics.all_changes(before.graphics, (_, earlier, later) => {
       keeps_wait(earlier else return true, later, tx.now)

@@ -3,3 +3,8 @@
 pub type Priority = Int where 1 <= it <= 10  // 10 matters most.
 
 pub data Story { published_at: Moment, priority: Priority, breaking_until: Moment? = none }
+
+// One more than the story's age in days. A story that isn't published yet counts as new.
+pub fn Story.staleness(self, now: Moment) -> F64 {
+  1.0 + max(now - @published_at, 0s).float_seconds() / 24h.float_seconds()
+}

@@ -14,3 +14,6 @@ pub type Cost = Int where 0 <= it <= 1_000_000
 pub type Units = Int where 0 <= it <= 1_000_000_000_000_000
 
 pub type Views = Int where 0 <= it <= 1_000_000_000
+
+// Enough for a month at twice the most views that an hour can record.
+pub type ExpectedViews = Int where 0 <= it <= 2_000_000_000_000

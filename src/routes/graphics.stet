@@ -115,6 +115,7 @@ fn delete(editor: Editor, request: Request, id: Name) -> Response {
   database.write(request, editor.caller, (state, tx) => {
     if error.found(state.graphics.get(id)).is_waiting(tx.now) { fail still_waiting() }
     state.graphics.remove(id)
+    state.traffic.remove(id)
     http.empty(204)
   })
 }

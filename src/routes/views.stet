@@ -6,6 +6,7 @@ import server/verbs { Verbs }
 import /src/access { PageServer }
 import /src/ledger { Charge }
 import /src/state { State, database }
+import /src/traffic { Traffic }
 import /src/values { Name, Views }
 
 pub fn add_routes(edit router: http.Router<Text>) { router.write("POST /views", record_report) }
@@ -17,7 +18,11 @@ data Report is Json { counts: Counts }
 fn record_report(server: PageServer, request: Request, body: Report) -> Response {
   database.write(request, server.caller, (state, tx) => {
     var charges = List<Charge>()
-    for index, count in body.counts { charges.push(charge_for(state, count, index)) }
+    for index, count in body.counts {
+      charges.push(charge_for(state, count, index))
+      add_traffic(edit state, count, tx.now)
+    }
+
     ledger.record(edit state, charges, tx.now)
     http.empty(204)
   })
@@ -36,4 +41,13 @@ fn charge_for(state: State, count: Count, index: Int) -> Charge {
   }
 
   Charge { story: graphic.story, views: count.views, cost: graphic.versions[position].cost }
+}
+
+fn add_traffic(edit state: State, count: Count, now: Moment) {
+  var recent = state.traffic.get(count.graphic) else Traffic()
+  if not recent.add(count.views, now) {
+    fail error.new(422, "a graphic can't record over 10^9 views an hour", code: "too_many_views")
+  }
+
+  state.traffic.put(count.graphic, recent)
 }

@@ -62,3 +62,12 @@ test "whatever fails, an acknowledged report is kept and a retry isn't counted t
     expect quota("spent_units") == 30
   })
 }
+
+test "a graphic can't record more than a billion views in an hour" {
+  with_server(() => {
+    publish("flood")
+    report("flood", "still", 1_000_000_000)
+    expect page_server().post("/views", report_of([("flood", "full", 1)])).status() == 422
+    expect quota("spent_units") == 0
+  })
+}
