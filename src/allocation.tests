@@ -1,0 +1,94 @@
+fn demand_for(views: ExpectedViews, minimum: Size = 2, event: Text? = none) -> Demand {
+  Demand { graphic: "map", costs: [10, 2, 0], best: 0, minimum, views, event }
+}
+
+fn shares_of(demands: [Demand], available: Int, held: Int = 0) -> List<Share> {
+  var left = Funds { available, held: Map() }
+  left.held["election"] = held
+  allocate(demands, edit left)
+}
+
+fn versions_of(demands: [Demand], available: Int, held: Int = 0) -> List<Size> {
+  shares_of(demands, available, held).map(share => share.version)
+}
+
+test "the least important graphic steps down first, and no further than it has to" {
+  demands = [demand_for(100), demand_for(100)]
+  expect versions_of(demands, 2_000) == [0, 0]
+  expect versions_of(demands, 1_999) == [0, 1]
+  expect versions_of(demands, 1_199) == [0, 2]
+  expect versions_of(demands, 999) == [1, 1]
+  expect versions_of(demands, 0) == [2, 2]
+}
+
+test "a minimum is paid for before a more important graphic's better version" {
+  expect versions_of([demand_for(100), demand_for(100, minimum: 1)], 1_000) == [1, 1]
+}
+
+test "a shortfall is rounded up to whole views, and falls on the least important" {
+  demands = [demand_for(100, minimum: 0), demand_for(100, minimum: 0)]
+  expect shares_of(demands, 1_999).map(share => share.shortfall()) == [0, 1]
+  expect shares_of(demands, 985).map(share => share.shortfall()) == [2, 100]
+}
+
+test "a reservation helps only its own event, which may also use what's available" {
+  demands = [demand_for(100, minimum: 1), demand_for(100, event: "election")]
+  expect versions_of(demands, available: 0, held: 5_000) == [1, 0]
+  expect shares_of(demands, available: 0, held: 5_000)[0].shortfall() == 100
+  expect versions_of(demands, available: 600, held: 600) == [1, 0]
+}
+
+test "a graphic with no readers needs quota for one view, but has no shortfall" {
+  expect versions_of([demand_for(0)], 10) == [0]
+  expect versions_of([demand_for(0)], 9) == [1]
+  expect shares_of([demand_for(0, minimum: 0)], 0)[0].shortfall() == 0
+}
+
+type Position = Int where 0 <= it <= 2
+type Few = Int where 0 <= it <= 12
+type Small = Int where 0 <= it <= 200
+data Drawn { one: Position, other: Position, views: Few, is_in_event: Bool }
+
+// Tries every choice of versions, in order of preference, and returns the first that fits.
+fn first_that_fits(demands: [Demand], available: Int, held: Int) -> List<Size>? {
+  for choice in 0..Int(3).pow(demands.size) {
+    var versions = List<Size>(), is_allowed = true, for_event = 0, for_others = 0
+    for at, demand in demands {
+      version = choice / Int(3).pow(demands.size - 1 - at) % 3
+      versions.push(version)
+      is_allowed = is_allowed and demand.best <= version <= demand.minimum
+      views = if version < demand.minimum { max(demand.views, 1) } else { demand.views }
+      units = views * demand.costs[version]
+      if demand.event is none { for_others += units } else { for_event += units }
+    }
+
+    if is_allowed and for_others + max(for_event - held, 0) <= available { return versions }
+  }
+
+  none
+}
+
+test "the versions are those that an exhaustive search prefers" (
+  drawn: [Drawn; 4],
+  available: Small,
+  held: Small,
+) {
+  demands = drawn.map(it => Demand {
+    graphic: "map",
+    costs: [9, 4, 1],
+    best: min(it.one, it.other),
+    minimum: max(it.one, it.other),
+    views: it.views,
+    event: if it.is_in_event { "election" } else { none },
+  })
+
+  shares = shares_of(demands, available, held)
+  expected = first_that_fits(demands, available, held)
+  expect shares.any(share => share.shortfall() > 0) == (expected is none)
+  if expected is some(versions) { expect shares.map(share => share.version) == versions }
+  for share in shares {
+    if expected is none and share.demand.event is none {
+      expect share.version == share.demand.minimum
+    }
+  }
+}
