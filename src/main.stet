@@ -10,6 +10,7 @@ import server/saved_state
 import ./access
 import ./routes/events
 import ./routes/graphics
+import ./routes/plan
 import ./routes/quota
 import ./routes/stories
 import ./routes/views
@@ -21,6 +22,7 @@ fn add_routes(edit router: http.Router<Text>) {
   quota.add_routes(edit router)
   views.add_routes(edit router)
   events.add_routes(edit router)
+  plan.add_routes(edit router)
   router.health("/healthz", () => true)
 }
 

@@ -39,6 +39,8 @@ EventIndexes is store.Indexes<Text, Event> {
 pub const database = saved_state.Database<State>.new()
 
 pub State is saved_state.Stored {
+  keeps_jobs = true
+
   fn rules(before: State, after: State, edit tx: Tx) {
     // A new table won't compile until it's listed here. Give it a rule, or write `name: _`.
     State { monthly_quota: _, usage: _, stories, graphics, traffic: _, events } = after

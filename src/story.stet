@@ -8,3 +8,13 @@ pub data Story { published_at: Moment, priority: Priority, breaking_until: Momen
 pub fn Story.staleness(self, now: Moment) -> F64 {
   1.0 + max(now - @published_at, 0s).float_seconds() / 24h.float_seconds()
 }
+
+pub fn Story.is_breaking(self, now: Moment) -> Bool {
+  @breaking_until is some(until) and now < until
+}
+
+// Stories with a lower rank get their pick of the quota first. Breaking news comes before all else,
+// and otherwise priority is weighed against age.
+pub fn Story.rank(self, now: Moment) -> (Bool, F64) {
+  (not @is_breaking(now), @staleness(now) / F64(@priority))
+}

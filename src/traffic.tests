@@ -9,7 +9,7 @@ fn is_near(actual: Int, expected: Int, percent: Int) -> Bool {
 // The views in a story's nth minute, if they fall with the square of one plus its age in days.
 fn fading_views(minute: Int) -> Views { 100_000 * 1_440 * 1_440 / (1_440 + minute).pow(2) }
 
-// Views are kept by the hour, which alone overstates the last hour by 1.02% at 90 minutes.
+// Views are kept by the hour, which alone overstates the last hour by just over 1% at 90 minutes.
 test "traffic that fades as expected is forecast to within 2%" {
   published = at("2027-03-01T00:00:00Z")
   age = each(90, 600, 1_500, 10_000)

@@ -5,6 +5,7 @@ import server/http { Request, Response, SignedIn }
 import server/verbs { Verbs }
 import /src/access { Editor }
 import /src/event { Event, Stories }
+import /src/planner
 import /src/reservations
 import /src/state { database }
 import /src/values { Name, Units }
@@ -61,15 +62,17 @@ fn reserve(editor: Editor, request: Request, id: Name, body: EventBody) -> Respo
   database.write(request, editor.caller, (state, tx) => {
     status: u16 = if state.events.has(id) { 200 } else { 201 }
     reservations.reserve(edit state, id, wanted, tx.now)
+    planner.replan(edit state, tx.now)
     saved = state.events.get(id) else panic("the event was just saved")
     http.json_of(status, reply_for(id, saved, tx.now))
   })
 }
 
 fn delete(editor: Editor, request: Request, id: Name) -> Response {
-  database.write(request, editor.caller, (state, _) => {
+  database.write(request, editor.caller, (state, tx) => {
     if not state.events.has(id) { fail error.not_found() }
     state.events.remove(id)
+    planner.replan(edit state, tx.now)
     http.empty(204)
   })
 }

@@ -5,7 +5,8 @@ import server/http { Request, Response, SignedIn }
 import server/verbs { Verbs }
 import /src/access { Developer, Editor }
 import /src/graphic { Graphic, Version, Versions, WaitMinutes }
-import /src/state { database }
+import /src/planner
+import /src/state { State, database }
 import /src/values { Name }
 
 pub fn add_routes(edit router: http.Router<Text>) {
@@ -40,6 +41,10 @@ fn reply_for(id: Str, graphic: Graphic, now: Moment) -> GraphicReply {
   }
 }
 
+fn find(state: State, id: Str, now: Moment) -> GraphicReply {
+  reply_for(id, error.found(state.graphics.get(id)), now)
+}
+
 type PageSize = Int where 1 <= it <= 1_000
 data Wanted is http.Query { from: Text = "", limit: PageSize = 100 }
 
@@ -57,7 +62,7 @@ fn list(_: SignedIn<Text>, request: Request, wanted: Wanted) -> GraphicsReply {
 
 fn show(_: SignedIn<Text>, request: Request, id: Name) -> GraphicReply {
   now = Clock.now()
-  database.read(request, state => reply_for(id, error.found(state.graphics.get(id)), now))
+  database.read(request, state => find(state, id, now))
 }
 
 data Registration is Json { story: Name, versions: Versions }
@@ -76,7 +81,8 @@ fn register(developer: Developer, request: Request, id: Name, body: Registration
     }
 
     state.graphics.put(id, graphic)
-    http.json_of(if existing is none { 201 } else { 200 }, reply_for(id, graphic, tx.now))
+    planner.replan(edit state, tx.now)
+    http.json_of(if existing is none { 201 } else { 200 }, find(state, id, tx.now))
   })
 }
 
@@ -107,7 +113,8 @@ fn set_limits(editor: Editor, request: Request, id: Name, limits: Limits) -> Res
     }
 
     state.graphics.put(id, graphic)
-    http.json_of(200, reply_for(id, graphic, tx.now))
+    planner.replan(edit state, tx.now)
+    http.json_of(200, find(state, id, tx.now))
   })
 }
 
@@ -116,6 +123,7 @@ fn delete(editor: Editor, request: Request, id: Name) -> Response {
     if error.found(state.graphics.get(id)).is_waiting(tx.now) { fail still_waiting() }
     state.graphics.remove(id)
     state.traffic.remove(id)
+    planner.replan(edit state, tx.now)
     http.empty(204)
   })
 }

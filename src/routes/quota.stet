@@ -5,6 +5,7 @@ import server/verbs { Verbs }
 import /src/access { Editor }
 import /src/ledger
 import /src/month
+import /src/planner
 import /src/reservations
 import /src/state { State, database }
 import /src/values { Units }
@@ -48,6 +49,7 @@ data QuotaBody is Json { monthly_units: Units }
 fn set(editor: Editor, request: Request, body: QuotaBody) -> Response {
   database.write(request, editor.caller, (state, tx) => {
     reservations.set_quota(edit state, body.monthly_units, tx.now)
+    planner.replan(edit state, tx.now)
     http.json_of(200, reply_for(state, tx.now))
   })
 }

@@ -4,6 +4,7 @@ import json { Json }
 import server/http { Request, Response, SignedIn }
 import server/verbs { Verbs }
 import /src/access { Editor }
+import /src/planner
 import /src/state { database }
 import /src/story { Priority, Story }
 import /src/values { Name }
@@ -44,6 +45,7 @@ fn put(editor: Editor, request: Request, id: Name, body: StoryBody) -> Response 
     published_at = body.published_at else existing?.published_at else tx.now
     story = Story { published_at, priority: body.priority, breaking_until: body.breaking_until }
     state.stories.put(id, story)
+    planner.replan(edit state, tx.now)
     http.json_of(if existing is none { 201 } else { 200 }, reply_for(id, story))
   })
 }

@@ -5,6 +5,7 @@ import server/http { Request, Response }
 import server/verbs { Verbs }
 import /src/access { PageServer }
 import /src/ledger { Charge }
+import /src/planner
 import /src/state { State, database }
 import /src/traffic { Traffic }
 import /src/values { Name, Views }
@@ -24,6 +25,7 @@ fn record_report(server: PageServer, request: Request, body: Report) -> Response
     }
 
     ledger.record(edit state, charges, tx.now)
+    planner.replan(edit state, tx.now)
     http.empty(204)
   })
 }
