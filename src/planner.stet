@@ -5,31 +5,35 @@ import ./month
 import ./state { State }
 
 // Each graphic's share of the rest of the month, the most important first.
-pub fn plan(state: State, now: Moment) -> List<Share> {
-  month_end = month.containing(now).end
+pub fn plan(state: State, now: Moment) -> List<Share> { plan_from(state, now, now) }
+
+// The plan that would be made at `start`, going by the traffic that's known `now`.
+pub fn plan_from(state: State, now: Moment, start: Moment) -> List<Share> {
+  month_end = month.containing(start).end
   var ranked = List<((Bool, F64), Demand)>()
   for row in state.graphics.all() {
     graphic = row.value()
     story = state.stories.get(graphic.story) else panic("a graphic's story exists")
-    until = min(month_end, next_event_boundary(state, graphic.story, now) else month_end)
-    views = state.traffic.read(row.key(), recent => recent.forecast(story, now, now, until)) else 0
+    until = min(month_end, next_event_boundary(state, graphic.story, start) else month_end)
+    views =
+      state.traffic.read(row.key(), recent => recent.forecast(story, now, start, until)) else 0
     ranked.push(
       (
-        story.rank(now),
+        story.rank(start),
         Demand {
           graphic: row.key(),
           costs: graphic.versions.map(version => version.cost),
-          best: graphic.best_allowed(now),
+          best: graphic.best_allowed(start),
           minimum: graphic.minimum,
           views,
-          event: ledger.event_for(state, graphic.story, now),
+          event: ledger.event_for(state, graphic.story, start),
         },
       )
     )
   }
 
   ranked.sort_by(((rank, _)) => rank)  // Ties stay in order of id.
-  var left = ledger.funds_at(state, now)
+  var left = ledger.funds_at(state, start)
   allocation.allocate(ranked.map(((_, demand)) => demand), edit left)
 }
 

@@ -6,6 +6,7 @@ import server/verbs { Verbs }
 import /src/access { Editor }
 import /src/event { Event, Stories }
 import /src/planner
+import /src/preview { Preview }
 import /src/reservations
 import /src/state { database }
 import /src/values { Name, Units }
@@ -13,6 +14,7 @@ import /src/values { Name, Units }
 pub fn add_routes(edit router: http.Router<Text>) {
   router.read("GET /events", list)
   router.write("PUT /events/:id", reserve)
+  router.read("POST /events/:id/preview", show_preview)
   router.write("DELETE /events/:id", delete)
 }
 
@@ -66,6 +68,11 @@ fn reserve(editor: Editor, request: Request, id: Name, body: EventBody) -> Respo
     saved = state.events.get(id) else panic("the event was just saved")
     http.json_of(status, reply_for(id, saved, tx.now))
   })
+}
+
+fn show_preview(_: Editor, request: Request, id: Name, body: EventBody) -> Preview {
+  (wanted, now) = (body.event(), Clock.now())
+  database.read(request, state => preview.of_reserving(state, id, wanted, now))
 }
 
 fn delete(editor: Editor, request: Request, id: Name) -> Response {

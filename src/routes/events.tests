@@ -1,7 +1,7 @@
 import tasks
 import server/scenarios { Reply }
 import /src/newsroom {
-  editor, event_of, publish, quota, report, restart_after, set_quota, with_server,
+  editor, event_of, publish, quota, report, restart_after, served, set_quota, with_server,
 }
 
 with scenarios
@@ -91,5 +91,52 @@ test "an event has to be to come, in one month, and for stories that are free th
     expect editor().put("/events/other", event_of("03-02T20", "03-02T20", [], 0)).status() == 400
     next = event_of("03-01T23", "03-02T02", ["results"], 0)
     expect editor().put("/events/other", next).status() == 201
+  })
+}
+
+// Publishes three stories, each of which is forecast to have 2,325 more views this month.
+fn publish_busy_stories() {
+  _ = set_quota(70_000)
+  for id in ["fire", "flood", "storm"] {
+    publish(id)
+    report(id, "still", 100)
+  }
+}
+
+test "a preview names the graphics that reserving then steps down, and changes nothing" {
+  with_server(() => {
+    publish_busy_stories()
+    _ = editor().patch("/graphics/storm", `{"minimum":"full"}`)
+    body = event_of("03-20T20", "03-20T23", [], 50_000)
+    shown = editor().post("/events/election/preview", body)
+    expect shown.json_at("step_downs.0")
+      == `{"graphic":"flood","story":"flood","from":"full","to":"still"}`
+    expect shown.int_at("step_downs.size") == 2 and shown.text_at("step_downs.1.graphic") == "fire"
+    expect shown.int_at("shortfall_views_before") == 0
+      and shown.int_at("shortfall_views_after") == 325
+    expect served("fire") == "full" and quota("held_units") == 0
+
+    expect editor().put("/events/election", body).status() == 201
+    expect served("fire") == "still" and served("flood") == "still" and served("storm") == "full"
+    expect editor().get("/plan").int_at("shortfall_views") == 325
+  })
+}
+
+test "a preview is refused if the reservation would be" {
+  with_server(() => {
+    _ = set_quota(1_000)
+    body = event_of("03-20T20", "03-20T23", [], 1_001)
+    expect editor().post("/events/election/preview", body).text_at("error") == "not_enough_quota"
+  })
+}
+
+test "a preview of next month's event looks at next month" {
+  with_server(() => {
+    publish_busy_stories()
+
+    // By April, each story has faded to 37 views a month, so 1,000 units carry two in full.
+    shown = editor().post("/events/vote/preview", event_of("04-20T20", "04-20T23", [], 69_000))
+    expect shown.text_at("as_of") == "2027-04-01T00:00:00.000Z"
+    expect shown.int_at("step_downs.size") == 1 and shown.text_at("step_downs.0.to") == "lite"
   })
 }

@@ -1,0 +1,47 @@
+// What a reservation would do, before an editor makes it.
+import json { Json }
+import ./event { Event }
+import ./month
+import ./planner
+import ./reservations
+import ./state { State }
+
+pub data StepDown { graphic: Text, story: Text, from: Text, to: Text }
+
+pub data Preview is Json {
+  as_of: Moment,
+  step_downs: List<StepDown>,
+  shortfall_views_before: Int,
+  shortfall_views_after: Int,
+}
+
+// Compares the plans with and without the reservation, and fails if it would be refused. An event
+// in a later month takes nothing from this one, so its plans are for the start of its own.
+pub fn of_reserving(state: State, id: Str, wanted: Event, now: Moment) -> Preview {
+  var trial = copy state
+
+  // allow(lost-edit): a preview saves nothing
+  reservations.reserve(edit trial, id, wanted, now)
+  as_of = max(now, month.containing(wanted.starts).start)
+  (before, after) = (planner.plan_from(state, now, as_of), planner.plan_from(trial, now, as_of))
+
+  // An event changes no story's rank, so both plans are in the same order.
+  var step_downs = List<StepDown>()
+  for place, share in after {
+    if share.version <= before[place].version { continue }
+    graphic = state.graphics.get(share.demand.graphic) else panic("a planned graphic exists")
+    step_downs.push(StepDown {
+      graphic: share.demand.graphic,
+      story: graphic.story,
+      from: graphic.versions[before[place].version].name,
+      to: graphic.versions[share.version].name,
+    })
+  }
+
+  Preview {
+    as_of,
+    step_downs,
+    shortfall_views_before: before.sum(share => share.shortfall()),
+    shortfall_views_after: after.sum(share => share.shortfall()),
+  }
+}
