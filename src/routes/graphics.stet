@@ -4,7 +4,9 @@ import json { Json }
 import server/http { Request, Response, SignedIn }
 import server/verbs { Verbs }
 import /src/access { Developer, Editor }
+import /src/funds { Funds }
 import /src/graphic { Graphic, Version, Versions, WaitMinutes }
+import /src/ledger
 import /src/planner
 import /src/state { State, database }
 import /src/values { Name }
@@ -21,6 +23,7 @@ data GraphicReply {
   id: Text,
   story: Text,
   version: Text,
+  affordable_views: Int?,  // of `version`, from what its story may spend; none if it's free
   versions: List<Version>,
   minimum: Text,
   wait_minutes: Int,
@@ -29,11 +32,14 @@ data GraphicReply {
 
 GraphicReply is Json { writes_null = true }
 
-fn reply_for(id: Str, graphic: Graphic, now: Moment) -> GraphicReply {
+fn reply_for(state: State, left: Funds, id: Str, graphic: Graphic, now: Moment) -> GraphicReply {
+  served = graphic.served()
+  reach = left.reach(ledger.event_for(state, graphic.story, now))
   GraphicReply {
     id,
     story: graphic.story,
-    version: graphic.served().name,
+    version: served.name,
+    affordable_views: if served.cost == 0 { none } else { reach / served.cost },
     versions: graphic.versions,
     minimum: graphic.versions[graphic.minimum].name,
     wait_minutes: graphic.wait_minutes,
@@ -42,7 +48,7 @@ fn reply_for(id: Str, graphic: Graphic, now: Moment) -> GraphicReply {
 }
 
 fn find(state: State, id: Str, now: Moment) -> GraphicReply {
-  reply_for(id, error.found(state.graphics.get(id)), now)
+  reply_for(state, ledger.funds_at(state, now), id, error.found(state.graphics.get(id)), now)
 }
 
 type PageSize = Int where 1 <= it <= 1_000
@@ -54,8 +60,11 @@ GraphicsReply is Json { writes_null = true }
 fn list(_: SignedIn<Text>, request: Request, wanted: Wanted) -> GraphicsReply {
   now = Clock.now()
   database.read(request, state => {
-    rows = state.graphics.all()
-    page = rows.page(wanted.from, wanted.limit, (id, graphic) => some(reply_for(id, graphic, now)))
+    left = ledger.funds_at(state, now)
+    page = state.graphics.all().page(wanted.from, wanted.limit, (id, graphic) => {
+      some(reply_for(state, left, id, graphic, now))
+    })
+
     GraphicsReply { graphics: page.items, next: page.next }
   })
 }

@@ -71,3 +71,24 @@ test "an editor's minimum lifts a graphic, and outlasts a new registration" {
     expect editor().get("/graphics/flood").status() == 404
   })
 }
+
+test "page servers are told how many views can be paid for, without another event's quota" {
+  with_server(() => {
+    _ = newsroom.set_quota(1_000)
+    for id in ["flood", "results"] {
+      publish(id)
+      _ = editor().patch("/graphics/{id}", `{"minimum":"full"}`)
+    }
+
+    _ = editor()
+      .put("/events/election", newsroom.event_of("03-01T09", "03-01T23", ["results"], 905))
+    listed = page_server().get("/graphics")
+    expect listed.int_at("graphics.0.affordable_views") == 9
+    expect listed.int_at("graphics.1.affordable_views") == 100
+
+    newsroom.report("flood", "full", 9)
+    expect page_server().get("/graphics/flood").int_at("affordable_views") == 0
+    freed = editor().patch("/graphics/flood", `{"minimum":"still"}`)
+    expect freed.text_at("version") == "still" and freed.json_at("affordable_views") == "null"
+  })
+}
