@@ -36,23 +36,136 @@ pub fn Share.shortfall(self) -> Size {
 
 // `demands` has the most important first. What isn't needed stays in `left`.
 pub fn allocate(demands: [Demand], edit left: Funds) -> List<Share> {
+  claim result.size == demands.size
+    and every at in 0..demands.size { result[at].demand == demands[at] }
+
+  // The plan fits, and each reservation goes only to its own event's graphics.
+  claim adds_up(result, [], old left, left)
+  claim every share in result { share.is_sound(left) }
+
+  // No graphic is held down without need, or for the sake of a less important one.
+  claim every at in 0..result.size { comes_first(result, at, left) }
+
+  minimums = pay_minimums(demands, edit left)
+  upgrade_in_order(minimums, edit left)
+}
+
+fn pay_minimums(demands: [Demand], edit left: Funds) -> List<Share> {
+  claim result.size == demands.size
+    and every at in 0..demands.size { result[at].demand == demands[at] }
+  claim adds_up(result, [], old left, left)
+  claim every share in result { share.is_at_minimum() and share.is_sound(left) }
+
   var shares = List<Share>()
-  for demand in demands {
+  for done, demand in demands {
+    invariant shares.size == done and every at in 0..done { shares[at].demand == demands[at] }
+    invariant adds_up(shares, [], old left, left)
+    invariant every share in shares { share.is_at_minimum() and share.is_sound(left) }
+
     for_minimum = left.pay(demand.event, demand.views * demand.costs[demand.minimum])
     shares.push(Share { demand, version: demand.minimum, for_minimum, for_upgrade: Payment {} })
   }
 
-  for edit share in shares { share.upgrade(edit left) }
   shares
 }
 
-fn Share.upgrade(edit self, edit left: Funds) {
+fn upgrade_in_order(minimums: [Share], edit left: Funds) -> List<Share> {
+  proved require every share in minimums { share.is_at_minimum() and share.is_sound(left) }
+  claim result.size == minimums.size
+    and every at in 0..minimums.size { result[at].demand == minimums[at].demand }
+  claim adds_up(result, minimums, old left, left)
+  claim every share in result { share.is_sound(left) }
+  claim every at in 0..result.size { comes_first(result, at, left) }
+
+  var shares = List<Share>()
+  for done, minimum in minimums {
+    invariant shares.size == done
+      and every at in 0..done { shares[at].demand == minimums[at].demand }
+    invariant adds_up(shares, minimums[..done], old left, left)
+    invariant every event: Text? { left.reach(event) <= (old left).reach(event) }
+    invariant every share in shares { share.is_sound(left) }
+    invariant every at in 0..done { comes_first(shares, at, left) }
+
+    shares.push(minimum.upgraded(edit left))
+  }
+
+  shares
+}
+
+fn Share.upgraded(self, edit left: Funds) -> Share {
+  proved require @is_at_minimum() and @is_sound(left)
+  claim result.demand == @demand and result.is_sound(left)
+  claim result.from_available() - @from_available() == old left.available - left.available
+  claim every id: Text {
+    result.from_event(id) - @from_event(id) == (old left).held_for(id) - left.held_for(id)
+  }
+
+  claim every event: Text? {
+    left.reach(event) == (old left).reach(event) - result.taken_from(event)
+  }
+
+  claim result.is_best_with(left.reach(@demand.event))
+
   for version in @demand.best..@demand.minimum {
     extra = @demand.price_of(version) - @for_minimum.total()
     if extra <= left.reach(@demand.event) {
-      @for_upgrade = left.pay(@demand.event, extra)
-      @version = version
-      return
+      return Share { ..self, version, for_upgrade: left.pay(@demand.event, extra) }
     }
   }
+
+  self
+}
+
+// The rest of this file defines the terms that the claims use.
+
+spec fn Share.from_available(self) -> Int {
+  @for_minimum.from_available + @for_upgrade.from_available
+}
+
+spec fn Share.from_event(self, id: Text) -> Int {
+  if @demand.event == id { @for_minimum.from_event + @for_upgrade.from_event } else { 0 }
+}
+
+// A share is paid in full, unless it's at its minimum and nothing that it could use is left.
+spec fn Share.is_paid_or_starved(self, left: Funds) -> Bool {
+  if @version < @demand.minimum { return @units() == @demand.price_of(@version) }
+  price = @demand.views * @demand.costs[@version]
+  @units() == price or (@units() < price and left.reach(@demand.event) == 0)
+}
+
+// It also draws on no reservation unless an event covers it.
+spec fn Share.is_sound(self, left: Funds) -> Bool {
+  @is_paid_or_starved(left) and (@demand.event is not none or @units() == @from_available())
+}
+
+spec fn Share.is_at_minimum(self) -> Bool {
+  @version == @demand.minimum and @for_upgrade == Payment {}
+}
+
+// What `shares` have beyond `earlier` is what went from `before` to leave `left`, both for the
+// available quota and for each reservation.
+spec fn adds_up(shares: [Share], earlier: [Share], before: Funds, left: Funds) -> Bool {
+  shares.sum(it => it.from_available()) - earlier.sum(it => it.from_available())
+      == before.available - left.available
+    and every id: Text {
+      shares.sum(it => it.from_event(id)) - earlier.sum(it => it.from_event(id))
+        == before.held_for(id) - left.held_for(id)
+    }
+}
+
+// No better version that it's allowed could be had for `spare` more units.
+spec fn Share.is_best_with(self, spare: Int) -> Bool {
+  every version in @demand.best..@version { @demand.price_of(version) > @units() + spare }
+}
+
+// What this share's upgrade took that a graphic of `event` could have used.
+spec fn Share.taken_from(self, event: Text?) -> Int {
+  @for_upgrade.from_available + if @demand.event == event { @for_upgrade.from_event } else { 0 }
+}
+
+// A better version wouldn't fit, even if no later graphic were above its minimum.
+spec fn comes_first(shares: [Share], at: Size, left: Funds) -> Bool {
+  if at >= shares.size { return false }
+  event = shares[at].demand.event
+  shares[at].is_best_with(left.reach(event) + shares[at + 1..].sum(it => it.taken_from(event)))
 }

@@ -1,5 +1,6 @@
 // The accounts: what each month has spent, what its events hold, and what it has left.
 import error
+import ./event { Event }
 import ./funds { Funds, unpaid_views }
 import ./month { Month }
 import ./state { State, Usage }
@@ -57,17 +58,13 @@ pub data Charge { story: Text, views: Views, cost: Cost }
 
 // The views have already happened, so they're recorded whether or not there's quota for them.
 pub fn record(edit state: State, charges: [Charge], now: Moment) {
-  // A reservation is touched only by views of the event's own stories, while it's on.
-  claim every id: Text {
-    if (old state).events.row(id) is some(event)
-        and (every charge in charges { not event.covers(charge.story, now) }) {
-      state.events.row(id) == event
-    }
-  }
+  claim pays_only_for_its_own(old state, state, charges, now)
 
   period = month.containing(now)
   var left = funds_at(state, now), usage = usage_in(state, period)
-  for charge in charges {
+  for done, charge in charges {
+    invariant pays_only_for_its_own(old state, state, charges[..done], now)
+
     price = charge.views * charge.cost
     usage.spent = Units.of(usage.spent + price)
       else fail error.new(422, "a month can't record over 10^15 units", code: "too_many_views")
@@ -82,4 +79,22 @@ pub fn record(edit state: State, charges: [Charge], now: Moment) {
   }
 
   state.usage.put(period.start, usage)
+}
+
+// Each event is unchanged, except that it may have spent up to the price of those charges that are
+// for its own stories, while it's on.
+spec fn pays_only_for_its_own(before: State, after: State, charges: [Charge], now: Moment) -> Bool {
+  every id: Text {
+    if before.events.row(id) is some(was) {
+      after.events.row(id) is some(event)
+        and (event.starts, event.ends, event.reserved) == (was.starts, was.ends, was.reserved)
+        and event.stories == was.stories
+        and event.spent - was.spent <= charges.sum(charge => own_price(was, charge, now))
+    }
+  }
+}
+
+spec fn own_price(event: Event, charge: Charge, now: Moment) -> Int {
+  is_own = any story in event.stories { story[..] == charge.story[..] }
+  if is_own and event.starts <= now < event.ends { charge.views * charge.cost } else { 0 }
 }

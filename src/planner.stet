@@ -9,32 +9,40 @@ pub fn plan(state: State, now: Moment) -> List<Share> { plan_from(state, now, no
 
 // The plan that would be made at `start`, going by the traffic that's known `now`.
 pub fn plan_from(state: State, now: Moment, start: Moment) -> List<Share> {
+  claim every share in result { is_true_of(state, share.demand, start) }
+
+  demands = ranked_demands(state, now, start)
+  var left = ledger.funds_at(state, start)
+  allocation.allocate(demands, edit left)
+}
+
+data Ranked { rank: (Bool, F64), demand: Demand }
+
+fn ranked_demands(state: State, now: Moment, start: Moment) -> List<Demand> {
+  claim every demand in result { is_true_of(state, demand, start) }
+
   month_end = month.containing(start).end
-  var ranked = List<((Bool, F64), Demand)>()
+  var ranked = List<Ranked>()
   for row in state.graphics.all() {
+    invariant every entry in ranked { is_true_of(state, entry.demand, start) }
+
     graphic = row.value()
     story = state.stories.get(graphic.story) else panic("a graphic's story exists")
     until = min(month_end, next_event_boundary(state, graphic.story, start) else month_end)
-    views =
-      state.traffic.read(row.key(), recent => recent.forecast(story, now, start, until)) else 0
-    ranked.push(
-      (
-        story.rank(start),
-        Demand {
-          graphic: row.key(),
-          costs: graphic.versions.map(version => version.cost),
-          best: graphic.best_allowed(start),
-          minimum: graphic.minimum,
-          views,
-          event: ledger.event_for(state, graphic.story, start),
-        },
-      )
-    )
+    demand = Demand {
+      graphic: row.key(),
+      costs: graphic.versions.map(version => version.cost),
+      best: graphic.best_allowed(start),
+      minimum: graphic.minimum,
+      views: state.traffic.read(row.key(), it => it.forecast(story, now, start, until)) else 0,
+      event: ledger.event_for(state, graphic.story, start),
+    }
+
+    ranked.push(Ranked { rank: story.rank(start), demand })
   }
 
-  ranked.sort_by(((rank, _)) => rank)  // Ties stay in order of id.
-  var left = ledger.funds_at(state, start)
-  allocation.allocate(ranked.map(((_, demand)) => demand), edit left)
+  ranked.sort_by(entry => entry.rank)  // Ties stay in order of id.
+  ranked.map(entry => entry.demand)
 }
 
 // When one of a story's events next starts or ends. Other funds pay from then on, so the story's
@@ -59,4 +67,16 @@ pub fn replan(edit state: State, now: Moment) {
       _ = state.graphics.update(id, graphic => graphic.move_to(share.version, now))
     }
   }
+}
+
+// The demand has its graphic's own limits, and names only an event that covers the graphic's story.
+spec fn is_true_of(state: State, demand: Demand, now: Moment) -> Bool {
+  graphic = state.graphics.row(demand.graphic) else return false
+  if graphic.wait_ends is some(ends) and now < ends and demand.best < graphic.current {
+    return false
+  }
+
+  if demand.minimum != graphic.minimum { return false }
+  id = demand.event else return true
+  state.events.row(id) is some(event) and event.covers(graphic.story, now)
 }
