@@ -1,0 +1,171 @@
+// Runs random histories of a small newsroom, and tests the rules in NOTES.md after every step
+// against accounts that are kept here, apart from the ledger's.
+import ./event { Event }
+import ./ledger { Charge }
+import ./reservations
+import ./samples { at, full_map }
+import ./story { Story }
+import ./traffic { Traffic }
+
+// Each has one graphic. The event is for `results`, and `quake` is old and minor, but breaking.
+type Topic = feature | quake | results
+
+type Position = Int where 0 <= it <= 2
+type Amount = Int where 0 <= it <= 100
+
+type Step =
+  | set_quota(Amount)
+  | reserve(Amount)
+  | view(Topic, Position, Amount)
+  | set_minimum(Topic, Position)
+  | wait(Amount)
+
+const costs: [Int; 3] = [10, 2, 0]
+
+// The history starts three hours before April, and the event is the middle one of those.
+fn april() -> Moment { at("2027-04-01T00:00:00Z") }
+
+type Newsroom {
+  state: State,
+  now: Moment,
+  quota: Int = 0,
+  spent: Int = 0,
+  reserved: Int = 0,
+  event_spent: Int = 0,
+  stepped_down_at: Map<Text, Moment> = Map(),
+}
+
+fn Newsroom.new() -> Newsroom {
+  var state = State {}
+  now = april() - 3h
+  for topic in Topic.all {
+    state.graphics.put(topic.name, full_map(topic.name))
+    state.stories.put(topic.name, Story { published_at: now, priority: 10 })
+  }
+
+  state.stories.put("quake", Story {
+    published_at: now - 999h,
+    priority: 1,
+    breaking_until: now + 999h,
+  })
+
+  var newsroom = Newsroom { state, now }
+  newsroom.apply(:set_quota(30))
+  newsroom
+}
+
+fn Newsroom.held(self) -> Int {
+  if @now < april() - 1h { @reserved - @event_spent } else { 0 }
+}
+
+fn Newsroom.available(self) -> Int { max(@quota - @spent - @held(), 0) }
+
+fn Newsroom.is_covered(self, story: Str) -> Bool {
+  story == "results" and april() - 2h <= @now < april() - 1h
+}
+
+fn Newsroom.apply(edit self, step: Step) {
+  match step {
+    :set_quota(amount) => {
+      units = amount * 50
+      is_refused = units < @quota and @held() > 0 and units < @spent + @held()
+      expect is_refused
+        == ({
+          reservations.set_quota(edit @state, units, @now)
+          false
+        } catch _ {
+          true
+        })
+
+      if not is_refused { @quota = units }
+    }
+    :reserve(amount) => {
+      units = amount * 20
+      event = Event {
+        starts: april() - 2h,
+        ends: april() - 1h,
+        stories: ["results"],
+        reserved: units,
+      }
+
+      is_refused = @now >= event.ends or units < @event_spent or units - @reserved > @available()
+      expect is_refused
+        == ({
+          reservations.reserve(edit @state, "vote", event, @now)
+          false
+        } catch _ {
+          true
+        })
+
+      if not is_refused { @reserved = units }
+    }
+    :view(topic, position, views) => {
+      ledger.record(edit @state, [Charge { story: topic.name, views, cost: costs[position] }], @now)
+      var recent = @state.traffic.get(topic.name) else Traffic()
+      expect recent.add(views, @now)
+      @state.traffic.put(topic.name, recent)
+
+      @spent += views * costs[position]
+      if @is_covered(topic.name) { @event_spent += min(views * costs[position], @held()) }
+    }
+    :set_minimum(topic, position) => {
+      _ = @state.graphics.update(topic.name, graphic => { _ = graphic.set_minimum(position, @now) })
+    }
+    :wait(minutes) => {
+      if @now < april() <= @now + 1m * minutes { @spent = 0 }
+      @now += 1m * minutes
+    }
+  }
+}
+
+fn Newsroom.version(self, id: Str) -> Int {
+  @state.graphics.get(id)?.current else panic("every topic has a graphic")
+}
+
+fn Newsroom.is_waiting(self, id: Str) -> Bool {
+  @stepped_down_at.get(id) is some(then) and @now < then + 1h
+}
+
+fn Newsroom.check_accounts(self) {
+  balance = ledger.balance_in(@state, month.containing(@now), @now)
+  expect (balance.spent, balance.held, balance.available()) == (@spent, @held(), @available())
+}
+
+// What's being served is the plan. It fits, apart from the shortfall, and breaking news is held
+// down only if its next version is beyond all that the minimums leave.
+fn Newsroom.check_plan(self) {
+  var planned = 0, minimums = 0, next_for_quake: Int? = none
+  for share in plan(@state, @now) {
+    (id, views) = (share.demand.graphic, share.demand.views)
+    own = if @is_covered(id) { @held() } else { 0 }
+    expect share.version == @version(id)
+    planned += max((views - share.shortfall()) * costs[@version(id)] - own, 0)
+    if id == "quake" and @version(id) > 0 and not @is_waiting(id) {
+      next_for_quake = max(views, 1) * costs[@version(id) - 1]
+    }
+
+    if id != "quake" {
+      minimums += max(views * costs[share.demand.minimum] - own, 0)
+    }
+  }
+
+  expect planned <= @available()
+  if next_for_quake is some(price) { expect price > @available() - minimums }
+}
+
+test "no history breaks a rule" (steps: List<Step>) {
+  var newsroom = Newsroom()
+  for step in steps {
+    before = Topic.all.map(topic => newsroom.version(topic.name))
+    newsroom.apply(step)
+    replan(edit newsroom.state, newsroom.now)
+    for index, topic in Topic.all {
+      version = newsroom.version(topic.name)
+      if version < before[index] { expect not newsroom.is_waiting(topic.name) }
+      if version > before[index] { newsroom.stepped_down_at[topic.name] = newsroom.now }
+    }
+
+    newsroom.check_accounts()
+    newsroom.check_plan()
+  }
+}
