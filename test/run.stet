@@ -1,0 +1,88 @@
+// Runs the built server with the largest requests that it takes, and then kills it to see that its
+// data is really on the disk. slow/largest.stet does the same with the most rows that it keeps.
+import exec
+import json { Json }
+import settings
+import web
+
+const stories = 200  // the most that an event can have
+const counts_per_report = 1_000
+
+data Version is Json { name: Text, cost: Int }
+data Count is Json { graphic: Text, version: Text, views: Int }
+data Quota is Json { spent_units: Int }
+data Planned is Json { version: Text }
+data Plan is Json { graphics: List<Planned> }
+
+fn start() -> exec.Child {
+  program = settings.program("PROGRAM") else panic("PROGRAM isn't set")
+  tokens = [
+    exec.EnvVar { name: "EDITOR_TOKENS", value: "editor:editor-token-for-tests" },
+    exec.EnvVar { name: "DEVELOPER_TOKENS", value: "developer:developer-token-for-tests" },
+    exec.EnvVar { name: "PAGE_SERVER_TOKENS", value: "pages:pages-token-for-tests" },
+  ]
+
+  options = exec.Start { output: :pipe, settings: tokens, overrides: exec.any_environment() }
+  :started(server) = exec.start(program, options) else panic("the server didn't start")
+  if Exec.stream(server, :output)?.next() is none { panic("the server didn't start") }
+  server
+}
+
+fn client(name: Str) -> web.Client {
+  url = settings.url("URL") else panic("URL isn't set")
+  token: Text = "{name}-token-for-tests"
+  web.Client { site: web.site(url), auth: web.bearer_from_secret(token, url) }
+}
+
+fn put(api: web.Client, kind: Str, id: Str, body: json.Whole) {
+  _ = api.request("/{kind}/{id}", web.Request { method: "PUT", body: :json(body) })
+}
+
+fn longest_name(number: Int) -> Text { number.zero_pad(64) }
+
+fn main() { run_with(graphics: 1_000, events: 20) }
+
+pub fn run_with(graphics: Int, events: Int) {
+  var server = start()
+  (editor, developer, pages) = (client("editor"), client("developer"), client("pages"))
+  quota = json.object().put("monthly_units", 1_000_000_000_000_000).finish()
+  _ = editor.request("/quota", web.Request { method: "PUT", body: :json(quota) })
+
+  story_ids = List.filled_by(stories, number => longest_name(number))
+  for id in story_ids { put(editor, "stories", id, json.object().finish()) }
+  versions = List.filled_by(16, at => Version { name: longest_name(at), cost: 15 - at })
+  for number in 0..graphics {
+    body = json.object().put("story", story_ids[number % stories]).put("versions", versions)
+    put(developer, "graphics", longest_name(number), body.finish())
+  }
+
+  // Every story is in every event. The first is on all today, and the rest follow tomorrow.
+  today = Clock.now().round_down(24h)
+  for number in 0..events {
+    starts = if number == 0 { today } else { today + 24h + 1m * number }
+    ends = starts + if number == 0 { 24h } else { 1m }
+    body = json.object().put("starts", "{starts}").put("ends", "{ends}").put("stories", story_ids)
+    put(editor, "events", longest_name(number), body.put("reserved_units", 1_000).finish())
+  }
+
+  for first in 0..graphics by counts_per_report {
+    counts = List.filled_by(counts_per_report, at => {
+      Count { graphic: longest_name(first + at), version: longest_name(0), views: 1_000 }
+    })
+
+    began = Clock.monotonic()
+    _ = pages.post("/views", :json(json.object().put("counts", counts).finish()))
+    Log.line("a report took {Clock.monotonic() - began}")
+  }
+
+  _ = exec.stop(server, :kill, 0s)
+  server = start()
+  if editor.get_json<Quota>("/quota").spent_units != graphics * 15_000 { panic("views are lost") }
+
+  plan = editor.get_json<Plan>("/plan").graphics
+  if plan.size != graphics or plan.any(it => it.version != longest_name(0)) {
+    panic("there's quota for every graphic's best version")
+  }
+
+  if exec.stop(server, :term, 10s) is not :exited(0) { panic("the server didn't stop cleanly") }
+}
