@@ -40,17 +40,20 @@ pub fn funds_at(state: State, now: Moment) -> Funds {
   Funds { available: balance_in(state, period, now).available(), held: held_in(state, period, now) }
 }
 
+// The ids of the story's first `count` events that end after `now`. A story's events never overlap,
+// so these are also the first to start.
+pub fn next_events(state: State, story: Str, now: Moment, count: Int) -> List<Text> {
+  state.events.all_by(it => it.story_and_end).under(story).after((story, now)).limit(count).keys()
+}
+
 // The id of the event whose reservation pays for this story now.
 pub fn event_for(state: State, story: Str, now: Moment) -> Text? {
   claim if result is some(id) {
     state.events.row(id) is some(event) and event.covers(story, now)
   }
 
-  for row in state.events.all_with_key(it => it.story, story) {
-    if row.value().covers(story, now) { return row.key() }
-  }
-
-  none
+  id = try next_events(state, story, now, 1).first()
+  if state.events.read(id, event => event.covers(story, now)) == true { id } else { none }
 }
 
 // Some views of a story's graphic, at `cost` each.

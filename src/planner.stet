@@ -48,15 +48,8 @@ fn ranked_demands(state: State, now: Moment, start: Moment) -> List<Demand> {
 // When one of a story's events next starts or ends. Other funds pay from then on, so the story's
 // forecast stops there.
 fn next_event_boundary(state: State, story: Str, now: Moment) -> Moment? {
-  var boundaries = List<Moment>()
-  for row in state.events.all_with_key(it => it.story, story) {
-    event = row.value()
-    if now < event.ends {
-      boundaries.push(if now < event.starts { event.starts } else { event.ends })
-    }
-  }
-
-  boundaries.min()
+  id = try ledger.next_events(state, story, now, 1).first()
+  state.events.read(id, event => if now < event.starts { event.starts } else { event.ends })
 }
 
 // Every change that could alter the plan ends with this.

@@ -43,8 +43,9 @@ fn check_stories(state: State, id: Str, wanted: Event) {
       fail error.new(422, "there's no such story", code: "unknown_story")
     }
 
-    for row in state.events.all_with_key(it => it.story, story) {
-      if row.key() != id and row.value().overlaps(wanted) {
+    // One of the two may be the event that's being replaced.
+    for other in ledger.next_events(state, story, wanted.starts, 2) {
+      if other != id and state.events.read(other, event => event.overlaps(wanted)) == true {
         fail error.conflict("a story is in another event at that time", code: "events_overlap")
       }
     }

@@ -140,3 +140,22 @@ test "a preview of next month's event looks at next month" {
     expect shown.int_at("step_downs.size") == 1 and shown.text_at("step_downs.0.to") == "lite"
   })
 }
+
+test "a story's events take turns, and one can't be stretched over the next" {
+  with_server(() => {
+    _ = set_quota(1_000)
+    publish("results")
+    _ = editor().put("/events/recount", event_of("03-01T23", "03-02T02", ["results"], 100))
+    _ = reserve_tonight("election", ["results", "results"], 100)
+    stretched = event_of("03-01T20", "03-02T00", ["results"], 100)
+    expect editor().put("/events/election", stretched).text_at("error") == "events_overlap"
+
+    restart_after(11h)
+    report("results", "full", 1)
+    restart_after(3h)
+    report("results", "full", 2)
+    listed = editor().get("/events")
+    expect listed.int_at("events.0.spent_units") == 10
+      and listed.int_at("events.1.spent_units") == 20
+  })
+}

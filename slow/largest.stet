@@ -1,0 +1,5 @@
+// Fills the built server to its limits, which takes a few minutes. Run it in an empty folder, with
+// the server's path in PROGRAM, a free port in PORT, and that port's address in URL.
+import /test/run
+
+fn main() { run.run_with(graphics: 10_000, events: 1_000) }
