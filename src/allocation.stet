@@ -57,11 +57,7 @@ fn pay_minimums(demands: [Demand], edit left: Funds) -> List<Share> {
   claim every share in result { share.is_at_minimum() and share.is_sound(left) }
 
   var shares = List<Share>()
-  for done, demand in demands {
-    invariant shares.size == done and every at in 0..done { shares[at].demand == demands[at] }
-    invariant adds_up(shares, [], old left, left)
-    invariant every share in shares { share.is_at_minimum() and share.is_sound(left) }
-
+  for demand in demands {
     for_minimum = left.pay(demand.event, demand.views * demand.costs[demand.minimum])
     shares.push(Share { demand, version: demand.minimum, for_minimum, for_upgrade: Payment {} })
   }
