@@ -12,5 +12,25 @@
 3. If the minimums cost more than the quota has left, I'm told by how many whole views.
 4. A graphic that was stepped down doesn't step up until its waiting period ends.
 5. The chosen versions fit the remaining quota, and nothing is stepped down without need.
-6. Breaking news is never stepped down to pay for a better version of an ordinary story.
+6. Breaking news is never stepped down to give an ordinary story a better version, unless that quota was reserved for it.
 7. A report of views that was acknowledged is counted, and a retry isn't counted twice.
+
+## Other rules
+- The quota is 0 until an editor sets it. It can't be cut below what any month with a reservation has spent and holds.
+- Views count in the month, and the event, in which their report arrives. They cost what the named version costs then, even if the graphic has left that version.
+- A report with one bad count is refused whole. An idempotency key is remembered for a day.
+- `overrun_units` shrinks if the quota is raised or a reservation is given back. `unpaid_views` counts the views that had no quota when they were reported, and doesn't.
+- A story's `published_at` defaults to when it's first saved, and is kept if an edit leaves it out. Its other fields go back to their defaults. A story that's dated in the future counts as new.
+- Graphics that rank equally go in order of id.
+- A version above the minimum needs quota for at least one view, even if none are forecast.
+- A new graphic gets the best version that fits, with no waiting period.
+- A graphic's story is fixed. Its costs can change and cheaper versions can be added, but none can be removed, renamed or reordered. An added version isn't used until an editor lowers the minimum to it.
+- Each step down starts a waiting period. A change to `wait_minutes` affects only later ones.
+- An event lies within one month, and a story is in one event at a time. One that crosses midnight at the month's end takes two reservations.
+- A reservation is held from when it's made, and pays from `starts` until `ends`. What's left then goes back to everyone.
+- An event can't be cut below what it has spent, or moved to another month once it has spent anything.
+- A story with an event to come, or under way, is forecast only until that event next starts or ends.
+- A preview of an event in a later month compares the plans for the start of that month, from today's traffic.
+- `GET /plan` is worked out as it's asked for, so it can be up to a minute ahead of what's being served.
+- The limits are 10,000 graphics, 16 versions of each, 1,000 events (counting past ones until they're deleted), 200 stories in an event, a cost of 10^6, 10^9 views of a graphic in an hour, 10^15 units in a month, and a wait of 31 days.
+- The server doesn't start if one token is listed under two roles.
