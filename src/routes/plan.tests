@@ -1,3 +1,4 @@
+import json
 import server/scenarios { day, wait }
 import /src/newsroom {
   editor, event_of, publish, report, restart_after, served, set_quota, with_server,
@@ -112,5 +113,101 @@ test "a new month brings a graphic back" {
     restart_after(day)
     wait(2m)
     expect served("flood") == "full"
+  })
+}
+
+// Leaves 990,000 units, which is 99,000 views of the polls map at its minimum, and returns that
+// map's forecast. The archive map has no readers, so it steps up if any quota looks spare.
+fn publish_polls_and_archive() -> Int {
+  _ = set_quota(1_000_000)
+  _ = editor().put("/stories/polls", `{"published_at":"2026-12-31T09:00:00Z","priority":5}`)
+  _ = newsroom.register("polls-map", story: "polls")
+  _ = editor().patch("/graphics/polls-map", `{"minimum":"full"}`)
+  report("polls-map", "full", 1_000)
+  _ = editor().put("/stories/archive", `{"published_at":"2026-05-05T09:00:00Z","priority":1}`)
+  _ = newsroom.register("archive-map", story: "archive")
+
+  forecast = editor().get("/plan").int_at("graphics.0.forecast_views")
+  expect polls_shortfall(forecast) == forecast - 99_000
+  forecast
+}
+
+// The body of an event for the polls. Its times are from now.
+fn polls_event(starts: Duration, ends: Duration, units: Int) -> Text {
+  now = Clock.now()
+  json.object()
+    .put("starts", "{now + starts}")
+    .put("ends", "{now + ends}")
+    .put("stories", ["polls"])
+    .put("reserved_units", units)
+    .finish()
+}
+
+fn reserve_for_polls(id: Str, starts: Duration, ends: Duration, units: Int) {
+  expect editor().put("/events/{id}", polls_event(starts, ends, units)).status() == 201
+}
+
+// Also expects that the forecast and both maps' versions are as they were with no events.
+fn polls_shortfall(forecast: Int) -> Int {
+  plan = editor().get("/plan")
+  expect plan.int_at("graphics.0.forecast_views") == forecast
+  expect served("polls-map") == "full" and served("archive-map") == "still"
+  expect plan.int_at("shortfall_views") == plan.int_at("graphics.0.shortfall_views")
+  plan.int_at("shortfall_views")
+}
+
+test "a reservation of one unit leaves the plan and its preview as they were" {
+  with_server(() => {
+    forecast = publish_polls_and_archive()
+    shown = editor().post("/events/vote/preview", polls_event(1h, 2h, 1))
+    expect shown.int_at("shortfall_views_before") == forecast - 99_000
+    expect shown.int_at("shortfall_views_after") == forecast - 99_000
+
+    reserve_for_polls("vote", 1h, 2h, 1)
+    expect polls_shortfall(forecast) == forecast - 99_000
+    expect editor().get("/plan").int_at("graphics.0.planned_units") == 990_000
+  })
+}
+
+test "an event that's under way doesn't hide the shortfall after it" {
+  with_server(() => {
+    forecast = publish_polls_and_archive()
+    reserve_for_polls("vote", -1m, 1h, 5_000)
+    expect polls_shortfall(forecast) == forecast - 99_000
+  })
+}
+
+test "the shortfall counts the views before, during, between and after two events" {
+  with_server(() => {
+    forecast = publish_polls_and_archive()
+    reserve_for_polls("vote", 1h, 2h, 1_000)
+    reserve_for_polls("count", 3h, 4h, 1_000)
+    expect polls_shortfall(forecast) == forecast - 99_000
+  })
+}
+
+test "what an event won't use pays for no other views" {
+  with_server(() => {
+    forecast = publish_polls_and_archive()
+    reserve_for_polls("vote", 1h, 2h, 500_000)
+    expect (polls_shortfall(forecast) - (forecast - 49_997)).abs() <= 1
+  })
+}
+
+test "a reservation carries a better version through its event, though later views are short" {
+  with_server(() => {
+    forecast = publish_polls_and_archive()
+    reserve_for_polls("vote", -1m, 1h, 990_000)
+    _ = editor().patch("/graphics/polls-map", `{"minimum":"lite"}`)
+    expect (polls_shortfall(forecast) - (forecast - 999)).abs() <= 1
+  })
+}
+
+test "a free minimum has no shortfall, whichever version is being served" {
+  with_server(() => {
+    forecast = publish_polls_and_archive()
+    reserve_for_polls("vote", -1m, 1h, 990_000)
+    _ = editor().patch("/graphics/polls-map", `{"minimum":"still"}`)
+    expect polls_shortfall(forecast) == 0
   })
 }
