@@ -9,11 +9,12 @@
 ## Rules that must always hold
 1. Quota that I reserved for an event is never spent on other stories, or promised twice.
 2. My graphic never drops below the minimum version that I set.
-3. If the minimums cost more than the quota has left, I'm told by how many whole views.
+3. If the minimums can't be paid for to the month's end, I'm told by how many whole views, whatever events there are.
 4. A graphic that was stepped down doesn't step up until its waiting period ends.
 5. The chosen versions fit the remaining quota, and nothing is stepped down without need.
 6. Breaking news is never stepped down to give an ordinary story a better version, unless that quota was reserved for it.
 7. A report of views that was acknowledged is counted, and a retry isn't counted twice.
+8. A plan uses a reservation only for its own stories' views while its event is on.
 
 ## Other rules
 - The quota is 0 until an editor sets it. It can't be cut below what any month with a reservation has spent and holds.
@@ -29,7 +30,10 @@
 - An event lies within one month, and a story is in one event at a time. One that crosses midnight at the month's end takes two reservations.
 - A reservation is held from when it's made, and pays from `starts` until `ends`. What's left then goes back to everyone.
 - An event can't be cut below what it has spent, or moved to another month once it has spent anything.
-- A story with an event to come, or under way, is forecast only until that event next starts or ends.
+- A plan doesn't count on what's left of a reservation coming back.
+- If a reservation can't pay for all of its stories' minimums, the graphics that rank highest get it first.
+- A view that a reservation only partly pays for is a shortfall, unless what's available pays the rest. Two events' reservations never add up to one view.
+- `planned_units` counts a better version until the story's next event starts or ends, and the minimum from then on.
 - A preview of an event in a later month compares the plans for the start of that month, from today's traffic.
 - `GET /plan` is worked out as it's asked for, so it can be up to a minute ahead of what's being served.
 - The limits are 10,000 graphics, 16 versions of each, 1,000 events (counting past ones until they're deleted), 200 stories in an event, a cost of 10^6, 10^9 views of a graphic in an hour, 10^15 units in a month, and a wait of 31 days.

@@ -51,7 +51,7 @@ are RFC 3339. You choose the ids, from up to 64 of `a-z`, `0-9`, `-` and `_`.
 | `GET /graphics` | | The same in pages, with `limit`, and `from` set to the last page's `next` |
 | `DELETE /graphics/:id` | editor | Removes a graphic, unless it is waiting |
 | `POST /views` | page server | Reports up to 1,000 `counts`. Send an `Idempotency-Key`, so that a retry isn't counted twice |
-| `GET /plan` | | Each graphic's version, forecast and `shortfall_views`, the most important first |
+| `GET /plan` | | Each graphic's version, and its `forecast_views`, `planned_units` and `shortfall_views` for the rest of the month, the most important first |
 | `PUT /events/:id` | editor | Reserves `reserved_units` for `stories`, from `starts` until `ends` |
 | `POST /events/:id/preview` | editor | Takes the same body, saves nothing, and lists the `step_downs` that it would cause |
 | `GET /events` | | Each event, with what it has spent and still holds |
@@ -64,13 +64,17 @@ A refusal looks like `{"error": "not_enough_quota", "message": "…"}`. `GET /he
 The plan is made again with every change, and once a minute.
 
 1. **Forecast.** A story's views are taken to fall with the square of one plus its age in days. That
-   curve is fitted to each graphic's last hour and last day, and the higher forecast is used.
-2. **Minimums.** Every graphic's minimum version is paid for first. Views that can't be paid for are
-   its shortfall.
-3. **Better versions.** Each graphic in turn gets the best version that still fits. Breaking news
-   goes first. Within that, and after it, the order is by priority divided by one plus age in days.
+   curve is fitted to each graphic's last hour and last day, and the higher forecast is used. It's
+   for the whole rest of the month, and events don't change it.
+2. **Minimums.** Every graphic's minimum version is paid for first, to the month's end. Views that
+   can't be paid for at the minimum's cost are its shortfall, in a plan and in a preview.
+3. **Better versions.** Each graphic in turn gets the best version that still fits, until its
+   story's next event starts or ends. Breaking news goes first. Within that, and after it, the order
+   is by priority divided by one plus age in days.
 
-While an event is on, its stories spend its reservation, and then what's available to everyone.
+Views during an event, begun or not, use its reservation and then what's available to everyone.
+Other views use only what's available. So a reservation can carry its story at a better version
+through the event, even though later views have a shortfall.
 
 A plan takes about 15 ms with 10,000 graphics, and changes happen one at a time. So have each page
 server report every few seconds, and not for each view.
@@ -81,19 +85,27 @@ Proved:
 - No stored graphic is below its minimum version.
 - Recording views takes nothing from a reservation beyond the price of those that are for the
   event's own stories, while it's on.
-- A plan gives out no more than the funds that it starts from, and gives a reservation only to the
-  graphics that its event covers.
-- A plan pays for all of a graphic's forecast views, unless it's at its minimum and nothing that it
-  may use is left. The shortfall is then the fewest whole views that leave the rest paid for.
+- A plan counts each graphic's forecast views to the month's end, whatever events there are.
+- A plan gives out no more of the available quota, or of the reservations of events that are on,
+  than it starts from. It gives such a reservation only to the graphics that its event covers.
+- When a story draws on the reservations of events to come, it takes only from those that list it,
+  and no more than each has left or than the price of the views that are forecast during the event.
+- A plan pays for all of a graphic's forecast views, apart from views at its minimum for which no
+  quota is available and none is left in an event that's on. No better version gets quota that
+  those views could have used.
+- The views that aren't called a shortfall are paid for at the minimum's cost. Given what the
+  reservations and the available quota pay, the shortfall is the fewest whole views that will do.
 - A plan holds a graphic below the best version that it's allowed only if no better one would fit,
   even with what the graphics after it in the order got for their better versions.
 
 Checked on every change: a step down starts a waiting period, and until that ends the graphic isn't
 stepped up or deleted. No route can get past that check.
 
-Only tested: the forecast, the order (including breaking news coming first), working out the funds
-that are left, refusing a reservation that doesn't fit, putting a plan into effect, previews, roles,
-and that reports survive crashes and retries. Versions are compared with an exhaustive search, and
-random histories with a separate set of accounts.
+Only tested: the forecast, where it's divided at a story's next event, the order (including breaking
+news coming first), working out the funds that are left, finding each graphic's events to come and
+using their reservations in full, refusing a reservation that doesn't fit, putting a plan into
+effect, previews, roles, and that reports survive crashes and retries. Versions are compared with an
+exhaustive search, plans with a slow one that pays for each view, and random histories with a
+separate set of accounts.
 
 NOTES.md has the open questions and the smaller rules.

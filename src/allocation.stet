@@ -1,37 +1,63 @@
-// Shares out the quota that's left. Every graphic's minimum is paid for first, since that will be
-// served whatever happens. Then each graphic in turn gets the best version that still fits.
-import ./funds { Funds, Payment, unpaid_views }
-import ./values { Cost, ExpectedViews }
+// Shares out the quota that's left. Every graphic's minimum is paid for first, to the month's end,
+// since that will be served whatever happens. Then each graphic in turn gets the best version that
+// still fits, until its story's next event starts or ends.
+import ./funds { Funds, Payment, Prepaid }
+import ./values { Cost, ExpectedViews, Units }
 
-// What one graphic may need. `best` and `minimum` are positions in `costs`, and `event` is the one
-// whose reservation pays for it.
+// What one graphic may need. `best` and `minimum` are positions in `costs`.
 pub data Demand {
   graphic: Text,
   costs: List<Cost>,
   best: Size,
   minimum: Size,
-  views: ExpectedViews,
-  event: Text?,
+  views: ExpectedViews,           // in the rest of the month
+  near_views: ExpectedViews,      // those before its story's next event starts or ends
+  event: Text?,                   // the one whose reservation pays for the near views
+  prepaid: Prepaid = Prepaid {},  // what events to come pay toward the later ones, at the minimum
 }
   where best <= minimum < costs.size
     and (every version in 0..minimum { costs[version] > costs[minimum] })
+    and near_views + prepaid.views + prepaid.parts.size <= views
+
+pub fn Demand.minimum_cost(self) -> Cost { @costs[@minimum] }
+
+// What the later views need of the available quota, at the minimum.
+fn Demand.later_price(self) -> Int {
+  (@views - @near_views) * @minimum_cost() - @prepaid.units(@minimum_cost())
+}
 
 // The quota that's needed to choose this version over the minimum. It's at least one view's worth,
 // so that a graphic which nobody is reading isn't left at a version that nothing could pay for.
 fn Demand.price_of(self, version: Size) -> Int {
   require version < @costs.size
 
-  max(@views, 1) * @costs[version]
+  max(@near_views, 1) * @costs[version]
 }
 
-pub data Share { demand: Demand, version: Size, for_minimum: Payment, for_upgrade: Payment }
-  where demand.best <= version <= demand.minimum
+// `for_minimum` and `for_upgrade` are for the near views. `for_later` is from the available quota.
+pub data Share {
+  demand: Demand,
+  version: Size,
+  for_minimum: Payment,
+  for_later: Units,
+  for_upgrade: Payment,
+} where demand.best <= version <= demand.minimum
 
-pub fn Share.units(self) -> Size { @for_minimum.total() + @for_upgrade.total() }
+pub fn Share.units(self) -> Int {
+  @for_minimum.total()
+    + @for_upgrade.total()
+    + @for_later
+    + @demand.prepaid.units(@demand.minimum_cost())
+}
 
-// The expected views that there's no quota for.
+// The month's expected views that there's no quota for, even at the minimum.
 pub fn Share.shortfall(self) -> Size {
-  unpaid_views(@demand.views, @demand.costs[@version], @units())
+  claim (@demand.views - result) * @demand.minimum_cost()
+    <= @demand.prepaid.exact_units(@demand.minimum_cost()) + @for_minimum.total() + @for_later
+
+  var prepaid = copy @demand.prepaid
+  prepaid.add(@for_minimum.from_event, @demand.minimum_cost())
+  prepaid.unpaid_of(@demand.views, @demand.minimum_cost(), @for_minimum.from_available + @for_later)
 }
 
 // `demands` has the most important first. What isn't needed stays in `left`.
@@ -42,6 +68,9 @@ pub fn allocate(demands: [Demand], edit left: Funds) -> List<Share> {
   // The plan fits, and each reservation goes only to its own event's graphics.
   claim adds_up(result, [], old left, left)
   claim every share in result { share.is_sound(left) }
+
+  // No better version gets quota that an unpaid minimum could have used.
+  claim every share in result { puts_minimum_first(share, result) }
 
   // No graphic is held down without need, or for the sake of a less important one.
   claim every at in 0..result.size { comes_first(result, at, left) }
@@ -58,8 +87,15 @@ fn pay_minimums(demands: [Demand], edit left: Funds) -> List<Share> {
 
   var shares = List<Share>()
   for demand in demands {
-    for_minimum = left.pay(demand.event, demand.views * demand.costs[demand.minimum])
-    shares.push(Share { demand, version: demand.minimum, for_minimum, for_upgrade: Payment {} })
+    for_minimum = left.pay(demand.event, demand.near_views * demand.minimum_cost())
+    for_later = left.pay(none, demand.later_price()).from_available
+    shares.push(Share {
+      demand,
+      version: demand.minimum,
+      for_minimum,
+      for_later,
+      for_upgrade: Payment {},
+    })
   }
 
   shares
@@ -71,6 +107,7 @@ fn upgrade_in_order(minimums: [Share], edit left: Funds) -> List<Share> {
     and every at in 0..minimums.size { result[at].demand == minimums[at].demand }
   claim adds_up(result, minimums, old left, left)
   claim every share in result { share.is_sound(left) }
+  claim every share in result { puts_minimum_first(share, result) }
   claim every at in 0..result.size { comes_first(result, at, left) }
 
   var shares = List<Share>()
@@ -79,10 +116,26 @@ fn upgrade_in_order(minimums: [Share], edit left: Funds) -> List<Share> {
       and every at in 0..done { shares[at].demand == minimums[at].demand }
     invariant adds_up(shares, minimums[..done], old left, left)
     invariant every event: Text? { left.reach(event) <= (old left).reach(event) }
+    invariant every event: Text? {
+      shares.sum(it => it.taken_from(event)) == (old left).reach(event) - left.reach(event)
+    }
+
+    invariant every share in shares {
+      share.is_minimum_met((old left).reach(share.demand.event), old left.available)
+    }
+
     invariant every share in shares { share.is_sound(left) }
     invariant every at in 0..done { comes_first(shares, at, left) }
 
     shares.push(minimum.upgraded(edit left))
+  }
+
+  prove shares.sum(it => it.taken_from(none)) == (old left).reach(none) - left.reach(none)
+  prove every share in shares { puts_minimum_first(share, shares) } by {
+    prove shares.sum(it => it.taken_from(share.demand.event))
+      == (old left).reach(share.demand.event) - left.reach(share.demand.event)
+    prove left.reach(share.demand.event) <= (old left).reach(share.demand.event)
+    prove left.reach(none) <= (old left).reach(none)
   }
 
   shares
@@ -91,6 +144,7 @@ fn upgrade_in_order(minimums: [Share], edit left: Funds) -> List<Share> {
 fn Share.upgraded(self, edit left: Funds) -> Share {
   proved require @is_at_minimum() and @is_sound(left)
   claim result.demand == @demand and result.is_sound(left)
+  claim result.for_minimum == @for_minimum and result.for_later == @for_later
   claim result.from_available() - @from_available() == old left.available - left.available
   claim every id: Text {
     result.from_event(id) - @from_event(id) == (old left).held_for(id) - left.held_for(id)
@@ -115,23 +169,31 @@ fn Share.upgraded(self, edit left: Funds) -> Share {
 // The rest of this file defines the terms that the claims use.
 
 spec fn Share.from_available(self) -> Int {
-  @for_minimum.from_available + @for_upgrade.from_available
+  @for_minimum.from_available + @for_later + @for_upgrade.from_available
 }
 
 spec fn Share.from_event(self, id: Text) -> Int {
   if @demand.event == id { @for_minimum.from_event + @for_upgrade.from_event } else { 0 }
 }
 
-// A share is paid in full, unless it's at its minimum and nothing that it could use is left.
+spec fn Share.near_units(self) -> Int { @for_minimum.total() + @for_upgrade.total() }
+
+// A share is paid in full, apart from views at its minimum for which nothing that they could use is
+// left.
 spec fn Share.is_paid_or_starved(self, left: Funds) -> Bool {
-  if @version < @demand.minimum { return @units() == @demand.price_of(@version) }
-  price = @demand.views * @demand.costs[@version]
-  @units() == price or (@units() < price and left.reach(@demand.event) == 0)
+  if not is_met(@demand.later_price(), @for_later, left.available) { return false }
+  if @version < @demand.minimum { return @near_units() == @demand.price_of(@version) }
+  is_met(@demand.near_views * @demand.costs[@version], @near_units(), left.reach(@demand.event))
+}
+
+spec fn is_met(price: Int, paid: Int, spare: Int) -> Bool {
+  paid == price or (paid < price and spare == 0)
 }
 
 // It also draws on no reservation unless an event covers it.
 spec fn Share.is_sound(self, left: Funds) -> Bool {
-  @is_paid_or_starved(left) and (@demand.event is not none or @units() == @from_available())
+  @is_paid_or_starved(left)
+    and (@demand.event is not none or @near_units() + @for_later == @from_available())
 }
 
 spec fn Share.is_at_minimum(self) -> Bool {
@@ -151,12 +213,25 @@ spec fn adds_up(shares: [Share], earlier: [Share], before: Funds, left: Funds) -
 
 // No better version that it's allowed could be had for `spare` more units.
 spec fn Share.is_best_with(self, spare: Int) -> Bool {
-  every version in @demand.best..@version { @demand.price_of(version) > @units() + spare }
+  every version in @demand.best..@version { @demand.price_of(version) > @near_units() + spare }
 }
 
 // What this share's upgrade took that a graphic of `event` could have used.
 spec fn Share.taken_from(self, event: Text?) -> Int {
   @for_upgrade.from_available + if @demand.event == event { @for_upgrade.from_event } else { 0 }
+}
+
+// Its minimum is paid for all month, unless there's nothing spare for its near or later views.
+spec fn Share.is_minimum_met(self, near_spare: Int, later_spare: Int) -> Bool {
+  is_met(@demand.near_views * @demand.minimum_cost(), @for_minimum.total(), near_spare)
+    and is_met(@demand.later_price(), @for_later, later_spare)
+}
+
+spec fn puts_minimum_first(share: Share, shares: [Share]) -> Bool {
+  share.is_minimum_met(
+    shares.sum(it => it.taken_from(share.demand.event)),
+    shares.sum(it => it.taken_from(none)),
+  )
 }
 
 // A better version wouldn't fit, even if no later graphic were above its minimum.

@@ -1,5 +1,5 @@
 fn demand_for(views: ExpectedViews, minimum: Size = 2, event: Text? = none) -> Demand {
-  Demand { graphic: "map", costs: [10, 2, 0], best: 0, minimum, views, event }
+  Demand { graphic: "map", costs: [10, 2, 0], best: 0, minimum, views, near_views: views, event }
 }
 
 fn shares_of(demands: [Demand], available: Int, held: Int = 0) -> List<Share> {
@@ -44,6 +44,27 @@ test "a graphic with no readers needs quota for one view, but has no shortfall" 
   expect shares_of([demand_for(0, minimum: 0)], 0)[0].shortfall() == 0
 }
 
+test "available quota can finish a view that a reservation began, but another reservation can't" {
+  demand = Demand {
+    ..demand_for(3, minimum: 0),
+    near_views: 1,
+    event: "election",
+    prepaid: Prepaid { parts: [8] },
+  }
+
+  expect shares_of([demand], available: 0, held: 5)[0].shortfall() == 3
+  expect shares_of([demand], available: 2, held: 5)[0].shortfall() == 2
+  expect shares_of([demand], available: 7, held: 5)[0].shortfall() == 1
+  expect shares_of([demand], available: 17, held: 5)[0].shortfall() == 0
+}
+
+test "a minimum's later views are paid for before any better version" {
+  demands = [demand_for(10), Demand { ..demand_for(100, minimum: 1), near_views: 1 }]
+  expect versions_of(demands, 219) == [2, 0]
+  expect versions_of(demands, 220) == [1, 1]
+  expect versions_of(demands, 199) == [2, 1]
+}
+
 type Position = Int where 0 <= it <= 2
 type Few = Int where 0 <= it <= 12
 type Small = Int where 0 <= it <= 200
@@ -79,6 +100,7 @@ test "the versions are those that an exhaustive search prefers" (
     best: min(it.one, it.other),
     minimum: max(it.one, it.other),
     views: it.views,
+    near_views: it.views,
     event: if it.is_in_event { "election" } else { none },
   })
 

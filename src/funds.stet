@@ -40,3 +40,52 @@ pub fn unpaid_views(views: Size, cost: Cost, paid: Size) -> Size {
 
   if cost == 0 { 0 } else { max(views - paid / cost, 0) }
 }
+
+// What reservations pay toward a graphic's views. They pay for `views` in full, and each that runs
+// out partway through a view leaves one of the `parts`.
+pub data Prepaid { views: Size = 0, parts: LargestFirst = [] }
+
+pub type LargestFirst = List<Cost> where every at in 1..it.size { it[at - 1] >= it[at] }
+
+pub fn Prepaid.units(self, cost: Cost) -> Int {
+  claim result == @exact_units(cost)
+
+  @views * cost + @parts.sum()
+}
+
+// Adds what one reservation pays, for views at `cost` each.
+pub fn Prepaid.add(edit self, units: Units, cost: Cost) {
+  claim @exact_units(cost) == (old self).exact_units(cost) + units
+
+  if units == 0 { return }
+  @views += units / cost
+  if units % cost > 0 {
+    @parts.insert(@parts.partition_point(part => part > units % cost), units % cost)
+  }
+}
+
+// How many of `views` are left unpaid by these and `paid` available units. Those can finish a part,
+// but two parts never make a view, since they're for different events.
+pub fn Prepaid.unpaid_of(self, views: Size, cost: Cost, paid: Size) -> Size {
+  require @views + @parts.size <= views
+  claim result <= views - @views and @owed_for(views - @views - result, cost) <= paid
+  claim if result > 0 { @owed_for(views - @views - result + 1, cost) > paid }
+
+  var spare = paid
+  for done, part in @parts {
+    invariant spare == paid - @owed_for(done, cost)
+
+    if spare + part < cost { return views - @views - done }
+    spare -= cost - part
+  }
+
+  unpaid_views(views - @views - @parts.size, cost, spare)
+}
+
+// For claims, which can't rely on code that might overflow.
+pub spec fn Prepaid.exact_units(self, cost: Cost) -> Int { @views * cost + @parts.sum() }
+
+// What it takes to pay for `count` more views, starting with those that are nearest to paid.
+spec fn Prepaid.owed_for(self, count: Int, cost: Cost) -> Int {
+  count * cost - @parts[..count.clamp(0, @parts.size)].sum()
+}

@@ -131,22 +131,34 @@ fn Newsroom.check_accounts(self) {
   expect (balance.spent, balance.held, balance.available()) == (@spent, @held(), @available())
 }
 
+fn Newsroom.views_in_coming_event(self, id: Str) -> Int {
+  if id != "results" or @now >= april() - 2h { return 0 }
+  story = @state.stories.get(id) else panic("every topic has a story")
+  recent = @state.traffic.get(id) else return 0
+  recent.forecast(story, @now, @now).views_between(april() - 2h, april() - 1h)
+}
+
 // What's being served is the plan. It fits, apart from the shortfall, and breaking news is held
 // down only if its next version is beyond all that the minimums leave.
 fn Newsroom.check_plan(self) {
   var planned = 0, minimums = 0, next_for_quake: Int? = none
   for share in plan(@state, @now) {
-    (id, views) = (share.demand.graphic, share.demand.views)
+    (id, views, near) = (share.demand.graphic, share.demand.views, share.demand.near_views)
+    minimum_cost = costs[share.demand.minimum]
     own = if @is_covered(id) { @held() } else { 0 }
     expect share.version == @version(id)
-    planned += max((views - share.shortfall()) * costs[@version(id)] - own, 0)
+
+    // The reservation pays only for the views during its event.
+    prepaid = min(@views_in_coming_event(id) * minimum_cost, @held())
+    at_minimum = views * minimum_cost - prepaid - min(near * minimum_cost, own)
+    in_full = near * costs[@version(id)] + (views - near) * minimum_cost
+    reserved = prepaid + min(near * costs[@version(id)], own)
+    planned += max(in_full - reserved - share.shortfall() * minimum_cost, 0)
     if id == "quake" and @version(id) > 0 and not @is_waiting(id) {
       next_for_quake = max(views, 1) * costs[@version(id) - 1]
     }
 
-    if id != "quake" {
-      minimums += max(views * costs[share.demand.minimum] - own, 0)
-    }
+    if id != "quake" { minimums += at_minimum }
   }
 
   expect planned <= @available()

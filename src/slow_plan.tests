@@ -77,7 +77,7 @@ fn Books.graphic(self, id: Str) -> graphic.Graphic {
 fn Books.views_in(self, id: Str, days: Int) -> Int {
   story = @state.stories.get(@graphic(id).story) else panic("every topic has a story")
   recent = @state.traffic.get(id) else panic("every graphic has traffic")
-  recent.forecast(story, today(), @start, @start + 24h * days)
+  recent.forecast(story, today(), @start).views_until(@start + 24h * days)
 }
 
 fn Books.event_on(self, id: Str, day: Int) -> Int? {

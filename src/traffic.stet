@@ -44,22 +44,30 @@ fn Traffic.fitted_scale(self, story: Story, window: Duration, now: Moment) -> F6
   views_per_day * story.staleness(now - window) * story.staleness(now)
 }
 
-// The views that are expected between `from` and `until`, rounded up.
-pub fn Traffic.forecast(
-  self,
-  story: Story,
-  now: Moment,
-  from: Moment,
-  until: Moment,
-) -> ExpectedViews {
-  require now <= from <= until and until - from <= 24h * 31
+// The curve that's fitted to a graphic's traffic, from the moment that a plan starts.
+pub type Forecast { from: Moment, staleness: F64, scale: F64 }
+
+pub fn Traffic.forecast(self, story: Story, now: Moment, from: Moment) -> Forecast {
+  require now <= from
 
   // The last hour catches a surge, and the last day keeps a quiet night from looking like the end.
   scale = max(@fitted_scale(story, 1h, now), @fitted_scale(story, 24h, now))
-  first = story.staleness(now) + in_days(from - now)
-  span = in_days(until - from)
-  views = scale * span / (first * (first + span))
+  Forecast { from, staleness: story.staleness(now) + in_days(from - now), scale }
+}
+
+// The views that are expected before `until`, rounded up.
+pub fn Forecast.views_until(self, until: Moment) -> ExpectedViews {
+  require @from <= until and until - @from <= 24h * 31
+
+  span = in_days(until - @from)
+  views = @scale * span / (@staleness * (@staleness + span))
   views.ceil().to_int(0, 2_000_000_000_000) else panic("a forecast is at most a month at its pace")
+}
+
+// It's the running total that's rounded, so a month's parts add up to it however it's divided.
+// That total never falls, since a microsecond adds more to it than floats can lose.
+pub fn Forecast.views_between(self, starts: Moment, ends: Moment) -> ExpectedViews {
+  @views_until(ends) - @views_until(starts)
 }
 
 fn in_days(time: Duration) -> F64 { time.float_seconds() / 24h.float_seconds() }
