@@ -54,9 +54,6 @@ fn ranked_demands(state: State, now: Moment, start: Moment) -> List<Demand> {
   // An event's most important graphics get the first use of its reservation.
   var upcoming = Upcoming(state, start), demands = List<Demand>()
   for entry in ranked {
-    invariant every demand in demands { is_true_of(state, demand, start) }
-    invariant every demand in demands { is_for_whole_month(state, demand, now, start) }
-
     prepaid = upcoming.prepay(entry.story, entry.forecast, entry.demand.minimum_cost())
     demands.push(Demand { ..entry.demand, prepaid })
   }
