@@ -13,6 +13,7 @@ data Count is Json { graphic: Text, version: Text, views: Int }
 data Quota is Json { spent_units: Int }
 data Planned is Json { version: Text }
 data Plan is Json { graphics: List<Planned> }
+data Preview is Json { shortfall_views_before: Int, shortfall_views_after: Int }
 
 fn start() -> exec.Child {
   program = settings.program("PROGRAM") else panic("PROGRAM isn't set")
@@ -50,7 +51,9 @@ pub fn run_with(graphics: Int, events: Int) {
 
   story_ids = List.filled_by(stories, number => longest_name(number))
   for id in story_ids { put(editor, "stories", id, json.object().finish()) }
-  versions = List.filled_by(16, at => Version { name: longest_name(at), cost: 15 - at })
+
+  // No minimum is free, so a plan has to price every graphic's views in every event.
+  versions = List.filled_by(16, at => Version { name: longest_name(at), cost: 16 - at })
   for number in 0..graphics {
     body = json.object().put("story", story_ids[number % stories]).put("versions", versions)
     put(developer, "graphics", longest_name(number), body.finish())
@@ -77,11 +80,22 @@ pub fn run_with(graphics: Int, events: Int) {
 
   _ = exec.stop(server, :kill, 0s)
   server = start()
-  if editor.get_json<Quota>("/quota").spent_units != graphics * 15_000 { panic("views are lost") }
+  if editor.get_json<Quota>("/quota").spent_units != graphics * 16_000 { panic("views are lost") }
 
   plan = editor.get_json<Plan>("/plan").graphics
   if plan.size != graphics or plan.any(it => it.version != longest_name(0)) {
     panic("there's quota for every graphic's best version")
+  }
+
+  event =
+    json.object().put("starts", "{today}").put("ends", "{today + 24h}").put("stories", story_ids)
+  reply = editor.post(
+    "/events/{longest_name(0)}/preview",
+    :json(event.put("reserved_units", 2_000).finish()),
+  )
+  preview = json.decode<Preview>(reply.body)
+  if preview.shortfall_views_before != 0 or preview.shortfall_views_after != 0 {
+    panic("there's quota for every minimum")
   }
 
   if exec.stop(server, :term, 10s) is not :exited(0) { panic("the server didn't stop cleanly") }
