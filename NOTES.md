@@ -1,10 +1,7 @@
 # Notes
 
 ## Open questions
-- **What should happen to a view that no quota can pay for?** A graphic may not drop below its minimum, and a reservation may not pay for it, but page servers report views only after serving them. Today such views are recorded as an overrun, and the reservation stays whole. The supplier knows nothing of reservations, so if it cuts service off at the allowance, and doesn't bill for the excess, an overrun does come out of the event's share. To prevent that, page servers have to leave a graphic out while its `affordable_views` is 0.
-- **May an editor's new minimum cut a waiting period short?** The two rules disagree here. Today the edit is refused until the wait ends, so both always hold.
-- **When does the supplier's month begin?** Today it's the calendar month in UTC, and nothing carries over.
-- **Should quota be held back for stories that aren't written yet?** Today it isn't, unless an editor reserves some. An event can start with no stories, and be given them when news breaks.
+None.
 
 ## Rules that must always hold
 1. Quota that I reserved for an event is never spent on other stories, or promised twice.
@@ -17,6 +14,8 @@
 8. A plan uses a reservation only for its own stories' views while its event is on.
 
 ## Other rules
+- A month is a calendar month in UTC, and nothing carries over.
+- No quota is held back unless it's reserved. An event can start with no stories, and be given them when news breaks.
 - The quota is 0 until an editor sets it. It can't be cut below what any month with a reservation has spent and holds.
 - Views count in the month, and the event, in which their report arrives. They cost what the named version costs then, even if the graphic has left that version.
 - A report with one bad count is refused whole. An idempotency key is remembered for a day.
@@ -26,6 +25,7 @@
 - A version above the minimum needs quota for at least one view, even if none are forecast.
 - A new graphic gets the best version that fits, with no waiting period.
 - A graphic's story is fixed. Its costs can change and cheaper versions can be added, but none can be removed, renamed or reordered. An added version isn't used until an editor lowers the minimum to it.
+- A new minimum that would cut a waiting period short is refused until the wait ends.
 - Each step down starts a waiting period. A change to `wait_minutes` affects only later ones.
 - An event lies within one month, and a story is in one event at a time. One that crosses midnight at the month's end takes two reservations.
 - A reservation is held from when it's made, and pays from `starts` until `ends`. What's left then goes back to everyone.

@@ -76,8 +76,15 @@ Views during an event, begun or not, use its reservation and then what's availab
 Other views use only what's available. So a reservation can carry its story at a better version
 through the event, even though later views have a shortfall.
 
-A plan takes about 15 ms with 10,000 graphics, and changes happen one at a time. So have each page
-server report every few seconds, and not for each view.
+## For page servers
+
+Views are reported after they're served, so those that no quota can pay for are recorded as an
+overrun, and reservations stay whole. The supplier knows nothing of reservations. **If yours cuts
+off at the allowance, leave a graphic out while its `affordable_views` is 0,** or the overrun will
+come out of an event's share.
+
+A plan takes about 15 ms with 10,000 graphics, or about 120 ms if every one of them also has 1,000
+events to come, and changes happen one at a time. So report every few seconds, and not for each view.
 
 ## What's proved and what's tested
 
@@ -108,4 +115,4 @@ effect, previews, roles, and that reports survive crashes and retries. Versions 
 exhaustive search, plans with a slow one that pays for each view, and random histories with a
 separate set of accounts.
 
-NOTES.md has the open questions and the smaller rules.
+NOTES.md has the rules that must always hold, and the smaller ones.
