@@ -83,8 +83,9 @@ overrun, and reservations stay whole. The supplier knows nothing of reservations
 off at the allowance, leave a graphic out while its `affordable_views` is 0,** or the overrun will
 come out of an event's share.
 
-A plan takes about 15 ms with 10,000 graphics, or about 120 ms if every one of them also has 1,000
-events to come, and changes happen one at a time. So report every few seconds, and not for each view.
+A plan takes about 15 ms with 10,000 graphics, or about 130 ms if every one of them also has 1,000
+events to come, and changes happen one at a time. So report every few seconds, and not for each
+view.
 
 ## What's proved and what's tested
 
