@@ -44,6 +44,30 @@ test "nothing can be read without a token" {
   })
 }
 
+test "the server doesn't start if one token is listed under two roles" {
+  (one, other) = each(
+    ("EDITOR_TOKENS", "DEVELOPER_TOKENS"),
+    ("EDITOR_TOKENS", "PAGE_SERVER_TOKENS"),
+    ("DEVELOPER_TOKENS", "PAGE_SERVER_TOKENS"),
+  )
+
+  with_server(() => {
+    scenarios.kill()
+
+    // It isn't the first in either list, and it's under two names.
+    first = "{one}=ann:anns-own-token-for-tests,bo:[REDACTED]"
+    second = "{other}=cy:cys-own-token-for-tests,di:[REDACTED]"
+    refused = scenarios.run_command("{first} {second}")
+    expect refused.exit_code == 2
+    expect refused.stderr.contains(other) and refused.stderr.contains("a token of another role")
+    expect not refused.stderr.contains("a-shared-token")
+
+    scenarios.start([first, second.replace("a-shared", "another")])
+    bo = anonymous().with_header("authorization", "Bearer [REDACTED]")
+    expect bo.get("/quota").status() == 200
+  })
+}
+
 test "no sequence of requests breaks a stored rule, panics or gets a 500" (
   seed: request_search.Seed,
 ) {
