@@ -3,7 +3,7 @@ import ./allocation { Demand, Share }
 import ./ledger
 import ./month
 import ./state { State }
-import ./story { Story }
+import ./story { Rank, Story }
 import ./traffic { Forecast, Traffic }
 import ./upcoming { Upcoming }
 
@@ -20,7 +20,7 @@ pub fn plan_from(state: State, now: Moment, start: Moment) -> List<Share> {
   allocation.allocate(demands, edit left)
 }
 
-data Ranked { rank: (Bool, F64), story: Text, forecast: Forecast, demand: Demand }
+data Ranked { rank: Rank, story: Text, forecast: Forecast, demand: Demand }
 
 fn ranked_demands(state: State, now: Moment, start: Moment) -> List<Demand> {
   claim every demand in result { is_true_of(state, demand, start) }

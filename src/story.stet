@@ -13,8 +13,12 @@ pub fn Story.is_breaking(self, now: Moment) -> Bool {
   @breaking_until is some(until) and now < until
 }
 
+pub type Rank = (Bool, i128)
+
 // Stories with a lower rank get their pick of the quota first. Breaking news comes before all else,
-// and otherwise priority is weighed against age.
-pub fn Story.rank(self, now: Moment) -> (Bool, F64) {
-  (not @is_breaking(now), @staleness(now) / F64(@priority))
+// and otherwise priority is weighed against age. Floats would round some ties apart, so this scales
+// by 2,520, which every priority divides.
+pub fn Story.rank(self, now: Moment) -> Rank {
+  staleness = 24h + max(now - @published_at, 0s)
+  (not @is_breaking(now), i128(staleness.micros()) * (2_520 / @priority))
 }

@@ -1,0 +1,155 @@
+// A slow, plain model of the newsroom, written from README.md and NOTES.md. Its plans keep what's
+// owed on each view. All that it shares with the service is the forecast and some plain records.
+import ./event { Event }
+import ./samples { at }
+import ./story { Story }
+import ./traffic { Traffic }
+
+// `current` and `minimum` are positions in `costs`.
+pub data Entry {
+  story: Text,
+  costs: List<Int>,
+  current: Int,
+  minimum: Int,
+  wait_ends: Moment? = none,
+  traffic: Traffic = Traffic(),
+}
+
+pub data Books {
+  quota: Int = 0,
+  stories: Map<Text, Story> = Map(),
+  graphics: Map<Text, Entry> = Map(),
+  events: Map<Text, Event> = Map(),
+}
+
+// What one graphic is planned to get.
+pub data Line { id: Text, version: Int, views: Int, units: Int, shortfall: Int }
+
+// The model knows a month by its end.
+pub fn month_end(moment: Moment) -> Moment {
+  ends = ["04", "05", "06"].map(month => at("2027-{month}-01T00:00:00Z"))
+  ends.first_where(end => moment < end) else panic("tests stay within March to May")
+}
+
+pub fn Entry.is_waiting(self, now: Moment) -> Bool { now < (@wait_ends else now) }
+
+// What each of the month's events still holds.
+pub fn Books.held(self, end: Moment, now: Moment) -> Map<Text, Int> {
+  var held = Map<Text, Int>()
+  for id, event in @events {
+    if now < event.ends and month_end(event.starts) == end {
+      held[id] = event.reserved - event.spent
+    }
+  }
+
+  held
+}
+
+pub fn Books.available(self, end: Moment, now: Moment) -> Int {
+  max(@quota - @held(end, now).values().sum(), 0)
+}
+
+pub fn Books.event_at(self, story: Str, moment: Moment) -> Text? {
+  for id, event in @events {
+    if event.starts <= moment < event.ends and event.stories.any(it => it == story) { return id }
+  }
+
+  none
+}
+
+fn Books.is_ahead(self, id: Str, other: Str, now: Moment) -> Bool {
+  (ours, theirs) = (@stories[@graphics[id].story], @stories[@graphics[other].story])
+  is_breaking = now < (ours.breaking_until else now)
+  if is_breaking != (now < (theirs.breaking_until else now)) { return is_breaking }
+
+  // Each priority is over one plus its age in days. Multiplying out keeps a tie exact.
+  our_weight = ours.priority * (24h + max(now - theirs.published_at, 0s)).ms()
+  their_weight = theirs.priority * (24h + max(now - ours.published_at, 0s)).ms()
+  if our_weight == their_weight { id < other } else { our_weight > their_weight }
+}
+
+// The plan that would be made at `start`, going by the traffic that's known `now`.
+pub fn Books.plan(self, now: Moment, start: Moment) -> List<Line> {
+  var ids = @graphics.keys()
+  ids.sort_with((id, other) => @is_ahead(id, other, start))
+
+  end = month_end(start)
+  var cuts: List<Moment> = [start, end]
+  for _, event in @events {
+    cuts.extend([event.starts, event.ends].filter(it => start < it < end))
+  }
+
+  cuts.sort()
+
+  var draft = Draft {
+    books: self,
+    now,
+    cuts,
+    held: @held(end, start),
+    available: @available(end, start),
+  }
+
+  var lines = ids.map(id => draft.pay_minimum(id))
+  for edit line in lines { draft.upgrade(edit line) }
+  lines
+}
+
+// `cuts` divides the rest of the month wherever any event starts or ends.
+type Draft { books: Books, now: Moment, cuts: List<Moment>, held: Map<Text, Int>, available: Int }
+
+fn Draft.views_until(self, id: Str, cut: Int) -> Int {
+  entry = @books.graphics[id]
+  entry.traffic.forecast(@books.stories[entry.story], @now, @cuts[0]).views_until(@cuts[cut])
+}
+
+fn Draft.event_from(self, id: Str, cut: Int) -> Text? {
+  @books.event_at(@books.graphics[id].story, @cuts[cut])
+}
+
+// Takes up to `price` from the event's reservation, and returns what's still owed.
+fn Draft.owed_after(edit self, event: Text?, price: Int) -> Int {
+  id = event else return price
+  paid = min(price, @held[id])
+  @held[id] -= paid
+  price - paid
+}
+
+fn Draft.pay_minimum(edit self, id: Str) -> Line {
+  version = @books.graphics[id].minimum
+  cost = @books.graphics[id].costs[version]
+  var owed = List<Int>()
+  for cut in 0..@cuts.size - 1 {
+    event = @event_from(id, cut)
+    for _ in @views_until(id, cut)..@views_until(id, cut + 1) {
+      owed.push(@owed_after(event, cost))
+    }
+  }
+
+  var line = Line { id, version, views: owed.size, units: owed.size * cost, shortfall: 0 }
+  for price in owed.sorted() {
+    if price > @available {
+      line.shortfall += 1
+      line.units -= price - @available
+    }
+
+    @available = max(@available - price, 0)
+  }
+
+  line
+}
+
+fn Draft.upgrade(edit self, edit line: Line) {
+  (entry, event) = (@books.graphics[line.id], @event_from(line.id, 0))
+  var cut = 1
+  while cut < @cuts.size - 1 and @event_from(line.id, cut) == event { cut += 1 }
+  views = @views_until(line.id, cut)
+  for version in 0..entry.minimum {
+    if entry.is_waiting(@cuts[0]) and version < entry.current { continue }
+    extra = max(views, 1) * entry.costs[version] - views * entry.costs[entry.minimum]
+    if extra <= @available + (event.map(id => @held[id]) else 0) {
+      @available -= @owed_after(event, extra)
+      line = Line { ..line, version, units: line.units + extra }
+      return
+    }
+  }
+}
