@@ -4,6 +4,7 @@ import ./event { Event }
 import ./samples { at }
 import ./story { Story }
 import ./traffic { Traffic }
+import ./values { Views }
 
 // `current` and `minimum` are positions in `costs`.
 pub data Entry {
@@ -11,6 +12,7 @@ pub data Entry {
   costs: List<Int>,
   current: Int,
   minimum: Int,
+  wait_minutes: Int = 60,
   wait_ends: Moment? = none,
   traffic: Traffic = Traffic(),
 }
@@ -20,6 +22,8 @@ pub data Books {
   stories: Map<Text, Story> = Map(),
   graphics: Map<Text, Entry> = Map(),
   events: Map<Text, Event> = Map(),
+  spent: Map<Moment, Int> = Map(),         // by month
+  unpaid_views: Map<Moment, Int> = Map(),  // by month
 }
 
 // What one graphic is planned to get.
@@ -45,8 +49,12 @@ pub fn Books.held(self, end: Moment, now: Moment) -> Map<Text, Int> {
   held
 }
 
+pub fn Books.promised(self, end: Moment, now: Moment) -> Int {
+  (@spent.get(end) else 0) + @held(end, now).values().sum()
+}
+
 pub fn Books.available(self, end: Moment, now: Moment) -> Int {
-  max(@quota - @held(end, now).values().sum(), 0)
+  max(@quota - @promised(end, now), 0)
 }
 
 pub fn Books.event_at(self, story: Str, moment: Moment) -> Text? {
@@ -57,14 +65,80 @@ pub fn Books.event_at(self, story: Str, moment: Moment) -> Text? {
   none
 }
 
+// Returns the code that the service should refuse this with, or "".
+pub fn Books.set_quota(edit self, quota: Int, now: Moment) -> Text {
+  for _, event in @events {
+    is_holding = now < event.ends and event.spent < event.reserved
+    if is_holding and quota < min(@quota, @promised(month_end(event.starts), now)) {
+      return "quota_reserved"
+    }
+  }
+
+  @quota = quota
+  ""
+}
+
+// Returns the code that the service should refuse this with, or "".
+pub fn Books.reserve(edit self, id: Str, wanted: Event, now: Moment) -> Text {
+  end = month_end(wanted.starts)
+  if wanted.ends <= now { return "event_over" }
+  if wanted.ends > end { return "spans_months" }
+  for other, event in @events {
+    is_at_once = max(event.starts, wanted.starts) < min(event.ends, wanted.ends)
+    if other != id and is_at_once and event.stories.any(it => wanted.stories.has(it)) {
+      return "events_overlap"
+    }
+  }
+
+  spent = @events.get(id)?.spent else 0
+  if spent > 0 and (spent > wanted.reserved or month_end(@events[id].starts) != end) {
+    return "already_spent"
+  }
+
+  var after = copy self
+  after.events[id] = Event { ..wanted, spent }
+  if after.promised(end, now) > max(@quota, @promised(end, now)) { return "not_enough_quota" }
+  self = after
+  ""
+}
+
+// Pays for the views one at a time.
+pub fn Books.record(edit self, id: Str, version: Int, views: Views, now: Moment) {
+  (end, cost) = (month_end(now), @graphics[id].costs[version])
+  expect @graphics[id].traffic.add(views, now)
+  for _ in 0..views {
+    var owed = cost
+    available = @available(end, now)
+    if @event_at(@graphics[id].story, now) is some(payer) {
+      event = copy @events[payer]
+      @events[payer] = Event { ..event, spent: min(event.spent + cost, event.reserved) }
+      owed -= @events[payer].spent - event.spent
+    }
+
+    if owed > available { @unpaid_views.increment(end) }
+    @spent.get_or_insert(end, 0) += cost
+  }
+}
+
+pub fn Books.replan(edit self, now: Moment) {
+  for line in @plan(now, now) {
+    edit entry = @graphics[line.id]
+    if line.version > entry.current {
+      entry.wait_ends = max(entry.wait_ends else now, now + 1m * entry.wait_minutes)
+    }
+
+    entry.current = line.version
+  }
+}
+
 fn Books.is_ahead(self, id: Str, other: Str, now: Moment) -> Bool {
   (ours, theirs) = (@stories[@graphics[id].story], @stories[@graphics[other].story])
   is_breaking = now < (ours.breaking_until else now)
   if is_breaking != (now < (theirs.breaking_until else now)) { return is_breaking }
 
   // Each priority is over one plus its age in days. Multiplying out keeps a tie exact.
-  our_weight = ours.priority * (24h + max(now - theirs.published_at, 0s)).ms()
-  their_weight = theirs.priority * (24h + max(now - ours.published_at, 0s)).ms()
+  our_weight = ours.priority * (24h + max(now - theirs.published_at, 0s)).micros()
+  their_weight = theirs.priority * (24h + max(now - ours.published_at, 0s)).micros()
   if our_weight == their_weight { id < other } else { our_weight > their_weight }
 }
 

@@ -1,0 +1,267 @@
+// Sends random histories through the real server's routes, and after every step compares all that
+// it shows with the model in books.tests. The clock moves only when a step says so, and everything
+// happens on the half hour, so steps often fall just as an event, a wait or the month ends.
+import json
+import server/scenarios { Reply }
+import ./books { Books, Entry, Line, month_end }
+import ./event { Event }
+import ./graphic { Version }
+import ./newsroom { developer, editor, page_server, with_server }
+import ./samples { at }
+import ./story { Priority, Story }
+
+type Topic = flood | polls | results
+type Slot = chart | globe | map | table
+type Occasion = count | storm | vote
+type Position = Int where 0 <= it <= 2
+type Few = Int where 0 <= it <= 4
+type Offset = Int where -2 <= it <= 3  // in half hours from now
+type Gap = Int where 1 <= it <= 8
+type Amount = Int where 0 <= it <= 40  // It's squared, to range from part of a view to plenty.
+
+data DrawnStory { age: Few, priority: Priority, breaks_until: Offset? }
+data DrawnCosts { cheapest: Position, gaps: [Gap; 2] }
+data DrawnEvent { starts: Offset, longer_by: Few, topics: [Topic; 2], amount: Amount }
+data DrawnCount { slot: Slot, version: Position, views: Few }
+
+type Step =
+  | set_quota(Amount)
+  | describe(Topic, DrawnStory)
+  | register(Slot, DrawnCosts)
+  | set_limits(Slot, minimum: Position, wait: Few)
+  | remove(Slot)
+  | reserve(Occasion, DrawnEvent)
+  | cancel(Occasion)
+  | report([DrawnCount; 2], is_retried: Bool)
+  | wait(Position)
+  | lose_power
+
+const versions: List<Text> = ["full", "lite", "still"]
+
+// Two graphics share a story.
+table story_of(slot: Slot) -> Topic {
+  :chart         => :flood
+  :globe         => :polls
+  :map or :table => :results
+}
+
+// `now` is the time that a change sees, in whole milliseconds. A read sees `Clock.now()`, which is
+// a few microseconds later.
+type History { now: Moment, books: Books = Books {}, reports: Int = 0 }
+
+// The code that a request was refused with, or "".
+fn refusal(reply: Reply) -> Text {
+  if reply.status() < 300 { "" } else { reply.text_at("error") }
+}
+
+fn History.describe(edit self, id: Str, drawn: DrawnStory) {
+  story = Story {
+    published_at: @now - 8h * drawn.age,
+    priority: drawn.priority,
+    breaking_until: drawn.breaks_until.map(offset => @now + 30m * offset),
+  }
+
+  body = json.object().put("published_at", story.published_at).put("priority", story.priority)
+  reply = editor().put("/stories/{id}", body.put("breaking_until", story.breaking_until).finish())
+  expect refusal(reply) == ""
+  @books.stories[id] = story
+}
+
+fn History.register(edit self, slot: Slot, drawn: DrawnCosts) {
+  (story, lite) = (story_of(slot).name, drawn.cheapest + drawn.gaps[0])
+  costs: List<Int> = [lite + drawn.gaps[1], lite, drawn.cheapest]
+  ladder = List.filled_by(3, place => Version { name: versions[place], cost: costs[place] })
+  body = json.object().put("story", story).put("versions", ladder).finish()
+  expect refusal(developer().put("/graphics/{slot.name}", body)) == ""
+
+  new = Entry { story, costs, current: 2, minimum: 2 }
+  @books.graphics.get_or_insert(slot.name, new).costs = costs
+}
+
+fn History.set_limits(edit self, id: Str, minimum: Int, wait_minutes: Int) {
+  body = json.object().put("minimum", versions[minimum]).put("wait_minutes", wait_minutes).finish()
+  code = refusal(editor().patch("/graphics/{id}", body))
+  entry = copy @books.graphics.get(id) else return expect_code(code, "not_found")
+  if entry.is_waiting(@now) and minimum < entry.current {
+    return expect_code(code, "still_waiting")
+  }
+
+  expect code == ""
+  @books.graphics[id] = Entry {
+    ..entry,
+    minimum,
+    wait_minutes,
+    current: min(entry.current, minimum),
+  }
+}
+
+fn History.remove(edit self, id: Str) {
+  code = refusal(editor().delete("/graphics/{id}"))
+  entry = @books.graphics.get(id) else return expect_code(code, "not_found")
+  if entry.is_waiting(@now) { return expect_code(code, "still_waiting") }
+  expect code == ""
+  _ = @books.graphics.swap_remove(id)
+}
+
+fn expect_code(code: Str, expected: Str) { expect code == expected }
+
+// Each reservation is previewed first.
+fn History.reserve(edit self, id: Str, drawn: DrawnEvent) {
+  event = Event {
+    starts: @now + 30m * drawn.starts,
+    ends: @now + 30m * (drawn.starts + 1 + drawn.longer_by),
+    stories: drawn.topics.map(topic => topic.name),
+    reserved: drawn.amount * drawn.amount,
+  }
+
+  body = json.object()
+    .put("starts", event.starts)
+    .put("ends", event.ends)
+    .put("stories", event.stories)
+    .put("reserved_units", event.reserved)
+    .finish()
+
+  as_of = if month_end(event.starts) > month_end(@now) { month_end(@now) } else { Clock.now() }
+  before = @books.plan(Clock.now(), as_of)
+  code = @books.reserve(id, event, @now)
+  shown = editor().post("/events/{id}/preview", body)
+  expect refusal(shown) == code and refusal(editor().put("/events/{id}", body)) == code
+  if code == "" {
+    check_preview(shown, before, @books.plan(Clock.now(), as_of))
+  }
+}
+
+fn check_preview(shown: Reply, before: [Line], after: [Line]) {
+  var expected = List<Text>()
+  for place, line in after {
+    if line.version > before[place].version {
+      expected.push("{line.id} {versions[before[place].version]} {versions[line.version]}")
+    }
+  }
+
+  expect rows(shown, "step_downs", ["graphic", "from", "to"]) == expected
+  expect shown.int_at("shortfall_views_before") == before.sum(line => line.shortfall)
+  expect shown.int_at("shortfall_views_after") == after.sum(line => line.shortfall)
+}
+
+fn History.report(edit self, counts: [DrawnCount], is_retried: Bool) {
+  @reports += 1
+  body = newsroom.report_of(counts.map(it => (it.slot.name, versions[it.version][..], it.views)))
+  is_known = counts.all(count => @books.graphics.has(count.slot.name))
+  sender = page_server().with_header("idempotency-key", "report-{@reports}")
+  for _ in 0..if is_retried { 2 } else { 1 } {
+    expect refusal(sender.post("/views", body)) == if is_known { "" } else { "unknown_graphic" }
+  }
+
+  if not is_known { return }
+  for count in counts {
+    @books.record(count.slot.name, count.version, count.views, @now)
+  }
+}
+
+fn History.move_clock_to(edit self, moment: Moment) {
+  scenarios.move_clock(moment - Clock.now().round_down(1ms))
+  scenarios.wait(2s)  // The timer notices by then.
+  expect Clock.now().round_down(1ms) == moment
+  @now = moment
+}
+
+fn History.apply(edit self, step: Step) {
+  match step {
+    :set_quota(amount) => {
+      units = 2 * amount * amount
+      expect refusal(newsroom.set_quota(units)) == @books.set_quota(units, @now)
+    }
+    :describe(topic, drawn) => @describe(topic.name, drawn)
+    :register(slot, drawn) => @register(slot, drawn)
+    :set_limits(slot, minimum, wait) => @set_limits(slot.name, minimum, 30 * wait)
+    :remove(slot) => @remove(slot.name)
+    :reserve(occasion, drawn) => @reserve(occasion.name, drawn)
+    :cancel(occasion) => {
+      expected = if @books.events.swap_remove(occasion.name) is none { "not_found" } else { "" }
+      expect refusal(editor().delete("/events/{occasion.name}")) == expected
+    }
+    :report(counts, is_retried) => @report(counts, is_retried)
+    :wait(more) => @move_clock_to(@now + 30m * (1 + more))
+    :lose_power => {
+      scenarios.power_loss()
+      scenarios.start([])
+    }
+  }
+
+  @books.replan(@now)
+  @check_plan()
+  @check_graphics()
+  @check_accounts()
+}
+
+// Some fields of each item in one of a reply's lists, with spaces between them.
+fn rows(reply: Reply, list: Str, fields: [Str]) -> List<Text> {
+  items = json.decode<Map<Text, json.RawJson>>(reply.body)[list]
+  items.decode<List<Map<Text, json.RawJson>>>().map(item => {
+    fields.map(field => item[field].text().replace("\"", "")).join(" ")
+  })
+}
+
+fn History.check_plan(self) {
+  (plan, lines) = (editor().get("/plan"), @books.plan(Clock.now(), Clock.now()))
+  fields = ["id", "version", "forecast_views", "planned_units", "shortfall_views"]
+  expect rows(plan, "graphics", fields)
+    == lines.map(it => "{it.id} {versions[it.version]} {it.views} {it.units} {it.shortfall}")
+  expect plan.int_at("shortfall_views") == lines.sum(line => line.shortfall)
+}
+
+fn History.check_graphics(self) {
+  held = @books.held(month_end(@now), @now)
+  expected = @books.graphics.keys().sorted().map(id => {
+    entry = @books.graphics[id]
+    own = @books.event_at(entry.story, @now).map(event => held[event]) else 0
+    (reach, cost) = (own + @books.available(month_end(@now), @now), entry.costs[entry.current])
+    affordable: Text = if cost == 0 { "null" } else { "{reach / cost}" }
+    until: Text = if entry.wait_ends is some(ends) and @now < ends { "{ends}" } else { "null" }
+    "{id} {versions[entry.current]} {versions[entry.minimum]} {affordable} {until}"
+  })
+
+  fields = ["id", "version", "minimum", "affordable_views", "waiting_until"]
+  expect rows(page_server().get("/graphics"), "graphics", fields) == expected
+}
+
+fn History.check_accounts(self) {
+  (end, shown) = (month_end(@now), editor().get("/quota"))
+  expect shown.int_at("spent_units") == (@books.spent.get(end) else 0)
+  expect shown.int_at("held_units") == @books.held(end, @now).values().sum()
+  expect shown.int_at("available_units") == @books.available(end, @now)
+  expect shown.int_at("overrun_units") == max(@books.promised(end, @now) - @books.quota, 0)
+  expect shown.int_at("unpaid_views") == (@books.unpaid_views.get(end) else 0)
+
+  expected = @books.events.keys().sorted().map(id => {
+    event = @books.events[id]
+    "{id} {event.spent} {@books.held(month_end(event.starts), @now).get(id) else 0}"
+  })
+
+  expect rows(editor().get("/events"), "events", ["id", "spent_units", "held_units"]) == expected
+}
+
+// Starts three hours before April, with every story and graphic.
+fn History.new(quota: Amount, stories: [DrawnStory; 3], costs: [DrawnCosts; 4]) -> History {
+  scenarios.main_host().set_clock_speed(0)
+  var history = History { now: Clock.now() }
+  history.move_clock_to(at("2027-03-31T21:00:00Z"))
+  history.apply(:set_quota(quota))
+  for place, topic in Topic.all { history.apply(:describe(topic, stories[place])) }
+  for place, slot in Slot.all { history.apply(:register(slot, costs[place])) }
+  history
+}
+
+test "whatever the history, the server shows what the model does" (
+  quota: Amount,
+  stories: [DrawnStory; 3],
+  costs: [DrawnCosts; 4],
+  steps: [Step; 40],
+) with scenarios {
+  set_time_limit(5m)
+  with_server(() => {
+    var history = History(quota, stories, costs)
+    for step in steps { history.apply(step) }
+  })
+}
