@@ -55,6 +55,10 @@ pub fn Share.shortfall(self) -> Size {
   claim (@demand.views - result) * @demand.minimum_cost()
     <= @demand.prepaid.exact_units(@demand.minimum_cost()) + @for_minimum.total() + @for_later
 
+  // It's the fewest views that will do.
+  claim result <= @demand.views and @can_pay_for(@demand.views - result)
+  claim if result > 0 { not @can_pay_for(@demand.views - result + 1) }
+
   var prepaid = copy @demand.prepaid
   prepaid.add(@for_minimum.from_event, @demand.minimum_cost())
   prepaid.unpaid_of(@demand.views, @demand.minimum_cost(), @for_minimum.from_available + @for_later)
@@ -174,6 +178,15 @@ spec fn Share.from_available(self) -> Int {
 
 spec fn Share.from_event(self, id: Text) -> Int {
   if @demand.event == id { @for_minimum.from_event + @for_upgrade.from_event } else { 0 }
+}
+
+// Whether it has the quota for this many views at its minimum. Reservations pay for some in full,
+// and the available quota has to cover what's owed on the rest.
+spec fn Share.can_pay_for(self, views: Int) -> Bool {
+  (cost, own) = (@demand.minimum_cost(), @for_minimum.from_event)
+  rest = views - @demand.prepaid.views - funds.whole_views(own, cost)
+  @demand.prepaid.owed_with(funds.leftover(own, cost), rest, cost)
+    <= @for_minimum.from_available + @for_later
 }
 
 spec fn Share.near_units(self) -> Int { @for_minimum.total() + @for_upgrade.total() }

@@ -56,6 +56,10 @@ pub fn Prepaid.units(self, cost: Cost) -> Int {
 // Adds what one reservation pays, for views at `cost` each.
 pub fn Prepaid.add(edit self, units: Units, cost: Cost) {
   claim @exact_units(cost) == (old self).exact_units(cost) + units
+  claim @views == old @views + whole_views(units, cost)
+  claim every count: Size {
+    @owed_for(count, cost) == (old self).owed_with(leftover(units, cost), count, cost)
+  }
 
   if units == 0 { return }
   @views += units / cost
@@ -88,4 +92,18 @@ pub spec fn Prepaid.exact_units(self, cost: Cost) -> Int { @views * cost + @part
 // What it takes to pay for `count` more views, starting with those that are nearest to paid.
 spec fn Prepaid.owed_for(self, count: Int, cost: Cost) -> Int {
   count * cost - @parts[..count.clamp(0, @parts.size)].sum()
+}
+
+// The same, if there were also a view that has `part` paid, which may be used or passed over.
+pub spec fn Prepaid.owed_with(self, part: Int, count: Int, cost: Cost) -> Int {
+  if count <= 0 { return 0 }
+  min(@owed_for(count, cost), cost - part + @owed_for(count - 1, cost))
+}
+
+pub spec fn whole_views(units: Units, cost: Cost) -> Int {
+  if cost == 0 { 0 } else { units / cost }
+}
+
+pub spec fn leftover(units: Units, cost: Cost) -> Int {
+  if cost == 0 { 0 } else { units % cost }
 }
