@@ -1,4 +1,5 @@
 // An event, and the quota that's reserved for its stories.
+import ./month { Month }
 import ./values { Name, Units }
 
 pub type Stories = List<Name> where it.size <= 200
@@ -11,9 +12,23 @@ pub fn Event.held(self, now: Moment) -> Units {
   if now < @ends { @reserved - @spent } else { 0 }
 }
 
+// What it holds of one month's quota.
+pub fn Event.held_in(self, period: Month, now: Moment) -> Units {
+  claim result == @holding(period, now)
+
+  if period.start <= @starts < period.end { @held(now) } else { 0 }
+}
+
 // Returns whether the reservation pays for this story's views now.
 pub fn Event.covers(self, story: Str, now: Moment) -> Bool {
   @starts <= now < @ends and @stories.any(listed => listed[..] == story)
 }
 
 pub fn Event.overlaps(self, other: Event) -> Bool { @starts < other.ends and other.starts < @ends }
+
+// The rest of this file defines terms for claims.
+
+pub spec fn Event.holding(self, period: Month, now: Moment) -> Int {
+  if @starts < period.start or @starts >= period.end or @ends <= now { return 0 }
+  @reserved - @spent
+}

@@ -17,27 +17,37 @@ pub fn usage_in(state: State, period: Month) -> Usage {
   state.usage.get(period.start) else Usage {}
 }
 
-// What each of the month's events holds.
-fn held_in(state: State, period: Month, now: Moment) -> Map<Text, Units> {
-  var held = Map<Text, Units>()
-  for row in state.events.all_by(it => it.starts).from(period.start).before(period.end) {
-    held[row.key()] = row.value().held(now)
-  }
-
-  held
-}
-
 pub fn balance_in(state: State, period: Month, now: Moment) -> Balance {
-  Balance {
-    quota: state.monthly_quota,
-    spent: usage_in(state, period).spent,
-    held: held_in(state, period, now).values().sum(),
+  claim result.quota == state.monthly_quota and result.spent == state.spent_in(period)
+  claim result.held == state.held_in(period, now)
+
+  var held: Size = 0
+  for done, id in state.events.all().keys() {
+    invariant held == state.events.entries()[..done].sum(entry => entry.1.holding(period, now))
+
+    held += state.events.read(id, event => event.held_in(period, now))
+      else panic("it was just listed")
   }
+
+  Balance { quota: state.monthly_quota, spent: usage_in(state, period).spent, held }
 }
 
 pub fn funds_at(state: State, now: Moment) -> Funds {
+  claim are_funds_of(state, month.containing(now), now, result)
+
   period = month.containing(now)
-  Funds { available: balance_in(state, period, now).available(), held: held_in(state, period, now) }
+  var held = Map<Text, Units>()
+  for row in state.events.all() {
+    invariant every id: Text {
+      (held.get(id) else 0)
+        == if _rest.rows_left().has(id) { 0 } else { state.held_by(id, period, now) }
+    }
+
+    units = row.read(event => event.held_in(period, now))
+    if units > 0 { held[row.key()] = units }
+  }
+
+  Funds { available: balance_in(state, period, now).available(), held }
 }
 
 // The ids of the story's first `count` events that end after `now`. A story's events never overlap,
@@ -82,6 +92,12 @@ pub fn record(edit state: State, charges: [Charge], now: Moment) {
   }
 
   state.usage.put(period.start, usage)
+}
+
+// What's available is the quota that's neither spent nor held, and each event has its own share.
+pub spec fn are_funds_of(state: State, period: Month, now: Moment, left: Funds) -> Bool {
+  left.available == max(state.monthly_quota - state.promised_in(period, now), 0)
+    and every id: Text { left.held_for(id) == state.held_by(id, period, now) }
 }
 
 // Each event is unchanged, except that it may have spent up to the price of those charges that are

@@ -5,6 +5,8 @@ import time
 pub data Month { start: Moment, end: Moment }
 
 pub fn containing(moment: Moment) -> Month {
+  claim never panics
+
   days = time.date(moment).year_month()
   Month { start: days.first_day().start_of_day(), end: days.last_day().start_of_day() + 24h }
 }

@@ -3,6 +3,7 @@ import server/saved_state { Tx }
 import server/store
 import ./event { Event }
 import ./graphic { Graphic }
+import ./month { Month }
 import ./story { Story }
 import ./traffic { Traffic }
 import ./values { Units }
@@ -89,4 +90,20 @@ fn keeps_wait(earlier: Graphic, later: Graphic?, now: Moment) -> Bool {
   moved = later else return true
   moved.current <= earlier.current
     or (moved.wait_ends is some(new_end) and new_end >= now + 1m * moved.wait_minutes)
+}
+
+// The rest of this file defines terms for claims.
+
+pub spec fn State.spent_in(self, period: Month) -> Int { @usage.row(period.start)?.spent else 0 }
+
+pub spec fn State.held_in(self, period: Month, now: Moment) -> Int {
+  @events.entries().sum(entry => entry.1.holding(period, now))
+}
+
+pub spec fn State.held_by(self, id: Text, period: Month, now: Moment) -> Int {
+  if @events.row(id) is some(event) { event.holding(period, now) } else { 0 }
+}
+
+pub spec fn State.promised_in(self, period: Month, now: Moment) -> Int {
+  @spent_in(period) + @held_in(period, now)
 }
