@@ -32,3 +32,17 @@ pub spec fn Event.holding(self, period: Month, now: Moment) -> Int {
   if @starts < period.start or @starts >= period.end or @ends <= now { return 0 }
   @reserved - @spent
 }
+
+pub spec fn Event.lists(self, story: Str) -> Bool {
+  any listed in @stories { listed[..] == story }
+}
+
+pub spec fn Event.lies_in(self, period: Month) -> Bool {
+  period.start <= @starts and @ends <= period.end
+}
+
+// There's a moment at which both are on, and a story that both list.
+pub spec fn Event.clashes_with(self, other: Event) -> Bool {
+  max(@starts, other.starts) < min(@ends, other.ends)
+    and any story in other.stories { @lists(story) }
+}

@@ -72,11 +72,17 @@ pub data Charge { story: Text, views: Views, cost: Cost }
 // The views have already happened, so they're recorded whether or not there's quota for them.
 pub fn record(edit state: State, charges: [Charge], now: Moment) {
   claim pays_only_for_its_own(old state, state, charges, now)
+  claim every any_month: Month {
+    state.held_in(any_month, now) <= (old state).held_in(any_month, now)
+  }
 
   period = month.containing(now)
   var left = funds_at(state, now), usage = usage_in(state, period)
   for done, charge in charges {
     invariant pays_only_for_its_own(old state, state, charges[..done], now)
+    invariant every any_month: Month {
+      state.held_in(any_month, now) <= (old state).held_in(any_month, now)
+    }
 
     price = charge.views * charge.cost
     usage.spent = Units.of(usage.spent + price)

@@ -12,3 +12,18 @@ pub fn containing(moment: Moment) -> Month {
 }
 
 pub fn Month.name(self) -> Text { "{time.date(@start).year_month()}" }
+
+// Whether it's one of the calendar's months, and not just any two moments.
+pub spec fn Month.is_whole(self) -> Bool {
+  opaque
+  containing(@start) == self
+}
+
+pub proof fn containing_is_whole(moment: Moment) { claim containing(moment).is_whole() }
+
+// Months don't overlap.
+pub proof fn is_only_one_containing(period: Month, moment: Moment) {
+  claim if period.is_whole() and period.start <= moment < period.end {
+    containing(moment) == period
+  }
+}

@@ -76,6 +76,12 @@ pub State is saved_state.Stored {
       events.size() <= 1_000,
       message: "There are already 1,000 events.",
     )
+
+    // These two never run. They're proved of every route and job.
+    if not tx.skips_proof {
+      proved require after.has_no_new_overbooking(before, tx.now)
+      proved require if before.has_orderly_events() { after.has_orderly_events() }
+    }
   }
 }
 
@@ -107,3 +113,26 @@ pub spec fn State.held_by(self, id: Text, period: Month, now: Moment) -> Int {
 pub spec fn State.promised_in(self, period: Month, now: Moment) -> Int {
   @spent_in(period) + @held_in(period, now)
 }
+
+// If a month's reservations have grown since `before`, or its quota has shrunk, then the quota
+// covers them all, on top of what's spent.
+pub spec fn State.has_no_new_overbooking(self, before: State, now: Moment) -> Bool {
+  every period: Month {
+    held = @held_in(period, now)
+    is_tighter = held > before.held_in(period, now) or @monthly_quota < before.monthly_quota
+    if period.is_whole() and held > 0 and is_tighter { @promised_in(period, now) <= @monthly_quota }
+  }
+}
+
+// Each event lies within one month, and no story is in two at once.
+pub spec fn State.has_orderly_events(self) -> Bool {
+  every id: Text {
+    if @events.row(id) is some(event) {
+      event.lies_in(month.containing(event.starts)) and every other_id: Text {
+        if other_id != id and @events.row(other_id) is some(other) { not event.clashes_with(other) }
+      }
+    }
+  }
+}
+
+pub proof fn new_state_has_orderly_events() { claim State {}.has_orderly_events() }

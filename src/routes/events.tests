@@ -61,6 +61,27 @@ test "when two editors want the same quota, only one gets it" {
   })
 }
 
+test "a reservation, a cut in the quota and a report that arrive together promise nothing twice" {
+  with_server(() => {
+    _ = set_quota(1_000)
+    publish("flood")
+    counts = newsroom.report_of([("flood", "full", 50)])
+    statuses = simulate(only: [], () => {
+      tasks.map_index(3, caller => match caller {
+        0 => reserve_tonight("election", [], 600).status()
+        1 => set_quota(599).status()
+        else => newsroom.page_server().post("/views", counts).status()
+      })
+    })
+
+    // Whichever came first, the views are counted and a reservation that was granted is whole.
+    expect statuses == [201, 409, 204] or statuses == [409, 200, 204]
+    expect quota("spent_units") == 500
+    expect (quota("monthly_units"), quota("held_units"))
+      == if statuses[0] == 201 { (1_000, 600) } else { (599, 0) }
+  })
+}
+
 test "the quota can't be cut below any month's reservations" {
   with_server(() => {
     _ = set_quota(1_000)
