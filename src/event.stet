@@ -19,10 +19,7 @@ pub fn Event.held_in(self, period: Month, now: Moment) -> Units {
   if period.start <= @starts < period.end { @held(now) } else { 0 }
 }
 
-// Returns whether the reservation pays for this story's views now.
-pub fn Event.covers(self, story: Str, now: Moment) -> Bool {
-  @starts <= now < @ends and @stories.any(listed => listed[..] == story)
-}
+pub fn Event.is_on(self, now: Moment) -> Bool { @starts <= now < @ends }
 
 pub fn Event.overlaps(self, other: Event) -> Bool { @starts < other.ends and other.starts < @ends }
 

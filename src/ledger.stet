@@ -3,6 +3,7 @@ import error
 import ./event { Event }
 import ./funds { Funds, unpaid_views }
 import ./month { Month }
+import ./schedule
 import ./state { State, Usage }
 import ./values { Cost, Units, Views }
 
@@ -56,30 +57,41 @@ pub fn next_events(state: State, story: Str, now: Moment, count: Int) -> List<Te
   state.events.all_by(it => it.story_and_end).under(story).after((story, now)).limit(count).keys()
 }
 
-// The id of the event whose reservation pays for this story now.
-pub fn event_for(state: State, story: Str, now: Moment) -> Text? {
-  claim if result is some(id) {
-    state.events.row(id) is some(event) and event.covers(story, now)
-  }
-
-  id = try next_events(state, story, now, 1).first()
-  if state.events.read(id, event => event.covers(story, now)) == true { id } else { none }
-}
-
 // Some views of a story's graphic, at `cost` each.
 pub data Charge { story: Text, views: Views, cost: Cost }
 
 // The views have already happened, so they're recorded whether or not there's quota for them.
 pub fn record(edit state: State, charges: [Charge], now: Moment) {
+  // The month spends just what the views cost, and they're refused only if that's past its limit.
+  claim succeeds == (spent_with(old state, charges, now) <= 1_000_000_000_000_000)
+  claim if succeeds {
+    state.spent_in(month.containing(now)) == spent_with(old state, charges, now)
+  }
+
+  claim every start: Moment {
+    start == month.containing(now).start or state.usage.row(start) == (old state).usage.row(start)
+  }
+
   claim pays_only_for_its_own(old state, state, charges, now)
+  claim if succeeds and (old state).has_orderly_events() {
+    pays_all_it_can(old state, state, charges, now)
+  }
+
   claim every any_month: Month {
     state.held_in(any_month, now) <= (old state).held_in(any_month, now)
   }
 
   period = month.containing(now)
+  payers = schedule.payers(state, now)
   var left = funds_at(state, now), usage = usage_in(state, period)
   for done, charge in charges {
     invariant pays_only_for_its_own(old state, state, charges[..done], now)
+    invariant usage.spent == spent_with(old state, charges[..done], now)
+    invariant every id: Text { left.held_for(id) == state.held_by(id, period, now) }
+    invariant if (old state).has_orderly_events() {
+      pays_all_it_can(old state, state, charges[..done], now)
+    }
+
     invariant every any_month: Month {
       state.held_in(any_month, now) <= (old state).held_in(any_month, now)
     }
@@ -88,7 +100,8 @@ pub fn record(edit state: State, charges: [Charge], now: Moment) {
     usage.spent = Units.of(usage.spent + price)
       else fail error.new(422, "a month can't record over 10^15 units", code: "too_many_views")
 
-    payer = event_for(state, charge.story, now)
+    payer = payers.get(charge.story)
+    proof is_sole_payer(old state, payer, charge, now)
     payment = left.pay(payer, price)
     if payer is some(id) {
       _ = state.events.update(id, event => event.spent += payment.from_event)
@@ -119,7 +132,38 @@ spec fn pays_only_for_its_own(before: State, after: State, charges: [Charge], no
   }
 }
 
+// Each event has spent the whole of that price, or else the whole of its reservation.
+spec fn pays_all_it_can(before: State, after: State, charges: [Charge], now: Moment) -> Bool {
+  every id: Text {
+    if before.events.row(id) is some(was) {
+      after.events.row(id) is some(event)
+        and event.spent
+          == min(was.spent + charges.sum(charge => own_price(was, charge, now)), was.reserved)
+    }
+  }
+}
+
+spec fn spent_with(before: State, charges: [Charge], now: Moment) -> Int {
+  before.spent_in(month.containing(now)) + charges.sum(charge => charge.views * charge.cost)
+}
+
+// An event that's on is one of this month's, and no other event pays for its stories.
+proof fn is_sole_payer(state: State, payer: Text?, charge: Charge, now: Moment) {
+  require schedule.is_payer(state, payer, charge.story, now)
+  claim every id: Text {
+    if state.has_orderly_events() and state.events.row(id) is some(event) {
+      own_price(event, charge, now) == (if payer == id { charge.views * charge.cost } else { 0 })
+        and if payer == id { event.lies_in(month.containing(now)) and now < event.ends }
+    }
+  }
+
+  if payer is some(id) and state.events.row(id) is some(event) {
+    month.containing_is_whole(event.starts)
+    month.is_only_one_containing(month.containing(event.starts), now)
+  }
+}
+
 spec fn own_price(event: Event, charge: Charge, now: Moment) -> Int {
-  is_own = any story in event.stories { story[..] == charge.story[..] }
+  is_own = event.lists(charge.story)
   if is_own and event.starts <= now < event.ends { charge.views * charge.cost } else { 0 }
 }

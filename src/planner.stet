@@ -2,6 +2,7 @@
 import ./allocation { Demand, Share }
 import ./ledger
 import ./month
+import ./schedule
 import ./state { State }
 import ./story { Rank, Story }
 import ./traffic { Forecast, Traffic }
@@ -27,6 +28,7 @@ fn ranked_demands(state: State, now: Moment, start: Moment) -> List<Demand> {
   claim every demand in result { is_for_whole_month(state, demand, now, start) }
 
   month_end = month.containing(start).end
+  payers = schedule.payers(state, start)
   var ranked = List<Ranked>()
   for row in state.graphics.all() {
     invariant every entry in ranked { is_true_of(state, entry.demand, start) }
@@ -43,7 +45,7 @@ fn ranked_demands(state: State, now: Moment, start: Moment) -> List<Demand> {
       minimum: graphic.minimum,
       views: forecast.views_until(month_end),
       near_views: forecast.views_until(until),
-      event: ledger.event_for(state, graphic.story, start),
+      event: payers.get(graphic.story),
     }
 
     ranked.push(Ranked { rank: story.rank(start), story: graphic.story, forecast, demand })
@@ -83,16 +85,14 @@ pub fn replan(edit state: State, now: Moment) {
   }
 }
 
-// The demand has its graphic's own limits, and names only an event that covers the graphic's story.
+// The demand has its graphic's own limits, and names the event that covers its story, if one does.
 spec fn is_true_of(state: State, demand: Demand, now: Moment) -> Bool {
   graphic = state.graphics.row(demand.graphic) else return false
   if graphic.wait_ends is some(ends) and now < ends and demand.best < graphic.current {
     return false
   }
 
-  if demand.minimum != graphic.minimum { return false }
-  id = demand.event else return true
-  state.events.row(id) is some(event) and event.covers(graphic.story, now)
+  demand.minimum == graphic.minimum and schedule.is_payer(state, demand.event, graphic.story, now)
 }
 
 // The demand has all of its graphic's forecast views, to the month's end. No event has a say in

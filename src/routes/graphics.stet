@@ -8,6 +8,7 @@ import /src/funds { Funds }
 import /src/graphic { Graphic, Version, Versions, WaitMinutes }
 import /src/ledger
 import /src/planner
+import /src/schedule
 import /src/state { State, database }
 import /src/values { Name }
 
@@ -32,9 +33,15 @@ data GraphicReply {
 
 GraphicReply is Json { writes_null = true }
 
-fn reply_for(state: State, left: Funds, id: Str, graphic: Graphic, now: Moment) -> GraphicReply {
+fn reply_for(
+  left: Funds,
+  payers: Map<Text, Text>,
+  id: Str,
+  graphic: Graphic,
+  now: Moment,
+) -> GraphicReply {
   served = graphic.served()
-  reach = left.reach(ledger.event_for(state, graphic.story, now))
+  reach = left.reach(payers.get(graphic.story))
   GraphicReply {
     id,
     story: graphic.story,
@@ -48,7 +55,8 @@ fn reply_for(state: State, left: Funds, id: Str, graphic: Graphic, now: Moment) 
 }
 
 fn find(state: State, id: Str, now: Moment) -> GraphicReply {
-  reply_for(state, ledger.funds_at(state, now), id, error.found(state.graphics.get(id)), now)
+  graphic = error.found(state.graphics.get(id))
+  reply_for(ledger.funds_at(state, now), schedule.payers(state, now), id, graphic, now)
 }
 
 type PageSize = Int where 1 <= it <= 1_000
@@ -60,9 +68,9 @@ GraphicsReply is Json { writes_null = true }
 fn list(_: SignedIn<Text>, request: Request, wanted: Wanted) -> GraphicsReply {
   now = Clock.now()
   database.read(request, state => {
-    left = ledger.funds_at(state, now)
+    (left, payers) = (ledger.funds_at(state, now), schedule.payers(state, now))
     page = state.graphics.all().page(wanted.from, wanted.limit, (id, graphic) => {
-      some(reply_for(state, left, id, graphic, now))
+      some(reply_for(left, payers, id, graphic, now))
     })
 
     GraphicsReply { graphics: page.items, next: page.next }
