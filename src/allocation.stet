@@ -253,3 +253,10 @@ spec fn comes_first(shares: [Share], at: Size, left: Funds) -> Bool {
   event = shares[at].demand.event
   shares[at].is_best_with(left.reach(event) + shares[at + 1..].sum(it => it.taken_from(event)))
 }
+
+// They differ at most in what's prepaid.
+pub spec fn Demand.is_same_need(self, other: Demand) -> Bool {
+  (@graphic, @best, @minimum, @event) == (other.graphic, other.best, other.minimum, other.event)
+    and (@views, @near_views) == (other.views, other.near_views)
+    and @costs == other.costs
+}

@@ -51,12 +51,6 @@ pub fn funds_at(state: State, now: Moment) -> Funds {
   Funds { available: balance_in(state, period, now).available(), held }
 }
 
-// The ids of the story's first `count` events that end after `now`. A story's events never overlap,
-// so these are also the first to start.
-pub fn next_events(state: State, story: Str, now: Moment, count: Int) -> List<Text> {
-  state.events.all_by(it => it.story_and_end).under(story).after((story, now)).limit(count).keys()
-}
-
 // Some views of a story's graphic, at `cost` each.
 pub data Charge { story: Text, views: Views, cost: Cost }
 

@@ -7,39 +7,49 @@ import ./state { State }
 import ./story { Rank, Story }
 import ./traffic { Forecast, Traffic }
 import ./upcoming { Upcoming }
+import ./values { ExpectedViews }
 
 // Each graphic's share of the rest of the month, the most important first.
 pub fn plan(state: State, now: Moment) -> List<Share> { plan_from(state, now, now) }
 
 // The plan that would be made at `start`, going by the traffic that's known `now`.
 pub fn plan_from(state: State, now: Moment, start: Moment) -> List<Share> {
+  claim is_permutation(result.map(share => share.demand.graphic), graphic_ids(state))
   claim every share in result { is_true_of(state, share.demand, start) }
   claim every share in result { is_for_whole_month(state, share.demand, now, start) }
 
-  demands = ranked_demands(state, now, start)
-  var left = ledger.funds_at(state, start)
-  allocation.allocate(demands, edit left)
+  ranked = in_rank_order(state, now, start)
+  var upcoming = Upcoming(state, start), left = ledger.funds_at(state, start)
+  demands = with_prepayments(ranked, edit upcoming)
+  shares = allocation.allocate(demands, edit left)
+  prove shares.map(share => share.demand.graphic) == ranked.map(entry => entry.demand.graphic)
+  shares
 }
 
 data Ranked { rank: Rank, story: Text, forecast: Forecast, demand: Demand }
 
-fn ranked_demands(state: State, now: Moment, start: Moment) -> List<Demand> {
-  claim every demand in result { is_true_of(state, demand, start) }
-  claim every demand in result { is_for_whole_month(state, demand, now, start) }
+fn in_rank_order(state: State, now: Moment, start: Moment) -> List<Ranked> {
+  claim is_permutation(result.map(entry => entry.demand.graphic), graphic_ids(state))
+  claim every entry in result { is_true_of(state, entry.demand, start) }
+  claim every entry in result { is_for_whole_month(state, entry.demand, now, start) }
 
   month_end = month.containing(start).end
   payers = schedule.payers(state, start)
+  boundaries = schedule.next_boundaries(state, start)
   var ranked = List<Ranked>()
-  for row in state.graphics.all() {
+  for done, id in state.graphics.all().keys() {
+    invariant ranked.map(entry => entry.demand.graphic) == graphic_ids(state)[..done]
     invariant every entry in ranked { is_true_of(state, entry.demand, start) }
     invariant every entry in ranked { is_for_whole_month(state, entry.demand, now, start) }
 
-    graphic = row.value()
+    graphic = state.graphics.get(id) else panic("it was just listed")
     story = state.stories.get(graphic.story) else panic("a graphic's story exists")
-    until = min(month_end, next_event_boundary(state, graphic.story, start) else month_end)
-    forecast = forecast_for(state, row.key(), story, now, start)
+    forecast = forecast_for(state, id, story, now, start)
+
+    // Other funds pay from the next boundary on, so a better version has to fit only until then.
+    until = min(month_end, boundaries.get(graphic.story) else month_end)
     demand = Demand {
-      graphic: row.key(),
+      graphic: id,
       costs: graphic.versions.map(version => version.cost),
       best: graphic.best_allowed(start),
       minimum: graphic.minimum,
@@ -51,10 +61,18 @@ fn ranked_demands(state: State, now: Moment, start: Moment) -> List<Demand> {
     ranked.push(Ranked { rank: story.rank(start), story: graphic.story, forecast, demand })
   }
 
+  spec by_id = ranked
   ranked.sort_by(entry => entry.rank)  // Ties stay in order of id.
+  proof permutation_map(ranked, by_id, entry => entry.demand.graphic)
+  ranked
+}
 
-  // An event's most important graphics get the first use of its reservation.
-  var upcoming = Upcoming(state, start), demands = List<Demand>()
+// An event's most important graphics get the first use of its reservation.
+fn with_prepayments(ranked: [Ranked], edit upcoming: Upcoming) -> List<Demand> {
+  claim result.size == ranked.size
+    and every at, demand in result { demand.is_same_need(ranked[at].demand) }
+
+  var demands = List<Demand>()
   for entry in ranked {
     prepaid = upcoming.prepay(entry.story, entry.forecast, entry.demand.minimum_cost())
     demands.push(Demand { ..entry.demand, prepaid })
@@ -68,13 +86,6 @@ fn forecast_for(state: State, id: Str, story: Story, now: Moment, start: Moment)
     else Traffic().forecast(story, now, start)
 }
 
-// When one of a story's events next starts or ends. Other funds pay from then on, so a better
-// version has to fit only until then.
-fn next_event_boundary(state: State, story: Str, now: Moment) -> Moment? {
-  id = try ledger.next_events(state, story, now, 1).first()
-  state.events.read(id, event => if now < event.starts { event.starts } else { event.ends })
-}
-
 // Every change that could alter the plan ends with this.
 pub fn replan(edit state: State, now: Moment) {
   for share in plan(state, now) {
@@ -85,24 +96,40 @@ pub fn replan(edit state: State, now: Moment) {
   }
 }
 
-// The demand has its graphic's own limits, and names the event that covers its story, if one does.
+// The rest of this file defines the terms that the claims use.
+
+spec fn graphic_ids(state: State) -> [Text] { state.graphics.entries().map(entry => entry.0) }
+
+// The demand has its graphic's own costs and minimum, is held back only by a waiting period, and
+// names the event that covers its story, if one does.
 spec fn is_true_of(state: State, demand: Demand, now: Moment) -> Bool {
   graphic = state.graphics.row(demand.graphic) else return false
-  if graphic.wait_ends is some(ends) and now < ends and demand.best < graphic.current {
-    return false
-  }
-
-  demand.minimum == graphic.minimum and schedule.is_payer(state, demand.event, graphic.story, now)
+  is_waiting = graphic.wait_ends is some(ends) and now < ends
+  demand.costs.size == graphic.versions.size
+    and (every at, version in graphic.versions { demand.costs[at] == version.cost })
+    and demand.best == (if is_waiting { graphic.current } else { 0 })
+    and demand.minimum == graphic.minimum
+    and schedule.is_payer(state, demand.event, graphic.story, now)
 }
 
-// The demand has all of its graphic's forecast views, to the month's end. No event has a say in
-// that.
+// The demand has all of its graphic's forecast views, to the month's end, whatever events there
+// are. Its near views are those before its story's next event starts or ends.
 spec fn is_for_whole_month(state: State, demand: Demand, now: Moment, start: Moment) -> Bool {
-  if month_views(state, demand.graphic, now, start) returns expected { demand.views == expected }
+  if month_and_near_views(state, demand.graphic, now, start) returns expected {
+    expected == some((demand.views, demand.near_views))
+  }
 }
 
 // Only claims use this. It isn't a spec function, because those can't call code that may panic.
-fn month_views(state: State, id: Str, now: Moment, start: Moment) -> Int? {
-  story = try state.stories.get((try state.graphics.get(id)).story)
-  forecast_for(state, id, story, now, start).views_until(month.containing(start).end)
+fn month_and_near_views(
+  state: State,
+  id: Str,
+  now: Moment,
+  start: Moment,
+) -> (ExpectedViews, ExpectedViews)? {
+  story = (try state.graphics.get(id)).story
+  forecast = forecast_for(state, id, try state.stories.get(story), now, start)
+  month_end = month.containing(start).end
+  next = schedule.next_boundaries(state, start).get(story) else month_end
+  (forecast.views_until(month_end), forecast.views_until(min(next, month_end)))
 }
