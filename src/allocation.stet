@@ -69,15 +69,7 @@ pub fn allocate(demands: [Demand], edit left: Funds) -> List<Share> {
   claim result.size == demands.size
     and every at in 0..demands.size { result[at].demand == demands[at] }
 
-  // The plan fits, and each reservation goes only to its own event's graphics.
-  claim adds_up(result, [], old left, left)
-  claim every share in result { share.is_sound(left) }
-
-  // No better version gets quota that an unpaid minimum could have used.
-  claim every share in result { puts_minimum_first(share, result) }
-
-  // No graphic is held down without need, or for the sake of a less important one.
-  claim every at in 0..result.size { comes_first(result, at, left) }
+  claim is_fair(result, old left, left)
 
   minimums = pay_minimums(demands, edit left)
   upgrade_in_order(minimums, edit left)
@@ -172,11 +164,24 @@ fn Share.upgraded(self, edit left: Funds) -> Share {
 
 // The rest of this file defines the terms that the claims use.
 
-spec fn Share.from_available(self) -> Int {
+// `shares` are a fair division of the funds that there were `before`, and `left` is the rest.
+pub spec fn is_fair(shares: [Share], before: Funds, left: Funds) -> Bool {
+  // The plan fits, and each reservation goes only to its own event's graphics.
+  fits = adds_up(shares, [], before, left) and every share in shares { share.is_sound(left) }
+
+  // No better version gets quota that an unpaid minimum could have used.
+  has_minimums_first = every share in shares { puts_minimum_first(share, shares) }
+
+  // No graphic is held down without need, or for the sake of a less important one.
+  is_in_turn = every at in 0..shares.size { comes_first(shares, at, left) }
+  fits and has_minimums_first and is_in_turn
+}
+
+pub spec fn Share.from_available(self) -> Int {
   @for_minimum.from_available + @for_later + @for_upgrade.from_available
 }
 
-spec fn Share.from_event(self, id: Text) -> Int {
+pub spec fn Share.from_event(self, id: Text) -> Int {
   if @demand.event == id { @for_minimum.from_event + @for_upgrade.from_event } else { 0 }
 }
 

@@ -56,6 +56,7 @@ pub fn Graphic.best_allowed(self, now: Moment) -> Size {
 // Each step down starts a waiting period, which never replaces a longer one.
 pub fn Graphic.move_to(edit self, position: Size, now: Moment) {
   require @best_allowed(now) <= position <= @minimum
+  proved require @best_allowed(now) <= position <= @minimum  // So no plan can fail that test.
   claim @current == position and @minimum == old @minimum
 
   if position > @current {

@@ -1,5 +1,7 @@
 // Works out a plan from the stored data, and puts it into effect.
 import ./allocation { Demand, Share }
+import ./funds { Funds }
+import ./graphic { Graphic }
 import ./ledger
 import ./month
 import ./schedule
@@ -17,6 +19,13 @@ pub fn plan_from(state: State, now: Moment, start: Moment) -> List<Share> {
   claim is_permutation(result.map(share => share.demand.graphic), graphic_ids(state))
   claim every share in result { is_true_of(state, share.demand, start) }
   claim every share in result { is_for_whole_month(state, share.demand, now, start) }
+
+  // It shares out the quota that's really left.
+  claim any left: Funds {
+    allocation.is_fair(result, ledger.funds_at(state, start), left)
+  }
+
+  claim fits_quota(state, result, start)
 
   ranked = in_rank_order(state, now, start)
   var upcoming = Upcoming(state, start), left = ledger.funds_at(state, start)
@@ -88,7 +97,26 @@ fn forecast_for(state: State, id: Str, story: Story, now: Moment, start: Moment)
 
 // Every change that could alter the plan ends with this.
 pub fn replan(edit state: State, now: Moment) {
-  for share in plan(state, now) {
+  claim every share in plan(old state, now) { is_served(state, share) }
+  claim every id: Text {
+    is_only_moved((old state).graphics.row(id), state.graphics.row(id), now)
+  }
+
+  claim identical(state, State { ..old state, graphics: state.graphics })
+
+  shares = plan(state, now)
+  proof has_no_repeats(state, shares)
+  for done, share in shares {
+    invariant every at in 0..done { is_served(state, shares[at]) }
+    invariant every at in done..shares.size {
+      later = shares[at].demand.graphic
+      identical(state.graphics.row(later), (old state).graphics.row(later))
+    }
+
+    invariant every id: Text {
+      is_only_moved((old state).graphics.row(id), state.graphics.row(id), now)
+    }
+
     id = share.demand.graphic
     if state.graphics.read(id, graphic => graphic.current) != share.version {
       _ = state.graphics.update(id, graphic => graphic.move_to(share.version, now))
@@ -99,6 +127,43 @@ pub fn replan(edit state: State, now: Moment) {
 // The rest of this file defines the terms that the claims use.
 
 spec fn graphic_ids(state: State) -> [Text] { state.graphics.entries().map(entry => entry.0) }
+
+proof fn has_no_repeats(state: State, shares: [Share]) {
+  require is_permutation(shares.map(share => share.demand.graphic), graphic_ids(state))
+  claim every later in 0..shares.size {
+    every at in 0..later { shares[at].demand.graphic != shares[later].demand.graphic }
+  }
+}
+
+spec fn is_served(state: State, share: Share) -> Bool {
+  state.graphics.row(share.demand.graphic) is some(graphic) and graphic.current == share.version
+}
+
+// Only the graphic's version may have changed, and with a step down, its wait. It hasn't stepped up
+// while it was waiting.
+spec fn is_only_moved(before: Graphic?, after: Graphic?, now: Moment) -> Bool {
+  was = before else return after is none
+  graphic = after else return false
+  if (graphic.story, graphic.minimum, graphic.wait_minutes)
+      != (was.story, was.minimum, was.wait_minutes) {
+    return false
+  }
+
+  if graphic.versions != was.versions or graphic.current < was.best_allowed(now) { return false }
+  if graphic.current <= was.current { return graphic.wait_ends == was.wait_ends }
+  ends = now + 1m * was.wait_minutes
+  graphic.wait_ends == max(ends, was.wait_ends else ends)
+}
+
+// The shares take no more than what's neither spent nor held, and no more than each event holds.
+spec fn fits_quota(state: State, shares: [Share], now: Moment) -> Bool {
+  period = month.containing(now)
+  shares.sum(it => it.from_available())
+      <= max(state.monthly_quota - state.promised_in(period, now), 0)
+    and every id: Text {
+      shares.sum(it => it.from_event(id)) <= state.held_by(id, period, now)
+    }
+}
 
 // The demand has its graphic's own costs and minimum, is held back only by a waiting period, and
 // names the event that covers its story, if one does.
