@@ -230,12 +230,12 @@ spec fn adds_up(shares: [Share], earlier: [Share], before: Funds, left: Funds) -
 }
 
 // No better version that it's allowed could be had for `spare` more units.
-spec fn Share.is_best_with(self, spare: Int) -> Bool {
+pub spec fn Share.is_best_with(self, spare: Int) -> Bool {
   every version in @demand.best..@version { @demand.price_of(version) > @near_units() + spare }
 }
 
 // What this share's upgrade took that a graphic of `event` could have used.
-spec fn Share.taken_from(self, event: Text?) -> Int {
+pub spec fn Share.taken_from(self, event: Text?) -> Int {
   @for_upgrade.from_available + if @demand.event == event { @for_upgrade.from_event } else { 0 }
 }
 
@@ -253,7 +253,7 @@ spec fn puts_minimum_first(share: Share, shares: [Share]) -> Bool {
 }
 
 // A better version wouldn't fit, even if no later graphic were above its minimum.
-spec fn comes_first(shares: [Share], at: Size, left: Funds) -> Bool {
+pub spec fn comes_first(shares: [Share], at: Size, left: Funds) -> Bool {
   if at >= shares.size { return false }
   event = shares[at].demand.event
   shares[at].is_best_with(left.reach(event) + shares[at + 1..].sum(it => it.taken_from(event)))

@@ -27,11 +27,24 @@ pub fn plan_from(state: State, now: Moment, start: Moment) -> List<Share> {
 
   claim fits_quota(state, result, start)
 
+  claim every later, share in result {
+    every earlier in 0..later {
+      goes_before(state, result[earlier].demand.graphic, share.demand.graphic, start)
+    }
+  }
+
+  // Breaking news is never held down to give an ordinary story a better version.
+  claim every share in result { spares_breaking_news(state, share, result, start) }
+
   ranked = in_rank_order(state, now, start)
   var upcoming = Upcoming(state, start), left = ledger.funds_at(state, start)
   demands = with_prepayments(ranked, edit upcoming)
   shares = allocation.allocate(demands, edit left)
   prove shares.map(share => share.demand.graphic) == ranked.map(entry => entry.demand.graphic)
+  prove every at in 0..shares.size { spares_breaking_news(state, shares[at], shares, start) } by {
+    breaking_news_comes_first(state, shares, at, left, start)
+  }
+
   shares
 }
 
@@ -41,6 +54,11 @@ fn in_rank_order(state: State, now: Moment, start: Moment) -> List<Ranked> {
   claim is_permutation(result.map(entry => entry.demand.graphic), graphic_ids(state))
   claim every entry in result { is_true_of(state, entry.demand, start) }
   claim every entry in result { is_for_whole_month(state, entry.demand, now, start) }
+  claim every later, entry in result {
+    every earlier in 0..later {
+      goes_before(state, result[earlier].demand.graphic, entry.demand.graphic, start)
+    }
+  }
 
   month_end = month.containing(start).end
   payers = schedule.payers(state, start)
@@ -50,6 +68,9 @@ fn in_rank_order(state: State, now: Moment, start: Moment) -> List<Ranked> {
     invariant ranked.map(entry => entry.demand.graphic) == graphic_ids(state)[..done]
     invariant every entry in ranked { is_true_of(state, entry.demand, start) }
     invariant every entry in ranked { is_for_whole_month(state, entry.demand, now, start) }
+    invariant every entry in ranked {
+      story_of(state, entry.demand.graphic)?.rank(start) == entry.rank
+    }
 
     graphic = state.graphics.get(id) else panic("it was just listed")
     story = state.stories.get(graphic.story) else panic("a graphic's story exists")
@@ -73,6 +94,18 @@ fn in_rank_order(state: State, now: Moment, start: Moment) -> List<Ranked> {
   spec by_id = ranked
   ranked.sort_by(entry => entry.rank)  // Ties stay in order of id.
   proof permutation_map(ranked, by_id, entry => entry.demand.graphic)
+  prove every later in 0..ranked.size {
+    every earlier in 0..later {
+      goes_before(state, ranked[earlier].demand.graphic, ranked[later].demand.graphic, start)
+    }
+  } by {
+    if story_of(state, ranked[earlier].demand.graphic) is some(one)
+        and story_of(state, ranked[later].demand.graphic) is some(other) {
+      story.rank_is_in_order(one, other, start)
+      story.rank_is_in_order(other, one, start)
+    }
+  }
+
   ranked
 }
 
@@ -153,6 +186,63 @@ spec fn is_only_moved(before: Graphic?, after: Graphic?, now: Moment) -> Bool {
   if graphic.current <= was.current { return graphic.wait_ends == was.wait_ends }
   ends = now + 1m * was.wait_minutes
   graphic.wait_ends == max(ends, was.wait_ends else ends)
+}
+
+spec fn story_of(state: State, id: Text) -> Story? {
+  state.stories.row((try state.graphics.row(id)).story)
+}
+
+// The first graphic's story outranks the other's, or they rank equally and its id is lower.
+spec fn goes_before(state: State, id: Text, other_id: Text, now: Moment) -> Bool {
+  one = story_of(state, id) else return false
+  other = story_of(state, other_id) else return false
+  one.outranks(other, now) or (not other.outranks(one, now) and id < other_id)
+}
+
+spec fn is_breaking(state: State, share: Share, now: Moment) -> Bool {
+  story_of(state, share.demand.graphic) is some(its) and its.breaks_at(now)
+}
+
+// If it's breaking news, then it couldn't have a better version even with all that ordinary stories
+// got above their minimums, apart from other events' reservations.
+spec fn spares_breaking_news(state: State, share: Share, shares: [Share], now: Moment) -> Bool {
+  if is_breaking(state, share, now) {
+    share.is_best_with(shares.sum(it => if is_breaking(state, it, now) {
+      0
+    } else {
+      it.taken_from(share.demand.event)
+    }))
+  }
+}
+
+proof fn breaking_news_comes_first(
+  state: State,
+  shares: [Share],
+  at: Size,
+  left: Funds,
+  now: Moment,
+) {
+  require at < shares.size and allocation.comes_first(shares, at, left)
+  require every earlier in 0..at {
+    goes_before(state, shares[earlier].demand.graphic, shares[at].demand.graphic, now)
+  }
+
+  claim spares_breaking_news(state, shares[at], shares, now)
+
+  event = shares[at].demand.event
+  if is_breaking(state, shares[at], now) {
+    prove shares[..at + 1].sum(it => if is_breaking(state, it, now) {
+      0
+    } else {
+      it.taken_from(event)
+    }) == 0
+
+    prove shares[at + 1..].sum(it => if is_breaking(state, it, now) {
+      0
+    } else {
+      it.taken_from(event)
+    }) <= shares[at + 1..].sum(it => it.taken_from(event))
+  }
 }
 
 // The shares take no more than what's neither spent nor held, and no more than each event holds.

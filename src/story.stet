@@ -19,6 +19,28 @@ pub type Rank = (Bool, i128)
 // and otherwise priority is weighed against age. Floats would round some ties apart, so this scales
 // by 2,520, which every priority divides.
 pub fn Story.rank(self, now: Moment) -> Rank {
-  staleness = 24h + max(now - @published_at, 0s)
-  (not @is_breaking(now), i128(staleness.micros()) * (2_520 / @priority))
+  claim never panics
+
+  staleness = 24h.micros() + max(now.micros() - @published_at.micros(), 0)
+  (not @is_breaking(now), i128(staleness) * (2_520 / @priority))
+}
+
+// For claims: whether this story should get its pick before the other, in README.md's words. Each
+// priority is divided by one plus an age in days, which is multiplied out here.
+pub spec fn Story.outranks(self, other: Story, now: Moment) -> Bool {
+  if @breaks_at(now) != other.breaks_at(now) { return @breaks_at(now) }
+  @priority * other.day_plus_age(now) > other.priority * @day_plus_age(now)
+}
+
+pub spec fn Story.breaks_at(self, now: Moment) -> Bool { (@breaking_until else now) > now }
+
+spec fn Story.day_plus_age(self, now: Moment) -> Int {
+  86_400_000_000 + max(now.micros() - @published_at.micros(), 0)
+}
+
+pub proof fn rank_is_in_order(story: Story, other: Story, now: Moment) {
+  claim (story.rank(now) < other.rank(now)) == story.outranks(other, now) by {
+    cases story.priority
+    cases other.priority
+  }
 }
