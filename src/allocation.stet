@@ -265,3 +265,5 @@ pub spec fn Demand.is_same_need(self, other: Demand) -> Bool {
     and (@views, @near_views) == (other.views, other.near_views)
     and @costs == other.costs
 }
+
+pub spec fn Demand.prepaid_units(self) -> Int { @prepaid.exact_units(@minimum_cost()) }

@@ -26,6 +26,7 @@ pub fn plan_from(state: State, now: Moment, start: Moment) -> List<Share> {
   }
 
   claim fits_quota(state, result, start)
+  claim fits_events_to_come(state, result, start)
 
   claim every later, share in result {
     every earlier in 0..later {
@@ -37,8 +38,8 @@ pub fn plan_from(state: State, now: Moment, start: Moment) -> List<Share> {
   claim every share in result { spares_breaking_news(state, share, result, start) }
 
   ranked = in_rank_order(state, now, start)
-  var upcoming = Upcoming(state, start), left = ledger.funds_at(state, start)
-  demands = with_prepayments(ranked, edit upcoming)
+  var to_come = Upcoming(state, start), left = ledger.funds_at(state, start)
+  demands = with_prepayments(ranked, edit to_come)
   shares = allocation.allocate(demands, edit left)
   prove shares.map(share => share.demand.graphic) == ranked.map(entry => entry.demand.graphic)
   prove every at in 0..shares.size { spares_breaking_news(state, shares[at], shares, start) } by {
@@ -50,15 +51,11 @@ pub fn plan_from(state: State, now: Moment, start: Moment) -> List<Share> {
 
 data Ranked { rank: Rank, story: Text, forecast: Forecast, demand: Demand }
 
-fn in_rank_order(state: State, now: Moment, start: Moment) -> List<Ranked> {
-  claim is_permutation(result.map(entry => entry.demand.graphic), graphic_ids(state))
+fn in_id_order(state: State, now: Moment, start: Moment) -> List<Ranked> {
+  claim result.map(entry => entry.demand.graphic) == graphic_ids(state)
+  claim every entry in result { entry.has_its_story(state, start) }
   claim every entry in result { is_true_of(state, entry.demand, start) }
   claim every entry in result { is_for_whole_month(state, entry.demand, now, start) }
-  claim every later, entry in result {
-    every earlier in 0..later {
-      goes_before(state, result[earlier].demand.graphic, entry.demand.graphic, start)
-    }
-  }
 
   month_end = month.containing(start).end
   payers = schedule.payers(state, start)
@@ -66,11 +63,9 @@ fn in_rank_order(state: State, now: Moment, start: Moment) -> List<Ranked> {
   var ranked = List<Ranked>()
   for done, id in state.graphics.all().keys() {
     invariant ranked.map(entry => entry.demand.graphic) == graphic_ids(state)[..done]
+    invariant every entry in ranked { entry.has_its_story(state, start) }
     invariant every entry in ranked { is_true_of(state, entry.demand, start) }
     invariant every entry in ranked { is_for_whole_month(state, entry.demand, now, start) }
-    invariant every entry in ranked {
-      story_of(state, entry.demand.graphic)?.rank(start) == entry.rank
-    }
 
     graphic = state.graphics.get(id) else panic("it was just listed")
     story = state.stories.get(graphic.story) else panic("a graphic's story exists")
@@ -91,32 +86,51 @@ fn in_rank_order(state: State, now: Moment, start: Moment) -> List<Ranked> {
     ranked.push(Ranked { rank: story.rank(start), story: graphic.story, forecast, demand })
   }
 
-  spec by_id = ranked
-  ranked.sort_by(entry => entry.rank)  // Ties stay in order of id.
-  proof permutation_map(ranked, by_id, entry => entry.demand.graphic)
-  prove every later in 0..ranked.size {
+  ranked
+}
+
+fn in_rank_order(state: State, now: Moment, start: Moment) -> List<Ranked> {
+  claim is_permutation(result.map(entry => entry.demand.graphic), graphic_ids(state))
+  claim every entry in result { entry.has_its_story(state, start) }
+  claim every entry in result { is_true_of(state, entry.demand, start) }
+  claim every entry in result { is_for_whole_month(state, entry.demand, now, start) }
+  claim every later in 0..result.size {
     every earlier in 0..later {
-      goes_before(state, ranked[earlier].demand.graphic, ranked[later].demand.graphic, start)
+      goes_before(state, result[earlier].demand.graphic, result[later].demand.graphic, start)
     }
   } by {
-    if story_of(state, ranked[earlier].demand.graphic) is some(one)
-        and story_of(state, ranked[later].demand.graphic) is some(other) {
-      story.rank_is_in_order(one, other, start)
-      story.rank_is_in_order(other, one, start)
-    }
+    sorts_by_the_rule(state, result[earlier], result[later], start)
   }
 
+  var ranked = in_id_order(state, now, start)
+  spec by_id = ranked
+  prove every later in 0..by_id.size {
+    every earlier in 0..later { by_id[earlier].demand.graphic < by_id[later].demand.graphic }
+  }
+
+  ranked.sort_by(entry => entry.rank)  // Ties stay in order of id.
+  proof permutation_map(ranked, by_id, entry => entry.demand.graphic)
   ranked
 }
 
 // An event's most important graphics get the first use of its reservation.
-fn with_prepayments(ranked: [Ranked], edit upcoming: Upcoming) -> List<Demand> {
+fn with_prepayments(ranked: [Ranked], edit to_come: Upcoming) -> List<Demand> {
   claim result.size == ranked.size
     and every at, demand in result { demand.is_same_need(ranked[at].demand) }
+  claim result.sum(demand => demand.prepaid_units()) <= (old to_come).total()
+  claim every at, demand in result {
+    demand.prepaid_units() == 0 or (old to_come).has_event_for(ranked[at].story)
+  }
 
   var demands = List<Demand>()
   for entry in ranked {
-    prepaid = upcoming.prepay(entry.story, entry.forecast, entry.demand.minimum_cost())
+    invariant demands.sum(demand => demand.prepaid_units())
+      == (old to_come).total() - to_come.total()
+    invariant every story: Text {
+      to_come.has_event_for(story) == (old to_come).has_event_for(story)
+    }
+
+    prepaid = to_come.prepay(entry.story, entry.forecast, entry.demand.minimum_cost())
     demands.push(Demand { ..entry.demand, prepaid })
   }
 
@@ -157,16 +171,9 @@ pub fn replan(edit state: State, now: Moment) {
   }
 }
 
-// The rest of this file defines the terms that the claims use.
+// The rest of this file defines the terms that the claims use, and then their lemmas.
 
 spec fn graphic_ids(state: State) -> [Text] { state.graphics.entries().map(entry => entry.0) }
-
-proof fn has_no_repeats(state: State, shares: [Share]) {
-  require is_permutation(shares.map(share => share.demand.graphic), graphic_ids(state))
-  claim every later in 0..shares.size {
-    every at in 0..later { shares[at].demand.graphic != shares[later].demand.graphic }
-  }
-}
 
 spec fn is_served(state: State, share: Share) -> Bool {
   state.graphics.row(share.demand.graphic) is some(graphic) and graphic.current == share.version
@@ -199,6 +206,11 @@ spec fn goes_before(state: State, id: Text, other_id: Text, now: Moment) -> Bool
   one.outranks(other, now) or (not other.outranks(one, now) and id < other_id)
 }
 
+spec fn Ranked.has_its_story(self, state: State, now: Moment) -> Bool {
+  state.graphics.row(@demand.graphic)?.story == @story
+    and state.stories.row(@story)?.rank(now) == @rank
+}
+
 spec fn is_breaking(state: State, share: Share, now: Moment) -> Bool {
   story_of(state, share.demand.graphic) is some(its) and its.breaks_at(now)
 }
@@ -215,36 +227,6 @@ spec fn spares_breaking_news(state: State, share: Share, shares: [Share], now: M
   }
 }
 
-proof fn breaking_news_comes_first(
-  state: State,
-  shares: [Share],
-  at: Size,
-  left: Funds,
-  now: Moment,
-) {
-  require at < shares.size and allocation.comes_first(shares, at, left)
-  require every earlier in 0..at {
-    goes_before(state, shares[earlier].demand.graphic, shares[at].demand.graphic, now)
-  }
-
-  claim spares_breaking_news(state, shares[at], shares, now)
-
-  event = shares[at].demand.event
-  if is_breaking(state, shares[at], now) {
-    prove shares[..at + 1].sum(it => if is_breaking(state, it, now) {
-      0
-    } else {
-      it.taken_from(event)
-    }) == 0
-
-    prove shares[at + 1..].sum(it => if is_breaking(state, it, now) {
-      0
-    } else {
-      it.taken_from(event)
-    }) <= shares[at + 1..].sum(it => it.taken_from(event))
-  }
-}
-
 // The shares take no more than what's neither spent nor held, and no more than each event holds.
 spec fn fits_quota(state: State, shares: [Share], now: Moment) -> Bool {
   period = month.containing(now)
@@ -252,6 +234,17 @@ spec fn fits_quota(state: State, shares: [Share], now: Moment) -> Bool {
       <= max(state.monthly_quota - state.promised_in(period, now), 0)
     and every id: Text {
       shares.sum(it => it.from_event(id)) <= state.held_by(id, period, now)
+    }
+}
+
+// Events to come pay no more than they hold, and nothing for a story that none of them lists.
+spec fn fits_events_to_come(state: State, shares: [Share], now: Moment) -> Bool {
+  events = upcoming.events_to_come(state.events.entries(), now)
+  shares.sum(it => it.demand.prepaid_units()) <= events.sum(event => event.reserved - event.spent)
+    and every share in shares {
+      share.demand.prepaid_units() == 0
+        or (state.graphics.row(share.demand.graphic) is some(its)
+          and any event in events { event.lists(its.story) })
     }
 }
 
@@ -287,4 +280,54 @@ fn month_and_near_views(
   month_end = month.containing(start).end
   next = schedule.next_boundaries(state, start).get(story) else month_end
   (forecast.views_until(month_end), forecast.views_until(min(next, month_end)))
+}
+
+proof fn has_no_repeats(state: State, shares: [Share]) {
+  require is_permutation(shares.map(share => share.demand.graphic), graphic_ids(state))
+  claim every later in 0..shares.size {
+    every at in 0..later { shares[at].demand.graphic != shares[later].demand.graphic }
+  }
+}
+
+proof fn sorts_by_the_rule(state: State, entry: Ranked, other: Ranked, now: Moment) {
+  require entry.has_its_story(state, now) and other.has_its_story(state, now)
+  require entry.rank <= other.rank
+  require entry.rank != other.rank or entry.demand.graphic < other.demand.graphic
+  claim goes_before(state, entry.demand.graphic, other.demand.graphic, now)
+
+  if state.stories.row(entry.story) is some(ours)
+      and state.stories.row(other.story) is some(theirs) {
+    story.rank_is_in_order(ours, theirs, now)
+    story.rank_is_in_order(theirs, ours, now)
+  }
+}
+
+proof fn breaking_news_comes_first(
+  state: State,
+  shares: [Share],
+  at: Size,
+  left: Funds,
+  now: Moment,
+) {
+  require at < shares.size and allocation.comes_first(shares, at, left)
+  require every earlier in 0..at {
+    goes_before(state, shares[earlier].demand.graphic, shares[at].demand.graphic, now)
+  }
+
+  claim spares_breaking_news(state, shares[at], shares, now)
+
+  event = shares[at].demand.event
+  if is_breaking(state, shares[at], now) {
+    prove shares[..at + 1].sum(it => if is_breaking(state, it, now) {
+      0
+    } else {
+      it.taken_from(event)
+    }) == 0
+
+    prove shares[at + 1..].sum(it => if is_breaking(state, it, now) {
+      0
+    } else {
+      it.taken_from(event)
+    }) <= shares[at + 1..].sum(it => it.taken_from(event))
+  }
 }

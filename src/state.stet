@@ -28,12 +28,11 @@ GraphicIndexes is store.Indexes<Text, Graphic> {
   fn add_keys(edit self, _id: Text, graphic: Graphic) { @story.add(graphic.story) }
 }
 
-pub data EventIndexes { starts: store.Index<Moment>, story_and_end: store.Index<(Text, Moment)> }
+pub data EventIndexes { story: store.Index<Text> }
 
 EventIndexes is store.Indexes<Text, Event> {
   fn add_keys(edit self, _id: Text, event: Event) {
-    @starts.add(event.starts)
-    for story in event.stories { @story_and_end.add((story, event.ends)) }
+    for story in event.stories { @story.add(story) }
   }
 }
 
@@ -58,8 +57,7 @@ pub State is saved_state.Stored {
 
     none_orphaned = stories.all_changes(before.stories, (id, _, _) => {
       stories.has(id)
-        or (graphics.count_by(it => it.story, id) == 0
-          and events.all_by(it => it.story_and_end).under(id).count() == 0)
+        or (graphics.count_by(it => it.story, id) == 0 and events.count_by(it => it.story, id) == 0)
     })
 
     tx.guard_rule("a story in use is kept", none_orphaned, message: "The story is still in use.")

@@ -18,13 +18,24 @@ pub type Upcoming {
 }
   claim @held.size == @reservations.size
   claim every story, places in @by_story { are_own(places, @reservations, story) }
+  claim every place, event in @reservations {
+    every story in event.stories { @by_story.get(story) is some(places) and places.has(place) }
+  }
 
 // Those that begin after `start`, in its month.
 pub fn Upcoming.new(state: State, start: Moment) -> Upcoming {
+  claim result.has_just(events_to_come(state.events.entries(), start))
+  claim result.total()
+    == events_to_come(state.events.entries(), start).sum(event => event.reserved - event.spent)
+
   var upcoming = Upcoming {}
   month_end = month.containing(start).end
-  for row in state.events.all_by(it => it.starts).after(start).before(month_end) {
-    row.read(event => upcoming.add(event, start))
+  for done, id in state.events.all().keys() {
+    invariant upcoming.has_just(events_to_come(state.events.entries()[..done], start))
+
+    _ = state.events.read(id, event => {
+      if start < event.starts < month_end { upcoming.add(event, start) }
+    })
   }
 
   upcoming
@@ -32,6 +43,8 @@ pub fn Upcoming.new(state: State, start: Moment) -> Upcoming {
 
 fn Upcoming.add(edit self, event: Event, start: Moment) {
   claim @held == old @held + [event.held(start)]
+  claim @reservations.size == (old @reservations).size + 1
+    and every at, was in old @reservations { identical(@reservations[at], was) }
   claim @reservations.last() is some(added)
     and (added.starts, added.ends) == (event.starts, event.ends)
     and added.stories == event.stories
@@ -44,7 +57,17 @@ fn Upcoming.add(edit self, event: Event, start: Moment) {
     stories: proof_only(event.stories),
   })
 
-  for story in event.stories {
+  for done, story in event.stories {
+    invariant every at in 0..done {
+      @by_story.get(event.stories[at]) is some(places) and places.has(place)
+    }
+
+    invariant every at in 0..place {
+      every listed in @reservations[at].stories {
+        @by_story.get(listed) is some(places) and places.has(at)
+      }
+    }
+
     invariant every listed, places in @by_story { are_own(places, @reservations, listed) }
 
     edit places = @by_story.get_or_insert(story, [])
@@ -54,7 +77,9 @@ fn Upcoming.add(edit self, event: Event, start: Moment) {
 
 // Pays what it can for the views that one of the story's graphics will have during its events.
 pub fn Upcoming.prepay(edit self, story: Str, forecast: Forecast, cost: Cost) -> Prepaid {
-  claim result.exact_units(cost) == (old @held).sum() - @held.sum()
+  claim result.exact_units(cost) == (old self).total() - @total()
+  claim result.exact_units(cost) == 0 or @has_event_for(story)
+  claim every other: Text { @has_event_for(other) == (old self).has_event_for(other) }
 
   // A reservation pays only for its own stories' views while its event is on.
   claim every place, event in old @reservations {
@@ -64,12 +89,28 @@ pub fn Upcoming.prepay(edit self, story: Str, forecast: Forecast, cost: Cost) ->
           <= forecast.views_between(event.starts, event.ends) * cost)
   }
 
+  // And it pays for as many of them as it can.
+  claim every place, event in old @reservations {
+    if cost > 0 and event.lists(story) {
+      @held[place]
+        == max((old @held)[place] - forecast.views_between(event.starts, event.ends) * cost, 0)
+    }
+  }
+
   var prepaid = Prepaid {}
   if cost == 0 { return prepaid }
   places = @by_story.get(story) else return prepaid
   for done, place in places {
     invariant @held.size == @reservations.size
     invariant prepaid.exact_units(cost) == (old @held).sum() - @held.sum()
+    invariant every at in places[..done] {
+      @held[at] == max(
+        (old @held)[at]
+          - forecast.views_between(@reservations[at].starts, @reservations[at].ends) * cost,
+        0,
+      )
+    }
+
     invariant every later in places[done..] { @held[later] == (old @held)[later] }
     invariant every at, event in @reservations {
       @held[at] == (old @held)[at]
@@ -88,6 +129,27 @@ pub fn Upcoming.prepay(edit self, story: Str, forecast: Forecast, cost: Cost) ->
   }
 
   prepaid
+}
+
+// The rest of this file defines the terms that the claims use.
+
+pub spec fn events_to_come(entries: [(Text, Event)], start: Moment) -> [Event] {
+  entries.map(entry => entry.1).filter(event => start < event.starts < month.containing(start).end)
+}
+
+// It has one reservation for each of these events, with all that the event still holds.
+pub spec fn Upcoming.has_just(self, events: [Event]) -> Bool {
+  @reservations.size == events.size and every at, event in events {
+    (@reservations[at].starts, @reservations[at].ends) == (event.starts, event.ends)
+      and @reservations[at].stories == event.stories
+      and @held[at] == event.reserved - event.spent
+  }
+}
+
+pub spec fn Upcoming.total(self) -> Int { @held.sum() }
+
+pub spec fn Upcoming.has_event_for(self, story: Str) -> Bool {
+  any event in @reservations { event.lists(story) }
 }
 
 spec fn Reservation.lists(self, story: Str) -> Bool {
