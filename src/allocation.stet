@@ -23,6 +23,8 @@ pub fn Demand.minimum_cost(self) -> Cost { @costs[@minimum] }
 
 // What the later views need of the available quota, at the minimum.
 fn Demand.later_price(self) -> Int {
+  claim result + @prepaid_units() + @near_views * @costs[@minimum] == @views * @costs[@minimum]
+
   (@views - @near_views) * @minimum_cost() - @prepaid.units(@minimum_cost())
 }
 

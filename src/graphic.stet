@@ -82,6 +82,10 @@ pub fn Graphic.set_minimum(edit self, position: Size, now: Moment) -> Bool {
 // Changes the costs, or adds cheaper versions. Returns false if a version would be removed, renamed
 // or moved, since page servers may still report it, and editors' choices go by position.
 pub fn Graphic.revise(edit self, take versions: Versions) -> Bool {
+  // A developer can't change which version an editor's minimum names.
+  claim @minimum == old @minimum and @versions[@minimum].name == (old @versions)[@minimum].name
+  claim if result { @versions == old versions } else { identical(self, old self) }
+
   if versions.size < @versions.size { return false }
   for position, version in @versions {
     if versions[position].name != version.name { return false }

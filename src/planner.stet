@@ -27,6 +27,7 @@ pub fn plan_from(state: State, now: Moment, start: Moment) -> List<Share> {
 
   claim fits_quota(state, result, start)
   claim fits_events_to_come(state, result, start)
+  claim every share in result { pays_real_prices(state, share) }
 
   claim every later, share in result {
     every earlier in 0..later {
@@ -219,12 +220,12 @@ spec fn is_breaking(state: State, share: Share, now: Moment) -> Bool {
 // got above their minimums, apart from other events' reservations.
 spec fn spares_breaking_news(state: State, share: Share, shares: [Share], now: Moment) -> Bool {
   if is_breaking(state, share, now) {
-    share.is_best_with(shares.sum(it => if is_breaking(state, it, now) {
-      0
-    } else {
-      it.taken_from(share.demand.event)
-    }))
+    share.is_best_with(shares.sum(it => ordinary_upgrade(state, it, share.demand.event, now)))
   }
+}
+
+spec fn ordinary_upgrade(state: State, share: Share, event: Text?, now: Moment) -> Int {
+  if is_breaking(state, share, now) { 0 } else { share.taken_from(event) }
 }
 
 // The shares take no more than what's neither spent nor held, and no more than each event holds.
@@ -234,6 +235,22 @@ spec fn fits_quota(state: State, shares: [Share], now: Moment) -> Bool {
       <= max(state.monthly_quota - state.promised_in(period, now), 0)
     and every id: Text {
       shares.sum(it => it.from_event(id)) <= state.held_by(id, period, now)
+    }
+}
+
+// A better version is paid for in full until the next boundary, and a graphic is given no more than
+// its views cost. Unlike `is_fair`, this shares no price with the code.
+spec fn pays_real_prices(state: State, share: Share) -> Bool {
+  graphic = state.graphics.row(share.demand.graphic) else return false
+  if share.version > graphic.minimum { return false }
+  (near, cost) = (share.demand.near_views, graphic.versions[share.version].cost)
+  paid = share.for_minimum.total() + share.for_upgrade.total()
+  later_price = (share.demand.views - near) * graphic.versions[graphic.minimum].cost
+  share.for_later + share.demand.prepaid_units() <= later_price
+    and if share.version < graphic.minimum {
+      paid == max(near, 1) * cost
+    } else {
+      paid <= near * cost
     }
 }
 
@@ -318,16 +335,8 @@ proof fn breaking_news_comes_first(
 
   event = shares[at].demand.event
   if is_breaking(state, shares[at], now) {
-    prove shares[..at + 1].sum(it => if is_breaking(state, it, now) {
-      0
-    } else {
-      it.taken_from(event)
-    }) == 0
-
-    prove shares[at + 1..].sum(it => if is_breaking(state, it, now) {
-      0
-    } else {
-      it.taken_from(event)
-    }) <= shares[at + 1..].sum(it => it.taken_from(event))
+    prove shares[..at + 1].sum(it => ordinary_upgrade(state, it, event, now)) == 0
+    prove shares[at + 1..].sum(it => ordinary_upgrade(state, it, event, now))
+      <= shares[at + 1..].sum(it => it.taken_from(event))
   }
 }
