@@ -1,10 +1,11 @@
 // What a reservation would do, before an editor makes it.
+import error
 import json { Json }
 import ./event { Event }
 import ./month
 import ./planner
 import ./reservations
-import ./state { State }
+import ./state { State, max_events }
 
 pub data StepDown { graphic: Text, story: Text, from: Text, to: Text }
 
@@ -22,6 +23,10 @@ pub fn of_reserving(state: State, id: Str, wanted: Event, now: Moment) -> Previe
 
   // allow(lost-edit): a preview saves nothing
   reservations.reserve(edit trial, id, wanted, now)
+
+  // `State.rules` refuses this of a change, but never sees a trial.
+  if trial.events.size() > max_events { fail error.conflict("There are already 1,000 events.") }
+
   as_of = max(now, month.containing(wanted.starts).start)
   (before, after) = (planner.plan_from(state, now, as_of), planner.plan_from(trial, now, as_of))
 

@@ -36,6 +36,8 @@ EventIndexes is store.Indexes<Text, Event> {
   }
 }
 
+pub const max_events = 1_000
+
 pub const database = saved_state.Database<State>.new()
 
 pub State is saved_state.Stored {
@@ -71,7 +73,7 @@ pub State is saved_state.Stored {
 
     tx.guard_rule(
       "there are at most 1,000 events",
-      events.size() <= 1_000,
+      events.size() <= max_events,
       message: "There are already 1,000 events.",
     )
 

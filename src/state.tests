@@ -37,3 +37,10 @@ test "a graphic always has its story" {
   expect not is_allowed(start, state => state.graphics.put("other", full_map("fire")))
   expect not is_allowed(start, state => state.stories.remove("flood"))
 }
+
+test "there may be 10,000 graphics and no more" {
+  graphics = each(10_000, 10_001)
+  expect (graphics == 10_000) == is_allowed(start, state => {
+    for number in 1..graphics { state.graphics.put("{number}", full_map("flood")) }
+  })
+}

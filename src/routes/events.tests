@@ -180,3 +180,16 @@ test "a story's events take turns, and one can't be stretched over the next" {
       and listed.int_at("events.1.spent_units") == 20
   })
 }
+
+test "a preview is refused just as the reservation is, once there are 1,000 events" {
+  set_time_limit(5m)
+  with_server(() => {
+    for number in 0..1_000 { expect reserve_tonight("{number}", [], 0).status() == 201 }
+    body = event_of("03-20T20", "03-20T23", [], 0)
+    (shown, saved) =
+      (editor().post("/events/more/preview", body), editor().put("/events/more", body))
+    expect saved.status() == 409
+    expect (shown.status(), shown.body) == (saved.status(), saved.body)
+    expect editor().post("/events/7/preview", body).status() == 200
+  })
+}
