@@ -89,31 +89,63 @@ view.
 
 ## What's proved and what's tested
 
-Proved:
+The proofs are about calls that return, and they trust the library that stores the data.
+
+**Proved of every route and timer,** including any that's added later:
 - No stored graphic is below its minimum version.
-- Recording views takes nothing from a reservation beyond the price of those that are for the
-  event's own stories, while it's on.
-- A plan counts each graphic's forecast views to the month's end, whatever events there are.
-- A plan gives out no more of the available quota, or of the reservations of events that are on,
-  than it starts from. It gives such a reservation only to the graphics that its event covers.
-- When a story draws on the reservations of events to come, it takes only from those that list it,
-  and no more than each has left or than the price of the views that are forecast during the event.
-- A plan pays for all of a graphic's forecast views, apart from views at its minimum for which no
-  quota is available and none is left in an event that's on. No better version gets quota that
-  those views could have used.
-- The views that aren't called a shortfall are paid for at the minimum's cost. Given what the
-  reservations and the available quota pay, the shortfall is the fewest whole views that will do.
-- A plan holds a graphic below the best version that it's allowed only if no better one would fit,
-  even with what the graphics after it in the order got for their better versions.
+- A step down starts a waiting period, and until that ends the graphic isn't stepped up or deleted.
+- Quota isn't promised twice. If a change adds to what a month's events hold, or cuts the quota of a
+  month in which they hold any, then the quota covers all that the month has spent and holds. That's
+  as of the change. Reported views can still cause an overrun, and so can a clock that's set back
+  into an event that had ended.
+- Each event lies within one month, and no story is in two at once. That's true of a new store, and
+  every change keeps it so. Rows from elsewhere aren't checked.
 
-Checked on every change: a step down starts a waiting period, and until that ends the graphic isn't
-stepped up or deleted. No route can get past that check.
+**Proved of the accounts:**
+- What's available in a month is its quota, less what it has spent and what its events still hold.
+- A reservation is accepted if and only if it isn't over, lies in one month, names stories that
+  exist and are free then, keeps what it has spent, and either fits the quota or asks for no more
+  than it had. A new quota is refused only if it's a cut that a reservation wouldn't fit. A refusal
+  changes nothing. The limit of 1,000 events comes on top of this.
+- Recording views adds exactly their price to this month's spending, and nothing to another's. It's
+  refused only past 10^15 units. An event that's on pays for all of its own stories' views, as far
+  as its reservation goes, and no event pays for anything else.
 
-Only tested: the forecast, where it's divided at a story's next event, the order (including breaking
-news coming first), working out the funds that are left, finding each graphic's events to come and
-using their reservations in full, refusing a reservation that doesn't fit, putting a plan into
-effect, previews, roles, and that reports survive crashes and retries. Versions are compared with an
-exhaustive search, plans with a slow one that pays for each view, and random histories with a
-separate set of accounts.
+**Proved of a plan,** whatever the forecast says:
+- It has every graphic once, with its stored costs, minimum and wait, and the event that covers it.
+  It counts the forecast views to the month's end, whatever events there are, and prices a better
+  version until the story's next event starts or ends.
+- It's in the order given above, with ties in order of id.
+- It gives out no more than is available, and no more than each event that's on still holds. Such a
+  reservation goes only to the graphics that its event covers.
+- It takes no more from events to come than they hold between them, and nothing for a story that
+  none of them lists. When one graphic draws on them, each that lists its story pays for the views
+  that are forecast during it, as far as it can, and no other pays anything.
+- It pays for all of a graphic's forecast views, apart from views at its minimum for which no quota
+  is available and none is left in an event that's on. No better version gets quota that those
+  views could have used.
+- It holds a graphic below the best version that it's allowed only if no better one would fit, even
+  with what the graphics after it got for their better versions. So breaking news never gives way to
+  an ordinary story's better version, unless that's paid for by another event's reservation.
+- Given what the plan pays for a graphic, its shortfall is the fewest whole views that will do.
+- Putting it into effect serves every graphic at its planned version, starts the waiting periods,
+  and changes nothing else.
+
+**Checked on every change,** at run time: a graphic's story exists, a story that's in use isn't
+deleted, and there are at most 10,000 graphics and 1,000 events.
+
+**Only tested:**
+- The forecast, and where each month begins and ends. The claims use the same code for both.
+- That each graphic draws on events to come in its turn, with its own forecast and cost.
+- What the routes do around the proved parts: pricing a report's counts at the named version's
+  cost, passing on what an editor asked for, and making the plan again after each change and once a
+  minute.
+- Previews, `planned_units`, `affordable_views`, `unpaid_views`, and the rest of each reply.
+- Roles, refusing to start with one token under two roles, and that reports survive crashes and
+  retries.
+
+src/books.tests is a slow model of the whole service, which shares the forecast with it but none of
+its decisions. Drawn plans are compared with the model's, and so is every reply in random histories
+that go through the routes. Versions are also compared with an exhaustive search.
 
 NOTES.md has the rules that must always hold, and the smaller ones.
