@@ -150,11 +150,6 @@ proof fn is_sole_payer(state: State, payer: Text?, charge: Charge, now: Moment) 
         and if payer == id { event.lies_in(month.containing(now)) and now < event.ends }
     }
   }
-
-  if payer is some(id) and state.events.row(id) is some(event) {
-    month.containing_is_whole(event.starts)
-    month.is_only_one_containing(month.containing(event.starts), now)
-  }
 }
 
 spec fn own_price(event: Event, charge: Charge, now: Moment) -> Int {

@@ -64,9 +64,6 @@ fn in_id_order(state: State, now: Moment, start: Moment) -> List<Ranked> {
   var ranked = List<Ranked>()
   for done, id in state.graphics.all().keys() {
     invariant ranked.map(entry => entry.demand.graphic) == graphic_ids(state)[..done]
-    invariant every entry in ranked { entry.has_its_story(state, start) }
-    invariant every entry in ranked { is_true_of(state, entry.demand, start) }
-    invariant every entry in ranked { is_for_whole_month(state, entry.demand, now, start) }
 
     graphic = state.graphics.get(id) else panic("it was just listed")
     story = state.stories.get(graphic.story) else panic("a graphic's story exists")
@@ -104,13 +101,7 @@ fn in_rank_order(state: State, now: Moment, start: Moment) -> List<Ranked> {
   }
 
   var ranked = in_id_order(state, now, start)
-  spec by_id = ranked
-  prove every later in 0..by_id.size {
-    every earlier in 0..later { by_id[earlier].demand.graphic < by_id[later].demand.graphic }
-  }
-
   ranked.sort_by(entry => entry.rank)  // Ties stay in order of id.
-  proof permutation_map(ranked, by_id, entry => entry.demand.graphic)
   ranked
 }
 
@@ -127,9 +118,6 @@ fn with_prepayments(ranked: [Ranked], edit to_come: Upcoming) -> List<Demand> {
   for entry in ranked {
     invariant demands.sum(demand => demand.prepaid_units())
       == (old to_come).total() - to_come.total()
-    invariant every story: Text {
-      to_come.has_event_for(story) == (old to_come).has_event_for(story)
-    }
 
     prepaid = to_come.prepay(entry.story, entry.forecast, entry.demand.minimum_cost())
     demands.push(Demand { ..entry.demand, prepaid })
@@ -314,7 +302,6 @@ proof fn sorts_by_the_rule(state: State, entry: Ranked, other: Ranked, now: Mome
 
   if state.stories.row(entry.story) is some(ours)
       and state.stories.row(other.story) is some(theirs) {
-    story.rank_is_in_order(ours, theirs, now)
     story.rank_is_in_order(theirs, ours, now)
   }
 }
@@ -335,7 +322,10 @@ proof fn breaking_news_comes_first(
 
   event = shares[at].demand.event
   if is_breaking(state, shares[at], now) {
+    // No ordinary story comes before it.
     prove shares[..at + 1].sum(it => ordinary_upgrade(state, it, event, now)) == 0
+
+    // And `comes_first` has already counted all that those after it took.
     prove shares[at + 1..].sum(it => ordinary_upgrade(state, it, event, now))
       <= shares[at + 1..].sum(it => it.taken_from(event))
   }

@@ -125,7 +125,6 @@ fn held_by_month(state: State, now: Moment) -> Map<Month, Size> {
 
   var held = Map<Month, Size>()
   for done, event in state.events.all().values() {
-    invariant every period, _ in held { period.is_whole() }
     invariant every period: Month {
       if period.is_whole() {
         (held.get(period) else 0)

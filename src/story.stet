@@ -40,7 +40,6 @@ spec fn Story.day_plus_age(self, now: Moment) -> Int {
 
 pub proof fn rank_is_in_order(story: Story, other: Story, now: Moment) {
   claim (story.rank(now) < other.rank(now)) == story.outranks(other, now) by {
-    cases story.priority
     cases other.priority
   }
 }
