@@ -162,6 +162,22 @@ test "a preview of next month's event looks at next month" {
   })
 }
 
+test "a preview of putting an event off to next month names what that steps down at once" {
+  with_server(() => {
+    _ = set_quota(10_000)
+    publish("results")
+    _ = editor().put("/events/vote", event_of("03-01T09", "03-01T11", ["results"], 5_000))
+    report("results", "still", 100)
+    expect served("results") == "full"
+
+    body = event_of("04-10T09", "04-10T11", ["results"], 5_000)
+    shown = editor().post("/events/vote/preview", body)
+    expect editor().put("/events/vote", body).status() == 200 and served("results") == "lite"
+    expect shown.int_at("step_downs.size") == 1 and shown.text_at("step_downs.0.to") == "lite"
+    expect shown.text_at("step_downs.0.as_of").starts_with("2027-03-01T09:00")
+  })
+}
+
 test "a story's events take turns, and one can't be stretched over the next" {
   with_server(() => {
     _ = set_quota(1_000)
