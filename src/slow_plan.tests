@@ -1,8 +1,10 @@
-// Compares plans with the slow ones in books.tests, for drawn stories, graphics and events.
+// Draws stories, graphics and events. Their plans are compared with the slow ones in books.tests,
+// and also tested for harm in ways that don't depend on that model.
 import ./books { Books, Entry, Line }
 import ./event { Event }
 import ./graphic { Graphic, Version }
 import ./planner
+import ./preview
 import ./reservations
 import ./samples { at }
 import ./state { State }
@@ -71,18 +73,34 @@ fn Twins.add_graphic(edit self, id: Str, drawn: DrawnGraphic) {
   @books.graphics[id] = entry
 }
 
-// Events are reserved two days ago, so some have ended. Those that clash are refused.
-fn Twins.add_event(edit self, id: Str, drawn: DrawnEvent) {
-  starts = today() + 24h * drawn.first_day
-  event = Event {
+fn DrawnEvent.event(self) -> Event {
+  starts = today() + 24h * @first_day
+  Event {
     starts,
-    ends: starts + 24h * (1 + drawn.more_days),
-    stories: drawn.topics.map(topic => topic.name),
-    reserved: drawn.amount * drawn.amount,
+    ends: starts + 24h * (1 + @more_days),
+    stories: @topics.map(topic => topic.name),
+    reserved: @amount * @amount,
   }
+}
 
+// Events are reserved two days ago, so some have ended. Those that clash are refused.
+fn Twins.add_event(edit self, id: Str, event: Event) {
   reservations.reserve(edit @state, id, event, today() - 48h) catch _ { return }
   @books.events[id] = event
+}
+
+fn Twins.new(stories: [DrawnStory; 3], graphics: [DrawnGraphic], events: [DrawnEvent]) -> Twins {
+  var twins = Twins {}
+  for place, topic in Topic.all { twins.add_story(topic.name, stories[place]) }
+  for number, drawn in graphics { twins.add_graphic("{number}", drawn) }
+  for number, drawn in events { twins.add_event("{number}", drawn.event()) }
+  twins
+}
+
+// Sets the quota so that this much is available at `start`.
+fn Twins.leave_available(edit self, units: Int, start: Moment) {
+  @books.quota = @books.held(books.month_end(start), start).values().sum() + units
+  @state.monthly_quota = @books.quota
 }
 
 test "a plan covers every day that's left in the month, whatever events there are" (
@@ -92,15 +110,9 @@ test "a plan covers every day that's left in the month, whatever events there ar
   spare: Amount,
   is_for_april: Bool,
 ) {
-  var twins = Twins {}
-  for place, topic in Topic.all { twins.add_story(topic.name, stories[place]) }
-  for number, drawn in graphics { twins.add_graphic("{number}", drawn) }
-  for number, drawn in events { twins.add_event("{number}", drawn) }
-
+  var twins = Twins(stories, graphics, events)
   start = if is_for_april { today() + 24h * 6 } else { today() }
-  quota = twins.books.held(books.month_end(start), start).values().sum() + spare * spare
-  twins.state.monthly_quota = quota
-  twins.books.quota = quota
+  twins.leave_available(spare * spare, start)
   lines = planner.plan_from(twins.state, today(), start).map(share => Line {
     id: share.demand.graphic,
     version: share.version,
@@ -115,6 +127,31 @@ test "a plan covers every day that's left in the month, whatever events there ar
     (line.views - line.shortfall) * entry.costs[entry.minimum]
   })
 
-  expect promised <= quota
+  expect promised <= twins.books.quota
   expect lines == twins.books.plan(today(), start)
+}
+
+test "whatever day an event is moved to, saving steps nothing down that its preview left out" (
+  stories: [DrawnStory; 3],
+  graphics: [DrawnGraphic; 4],
+  events: [DrawnEvent; 2],
+  spare: Amount,
+) {
+  var twins = Twins(stories, graphics, events)
+  twins.leave_available(spare * spare, today())
+  planner.replan(edit twins.state, today())
+  for first_day in -1..=9 {
+    moved = DrawnEvent { ..events[0], first_day }.event()
+    var saved = copy twins.state
+    reservations.reserve(edit saved, "0", moved, today()) catch _ { continue }
+    planner.replan(edit saved, today())
+
+    shown = preview.of_reserving(twins.state, "0", moved, today()).step_downs
+    for (id, was) in twins.state.graphics.all().to_list() {
+      map = saved.graphics.get(id) else panic("saving an event removes no graphic")
+      if map.current > was.current {
+        expect shown.any(it => it.graphic == id and it.to == map.served().name)
+      }
+    }
+  }
 }
