@@ -1,13 +1,15 @@
 // What a reservation would do, before an editor makes it.
 import error
 import json { Json }
+import ./allocation { Share }
 import ./event { Event }
 import ./month
 import ./planner
 import ./reservations
 import ./state { State, max_events }
 
-pub data StepDown { graphic: Text, story: Text, from: Text, to: Text }
+// It has an `as_of` only if that isn't the preview's.
+pub data StepDown { graphic: Text, story: Text, from: Text, to: Text, as_of: Moment? = none }
 
 pub data Preview is Json {
   as_of: Moment,
@@ -29,8 +31,24 @@ pub fn of_reserving(state: State, id: Str, wanted: Event, now: Moment) -> Previe
 
   as_of = max(now, month.containing(wanted.starts).start)
   (before, after) = (planner.plan_from(state, now, as_of), planner.plan_from(trial, now, as_of))
+  var step_downs = step_downs_between(state, before, after)
 
-  // An event changes no story's rank, so both plans are in the same order.
+  // But if it's being moved out of this month, its stories may be stepped down at once.
+  if as_of > now {
+    at_once = step_downs_between(state, planner.plan(state, now), planner.plan(trial, now))
+    step_downs = at_once.map(step => StepDown { ..step, as_of: now }) + step_downs
+  }
+
+  Preview {
+    as_of,
+    step_downs,
+    shortfall_views_before: before.sum(share => share.shortfall()),
+    shortfall_views_after: after.sum(share => share.shortfall()),
+  }
+}
+
+// An event changes no story's rank, so both plans are in the same order.
+fn step_downs_between(state: State, before: [Share], after: [Share]) -> List<StepDown> {
   var step_downs = List<StepDown>()
   for place, share in after {
     if share.version <= before[place].version { continue }
@@ -43,10 +61,5 @@ pub fn of_reserving(state: State, id: Str, wanted: Event, now: Moment) -> Previe
     })
   }
 
-  Preview {
-    as_of,
-    step_downs,
-    shortfall_views_before: before.sum(share => share.shortfall()),
-    shortfall_views_after: after.sum(share => share.shortfall()),
-  }
+  step_downs
 }
