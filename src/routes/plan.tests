@@ -211,3 +211,25 @@ test "a free minimum has no shortfall, whichever version is being served" {
     expect polls_shortfall(forecast) == 0
   })
 }
+
+// The quota is just enough for the quake's map in full all month, and its traffic fades as
+// forecast.
+test "breaking news that the quota can carry all month stays up when its event ends" {
+  has_event = each(false, true)
+  with_server(() => {
+    _ = set_quota(1_830_000)
+    publish("quake", `{"breaking_until":"2027-03-05T00:00:00Z"}`)
+    publish("archive", last_week)
+    if has_event {
+      first_day = event_of("03-01T09", "03-02T09", ["quake"], 50_000)
+      expect editor().put("/events/rescue", first_day).status() == 201
+    }
+
+    for tick in 0..300 {  // There are 288 in a day.
+      scenarios.move_clock(5m)
+      report("quake", served("quake"), 600 * 288 * 288 / (288 + tick).pow(2))
+      report("archive", served("archive"), 40)
+      expect served("quake") == "full"
+    }
+  })
+}
