@@ -155,3 +155,34 @@ test "whatever day an event is moved to, saving steps nothing down that its prev
     }
   }
 }
+
+test "ordinary stories never get quota that breaking news needs to keep its versions all month" (
+  stories: [DrawnStory; 3],
+  graphics: [DrawnGraphic; 4],
+  events: [DrawnEvent; 3],
+) {
+  var twins = Twins(stories, graphics, events)
+  for place, topic in Topic.all {
+    breaks_until: Day? = if topic is :flood { 9 } else { none }
+    twins.add_story(topic.name, DrawnStory { ..stories[place], breaks_until })
+  }
+
+  for available in 0..2_000 by 25 {
+    twins.leave_available(available, today())
+
+    // `needed` is for breaking news as it's served, and everything else at its minimum.
+    var needed = 0, for_ordinary_upgrades = 0
+    for share in planner.plan(twins.state, today()) {
+      entry = twins.books.graphics[share.demand.graphic]
+      extra = entry.costs[share.version] - entry.costs[entry.minimum]
+      needed += share.demand.views * entry.costs[entry.minimum]
+      if entry.story == "flood" {
+        needed += share.demand.views * extra
+      } else {
+        for_ordinary_upgrades += share.demand.near_views * extra
+      }
+    }
+
+    if needed <= available { expect needed + for_ordinary_upgrades <= twins.books.quota }
+  }
+}
