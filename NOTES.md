@@ -31,6 +31,7 @@ None.
 - A reservation is held from when it's made, and pays from `starts` until `ends`. What's left then goes back to everyone.
 - An event can't be cut below what it has spent, or moved to another month once it has spent anything.
 - A plan doesn't count on what's left of a reservation coming back.
+- Breaking news keeps nothing back for views that an event to come can pay for at the best version that's allowed. What it does keep back only affects which versions are chosen: it's still in `available_units`, and isn't in `planned_units`.
 - If a reservation can't pay for all of its stories' minimums, the graphics that rank highest get it first.
 - A view that a reservation only partly pays for is a shortfall, unless what's available pays the rest. Two events' reservations never add up to one view.
 - `planned_units` counts a better version until the story's next event starts or ends, and the minimum from then on.

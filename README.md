@@ -71,6 +71,9 @@ The plan is made again with every change, and once a minute.
 3. **Better versions.** Each graphic in turn gets the best version that still fits, until its
    story's next event starts or ends. Breaking news goes first. Within that, and after it, the order
    is by priority divided by one plus age in days.
+4. **Keeping breaking news up.** If a story will still be breaking when its next event starts or
+   ends, then in their turns its graphics also keep back what they need to stay at their versions
+   for the rest of the month, or else at the best ones that fit. Graphics after them can't have that.
 
 Views during an event, begun or not, use its reservation and then what's available to everyone.
 Other views use only what's available. So a reservation can carry its story at a better version
@@ -84,8 +87,8 @@ off at the allowance, leave a graphic out while its `affordable_views` is 0,** o
 come out of an event's share.
 
 A plan takes about 15 ms with 10,000 graphics, or about 130 ms if every one of them also has 1,000
-events to come, and changes happen one at a time. So report every few seconds, and not for each
-view.
+events to come, and twice that if they're all breaking news. Changes happen one at a time. So report
+every few seconds, and not for each view.
 
 ## What's proved and what's tested
 
@@ -126,7 +129,10 @@ The proofs are about calls that return, and they trust the library that stores t
   views could have used.
 - It holds a graphic below the best version that it's allowed only if no better one would fit, even
   with what the graphics after it got for their better versions. So breaking news never gives way to
-  an ordinary story's better version, unless that's paid for by another event's reservation.
+  an ordinary story's better version in the same plan, unless that's paid for by another event's
+  reservation.
+- Only breaking news keeps quota back. Given the later views that it has to protect, it keeps no
+  more than they need to stay at its version, and enough for the best version up to that which fits.
 - Given what the plan pays for a graphic, its shortfall is the fewest whole views that will do.
 - Putting it into effect serves every graphic at its planned version, starts the waiting periods,
   and changes nothing else.
@@ -137,6 +143,8 @@ deleted, and there are at most 10,000 graphics and 1,000 events.
 **Only tested:**
 - The forecast, and where each month begins and ends. The claims use the same code for both.
 - That each graphic draws on events to come in its turn, with its own forecast and cost.
+- Counting the later views that breaking news has to protect, and that it stays up from one plan to
+  the next.
 - What the routes do around the proved parts: pricing a report's counts at the named version's
   cost, passing on what an editor asked for, and making the plan again after each change and once a
   minute.

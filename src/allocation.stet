@@ -1,6 +1,7 @@
 // Shares out the quota that's left. Every graphic's minimum is paid for first, to the month's end,
 // since that will be served whatever happens. Then each graphic in turn gets the best version that
-// still fits, until its story's next event starts or ends.
+// still fits, until its story's next event starts or ends. Breaking news also keeps back what it
+// needs after that, so that the graphics behind it don't spend it meanwhile.
 import ./funds { Funds, Payment, Prepaid }
 import ./values { Cost, ExpectedViews, Units }
 
@@ -14,9 +15,12 @@ pub data Demand {
   near_views: ExpectedViews,      // those before its story's next event starts or ends
   event: Text?,                   // the one whose reservation pays for the near views
   prepaid: Prepaid = Prepaid {},  // what events to come pay toward the later ones, at the minimum
+
+  // Later views of breaking news, whose better version no reservation would pay for.
+  protected_views: ExpectedViews = 0,
 }
   where best <= minimum < costs.size
-    and (every version in 0..minimum { costs[version] > costs[minimum] })
+    and (every version in 0..minimum { costs[version] > costs[version + 1] >= costs[minimum] })
     and near_views + prepaid.views + prepaid.parts.size <= views
 
 pub fn Demand.minimum_cost(self) -> Cost { @costs[@minimum] }
@@ -36,13 +40,30 @@ fn Demand.price_of(self, version: Size) -> Int {
   max(@near_views, 1) * @costs[version]
 }
 
-// `for_minimum` and `for_upgrade` are for the near views. `for_later` is from the available quota.
+// What the protected views need beyond their minimum, to stay at `version`, or else at the best one
+// below it that's affordable.
+fn Demand.units_to_keep(self, version: Size, available: Units) -> Units {
+  require version <= @minimum
+  claim result <= available and result <= @price_to_stay_at(version)
+  claim @is_kept_up_by(result, version, available - result)
+
+  for later_version in version..@minimum {
+    units = @protected_views * (@costs[later_version] - @minimum_cost())
+    if units <= available { return units }
+  }
+
+  0
+}
+
+// `for_minimum` and `for_upgrade` are for the near views. The available quota gives `for_later` to
+// the rest at their minimum, and `kept_back` to the protected views above it.
 pub data Share {
   demand: Demand,
   version: Size,
   for_minimum: Payment,
   for_later: Units,
   for_upgrade: Payment,
+  kept_back: Units = 0,
 } where demand.best <= version <= demand.minimum
 
 pub fn Share.units(self) -> Int {
@@ -153,11 +174,14 @@ fn Share.upgraded(self, edit left: Funds) -> Share {
   }
 
   claim result.is_best_with(left.reach(@demand.event))
+  claim @demand.is_kept_up_by(result.kept_back, result.version, left.available)
 
   for version in @demand.best..@demand.minimum {
     extra = @demand.price_of(version) - @for_minimum.total()
     if extra <= left.reach(@demand.event) {
-      return Share { ..self, version, for_upgrade: left.pay(@demand.event, extra) }
+      for_upgrade = left.pay(@demand.event, extra)
+      kept_back = left.pay(none, @demand.units_to_keep(version, left.available)).from_available
+      return Share { ..self, version, for_upgrade, kept_back }
     }
   }
 
@@ -180,7 +204,7 @@ pub spec fn is_fair(shares: [Share], before: Funds, left: Funds) -> Bool {
 }
 
 pub spec fn Share.from_available(self) -> Int {
-  @for_minimum.from_available + @for_later + @for_upgrade.from_available
+  @for_minimum.from_available + @for_later + @for_upgrade.from_available + @kept_back
 }
 
 pub spec fn Share.from_event(self, id: Text) -> Int {
@@ -210,14 +234,15 @@ spec fn is_met(price: Int, paid: Int, spare: Int) -> Bool {
   paid == price or (paid < price and spare == 0)
 }
 
-// It also draws on no reservation unless an event covers it.
+// It also draws on no reservation unless an event covers it, and keeps back no more than it needs.
 spec fn Share.is_sound(self, left: Funds) -> Bool {
   @is_paid_or_starved(left)
-    and (@demand.event is not none or @near_units() + @for_later == @from_available())
+    and (@demand.event is not none or @for_minimum.from_event + @for_upgrade.from_event == 0)
+    and @kept_back <= @demand.price_to_stay_at(@version)
 }
 
 spec fn Share.is_at_minimum(self) -> Bool {
-  @version == @demand.minimum and @for_upgrade == Payment {}
+  @version == @demand.minimum and @for_upgrade == Payment {} and @kept_back == 0
 }
 
 // What `shares` have beyond `earlier` is what went from `before` to leave `left`, both for the
@@ -233,12 +258,24 @@ spec fn adds_up(shares: [Share], earlier: [Share], before: Funds, left: Funds) -
 
 // No better version that it's allowed could be had for `spare` more units.
 pub spec fn Share.is_best_with(self, spare: Int) -> Bool {
-  every version in @demand.best..@version { @demand.price_of(version) > @near_units() + spare }
+  every version in @demand.best..@version {
+    @demand.price_of(version) > @near_units() + @kept_back + spare
+  }
+}
+
+spec fn Demand.price_to_stay_at(self, version: Int) -> Int {
+  @protected_views * ((@costs.get(version) else 0) - @costs[@minimum])
+}
+
+// `kept` pays for every version from this one down that `spare` more units could.
+spec fn Demand.is_kept_up_by(self, kept: Int, version: Int, spare: Int) -> Bool {
+  every later in version..@minimum { not (kept < @price_to_stay_at(later) <= kept + spare) }
 }
 
 // What this share's upgrade took that a graphic of `event` could have used.
 pub spec fn Share.taken_from(self, event: Text?) -> Int {
-  @for_upgrade.from_available + if @demand.event == event { @for_upgrade.from_event } else { 0 }
+  reserved = if @demand.event == event { @for_upgrade.from_event } else { 0 }
+  @for_upgrade.from_available + @kept_back + reserved
 }
 
 // Its minimum is paid for all month, unless there's nothing spare for its near or later views.
@@ -254,18 +291,22 @@ spec fn puts_minimum_first(share: Share, shares: [Share]) -> Bool {
   )
 }
 
-// A better version wouldn't fit, even if no later graphic were above its minimum.
+// A better version wouldn't fit, for its near views or its protected ones, even if no later graphic
+// were above its minimum.
 pub spec fn comes_first(shares: [Share], at: Size, left: Funds) -> Bool {
   if at >= shares.size { return false }
-  event = shares[at].demand.event
-  shares[at].is_best_with(left.reach(event) + shares[at + 1..].sum(it => it.taken_from(event)))
+  (share, event) = (shares[at], shares[at].demand.event)
+  spare = left.reach(none) + shares[at + 1..].sum(it => it.taken_from(none))
+  share.is_best_with(left.reach(event) + shares[at + 1..].sum(it => it.taken_from(event)))
+    and share.demand.is_kept_up_by(share.kept_back, share.version, spare)
 }
 
-// They differ at most in what's prepaid.
+// They differ at most in what events to come pay for.
 pub spec fn Demand.is_same_need(self, other: Demand) -> Bool {
   (@graphic, @best, @minimum, @event) == (other.graphic, other.best, other.minimum, other.event)
     and (@views, @near_views) == (other.views, other.near_views)
     and @costs == other.costs
+    and @protected_views <= other.protected_views
 }
 
 pub spec fn Demand.prepaid_units(self) -> Int { @prepaid.exact_units(@minimum_cost()) }

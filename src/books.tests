@@ -212,17 +212,39 @@ fn Draft.pay_minimum(edit self, id: Str) -> Line {
   line
 }
 
+// If the story is still breaking at `first_cut`, counts the views from then on that no reservation
+// can lift to the best version that the graphic is allowed.
+fn Draft.protected_views(edit self, id: Str, first_cut: Int) -> Int {
+  entry = @books.graphics[id]
+  if (@books.stories[entry.story].breaking_until else @cuts[0]) <= @cuts[first_cut] { return 0 }
+  best = if entry.is_waiting(@cuts[0]) { entry.current } else { 0 }
+  var count = 0
+  for cut in first_cut..@cuts.size - 1 {
+    event = @event_from(id, cut)
+    for _ in @views_until(id, cut)..@views_until(id, cut + 1) {
+      if @owed_after(event, entry.costs[best] - entry.costs[entry.minimum]) > 0 { count += 1 }
+    }
+  }
+
+  count
+}
+
 fn Draft.upgrade(edit self, edit line: Line) {
   (entry, event) = (@books.graphics[line.id], @event_from(line.id, 0))
   var cut = 1
   while cut < @cuts.size - 1 and @event_from(line.id, cut) == event { cut += 1 }
-  views = @views_until(line.id, cut)
+  (views, protected) = (@views_until(line.id, cut), @protected_views(line.id, cut))
   for version in 0..entry.minimum {
     if entry.is_waiting(@cuts[0]) and version < entry.current { continue }
     extra = max(views, 1) * entry.costs[version] - views * entry.costs[entry.minimum]
     if extra <= @available + (event.map(id => @held[id]) else 0) {
       @available -= @owed_after(event, extra)
       line = Line { ..line, version, units: line.units + extra }
+      to_stay = entry.costs[version..=entry.minimum].map(
+        cost => protected * (cost - entry.costs[entry.minimum])
+      )
+      @available -= to_stay.filter(units => units <= @available).max()
+        else panic("the minimum needs nothing")
       return
     }
   }

@@ -37,11 +37,15 @@ pub fn plan_from(state: State, now: Moment, start: Moment) -> List<Share> {
 
   // Breaking news is never held down to give an ordinary story a better version.
   claim every share in result { spares_breaking_news(state, share, result, start) }
+  claim every share in result { share.kept_back == 0 or is_breaking(state, share, start) }
 
   ranked = in_rank_order(state, now, start)
   var to_come = Upcoming(state, start), left = ledger.funds_at(state, start)
-  demands = with_prepayments(ranked, edit to_come)
+  prepaid = with_prepayments(ranked, edit to_come)
+  demands = with_reserved_upgrades(ranked, prepaid, edit to_come)
   shares = allocation.allocate(demands, edit left)
+  prove every at, share in shares { share.demand.prepaid_units() == prepaid[at].prepaid_units() }
+  prove shares.sum(it => it.demand.prepaid_units()) == prepaid.sum(demand => demand.prepaid_units())
   prove shares.map(share => share.demand.graphic) == ranked.map(entry => entry.demand.graphic)
   prove every at in 0..shares.size { spares_breaking_news(state, shares[at], shares, start) } by {
     breaking_news_comes_first(state, shares, at, left, start)
@@ -71,14 +75,16 @@ fn in_id_order(state: State, now: Moment, start: Moment) -> List<Ranked> {
 
     // Other funds pay from the next boundary on, so a better version has to fit only until then.
     until = min(month_end, boundaries.get(graphic.story) else month_end)
+    (views, near_views) = (forecast.views_until(month_end), forecast.views_until(until))
     demand = Demand {
       graphic: id,
       costs: graphic.versions.map(version => version.cost),
       best: graphic.best_allowed(start),
       minimum: graphic.minimum,
-      views: forecast.views_until(month_end),
-      near_views: forecast.views_until(until),
+      views,
+      near_views,
       event: payers.get(graphic.story),
+      protected_views: if story.is_breaking(until) { views - near_views } else { 0 },
     }
 
     ranked.push(Ranked { rank: story.rank(start), story: graphic.story, forecast, demand })
@@ -121,6 +127,31 @@ fn with_prepayments(ranked: [Ranked], edit to_come: Upcoming) -> List<Demand> {
 
     prepaid = to_come.prepay(entry.story, entry.forecast, entry.demand.minimum_cost())
     demands.push(Demand { ..entry.demand, prepaid })
+  }
+
+  demands
+}
+
+// Nothing has to be kept back for views whose best version a reservation can pay for, from what the
+// minimums have left of it.
+fn with_reserved_upgrades(
+  ranked: [Ranked],
+  prepaid: [Demand],
+  edit to_come: Upcoming,
+) -> List<Demand> {
+  claim result.size == prepaid.size and every at, demand in result {
+    demand.is_same_need(prepaid[at]) and demand.prepaid == prepaid[at].prepaid
+  }
+
+  var demands = List<Demand>()
+  for at, demand in prepaid {
+    var protected_views = demand.protected_views
+    if protected_views > 0 {
+      extra = demand.costs[demand.best] - demand.minimum_cost()
+      protected_views -= to_come.prepay(ranked[at].story, ranked[at].forecast, extra).views
+    }
+
+    demands.push(Demand { ..demand, protected_views })
   }
 
   demands
@@ -254,7 +285,7 @@ spec fn fits_events_to_come(state: State, shares: [Share], now: Moment) -> Bool 
 }
 
 // The demand has its graphic's own costs and minimum, is held back only by a waiting period, and
-// names the event that covers its story, if one does.
+// names the event that covers its story, if one does. Only breaking news has protected views.
 spec fn is_true_of(state: State, demand: Demand, now: Moment) -> Bool {
   graphic = state.graphics.row(demand.graphic) else return false
   is_waiting = graphic.wait_ends is some(ends) and now < ends
@@ -263,6 +294,9 @@ spec fn is_true_of(state: State, demand: Demand, now: Moment) -> Bool {
     and demand.best == (if is_waiting { graphic.current } else { 0 })
     and demand.minimum == graphic.minimum
     and schedule.is_payer(state, demand.event, graphic.story, now)
+    and (demand.protected_views == 0
+      or (state.stories.row(graphic.story) is some(its) and its.breaks_at(now)))
+    and demand.near_views + demand.protected_views <= demand.views
 }
 
 // The demand has all of its graphic's forecast views, to the month's end, whatever events there

@@ -233,3 +233,18 @@ test "breaking news that the quota can carry all month stays up when its event e
     }
   })
 }
+
+// The archive's map needs about 153,000 units in full, and the quake's about 23,000.
+test "nothing is kept back for news that will have stopped breaking, or that has a reservation" {
+  (breaks_until, reserved, expected) =
+    each(("11", 1, "lite"), ("10", 1, "full"), ("11", 23_000, "full"))
+  with_server(() => {
+    _ = set_quota(160_000 + reserved)
+    publish("quake", "\{\"breaking_until\":\"2027-03-01T{breaks_until}:00:00Z\"}")
+    publish("archive", last_week)
+    rest_of_month = event_of("03-01T10", "04-01T00", ["quake"], reserved)
+    expect editor().put("/events/rescue", rest_of_month).status() == 201
+    for id in ["quake", "archive"] { read_100_times(id) }
+    expect served("quake") == "full" and served("archive") == expected
+  })
+}
