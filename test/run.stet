@@ -8,14 +8,14 @@ import web
 const stories = 200  // the most that an event can have
 const counts_per_report = 1_000
 
-data Version is Json { name: Text, cost: Int }
-data Count is Json { graphic: Text, version: Text, views: Int }
-data Quota is Json { spent_units: Int }
+pub data Version is Json { name: Text, cost: Int }
+pub data Count is Json { graphic: Text, version: Text, views: Int }
+pub data Quota is Json { spent_units: Int }
 data Planned is Json { version: Text }
 data Plan is Json { graphics: List<Planned> }
 data Preview is Json { shortfall_views_before: Int, shortfall_views_after: Int }
 
-fn start() -> exec.Child {
+pub fn start() -> exec.Child {
   program = settings.program("PROGRAM") else panic("PROGRAM isn't set")
   tokens = [
     exec.EnvVar { name: "EDITOR_TOKENS", value: "editor:editor-token-for-tests" },
@@ -29,13 +29,13 @@ fn start() -> exec.Child {
   server
 }
 
-fn client(name: Str) -> web.Client {
+pub fn client(name: Str) -> web.Client {
   url = settings.url("URL") else panic("URL isn't set")
   token: Text = "{name}-token-for-tests"
   web.Client { site: web.site(url), auth: web.bearer_from_secret(token, url) }
 }
 
-fn put(api: web.Client, kind: Str, id: Str, body: json.Whole) {
+pub fn put(api: web.Client, kind: Str, id: Str, body: json.Whole) {
   _ = api.request("/{kind}/{id}", web.Request { method: "PUT", body: :json(body) })
 }
 
