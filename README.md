@@ -86,6 +86,11 @@ overrun, and reservations stay whole. The supplier knows nothing of reservations
 off at the allowance, leave a graphic out while its `affordable_views` is 0,** or the overrun will
 come out of an event's share.
 
+Report every view, including those of a free version, since the forecast is made from them. Give
+each report a random `Idempotency-Key`, because callers with one name share their keys. Keys are
+kept in memory for a day, so allow about 500 MB for each million reports a day. If a report is
+refused for one count, as when its graphic has been deleted, send the rest again.
+
 A plan takes about 15 ms with 10,000 graphics, or about 130 ms if every one of them also has 1,000
 events to come, and twice that if they're all breaking news. Changes happen one at a time. So report
 every few seconds, and not for each view.

@@ -35,7 +35,10 @@ pub fn main() {
 
   // Check the settings first, since opening the data may upgrade it, and that can't be undone.
   http_config.validate(host)
-  with saved_state.Store = database.open() {
+
+  // A report's views have already happened, so it mustn't be refused for being one of many.
+  options = saved_state.Options { max_idempotency_keys_per_caller: system.no_limit }
+  with saved_state.Store = database.open(options) {
     cores.each(config.core_count(port), _ => {
       http.serve(
         host,
