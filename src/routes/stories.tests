@@ -29,3 +29,10 @@ test "only an editor may describe a story" {
     expect page_server().put("/stories/flood", `{}`).status() == 403
   })
 }
+
+test "a time that's past the year 9999 in UTC is refused, since no reply could show it" {
+  with_server(() => {
+    reply = editor().put("/stories/flood", `{"breaking_until":"9999-12-31T23:59:59-05:00"}`)
+    expect reply.status() == 400 and reply.text_at("field") == "breaking_until"
+  })
+}
