@@ -37,5 +37,5 @@ None.
 - `planned_units` counts a better version until the story's next event starts or ends, and the minimum from then on.
 - A preview of an event in a later month compares the plans for the start of that month, from today's traffic. If it moves the event out of this month, it first lists what that would step down at once, each with its own `as_of`.
 - `GET /plan` is worked out as it's asked for, so it can be up to a minute ahead of what's being served.
-- The limits are 10,000 graphics, 16 versions of each, 1,000 events (counting past ones until they're deleted), 200 stories in an event, a cost of 10^6, 10^9 views of a graphic in an hour, 10^15 units in a month, and a wait of 31 days.
+- The limits are 10,000 graphics, 16 versions of each, 1,000 events (counting past ones until they're deleted), 200 stories in an event, a cost of 10^6, 10^9 views of a graphic in an hour, 10^15 units in a month, and a wait of 31 days. Times are in the years 0 to 9999 in UTC.
 - The server doesn't start if one token is listed under two roles.

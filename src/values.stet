@@ -7,6 +7,11 @@ fn is_name(text: Str) -> Bool {
   1 <= text.size <= 64 and text.bytes.all(byte => byte is 'a'..='z' | '0'..='9' | '-' | '_')
 }
 
+// A moment that a reply can show in RFC 3339. A caller's offset can put one outside that range.
+pub type Time = Moment
+  where -62_167_219_200_000_000 <= it.micros() < 253_402_300_800_000_000,
+    "must be in the years 0 to 9999 in UTC"
+
 // What one view costs, in the units that the supplier's quota counts.
 pub type Cost = Int where 0 <= it <= 1_000_000
 

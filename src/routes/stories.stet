@@ -7,7 +7,7 @@ import /src/access { Editor }
 import /src/planner
 import /src/state { database }
 import /src/story { Priority, Story }
-import /src/values { Name }
+import /src/values { Name, Time }
 
 pub fn add_routes(edit router: http.Router<Text>) {
   router.read("GET /stories/:id", show)
@@ -32,9 +32,9 @@ fn show(_: SignedIn<Text>, request: Request, id: Name) -> StoryReply {
 }
 
 data StoryBody is Json {
-  published_at: Moment? = none,
+  published_at: Time? = none,
   priority: Priority = 5,
-  breaking_until: Moment? = none,
+  breaking_until: Time? = none,
 }
 
 fn put(editor: Editor, request: Request, id: Name, body: StoryBody) -> Response {
