@@ -164,7 +164,7 @@ fn forecast_for(state: State, id: Str, story: Story, now: Moment, start: Moment)
 
 // Every change that could alter the plan ends with this.
 pub fn replan(edit state: State, now: Moment) {
-  claim every share in plan(old state, now) { is_served(state, share) }
+  claim every share in plan_from(old state, now, now) { is_served(state, share) }
   claim every id: Text {
     is_only_moved((old state).graphics.row(id), state.graphics.row(id), now)
   }
