@@ -1,7 +1,11 @@
 # Notes
 
 ## Open questions
-None.
+- **Should a story's first minutes be forecast at their own pace?** Today they count as a whole hour's views, so a forecast is 8% of the truth after 5 minutes, half after 30, and right after 60. Meanwhile shortfalls and previews look too good, and older graphics step down late. The alternative is right sooner, but one burst at launch could step breaking news down for a whole waiting period.
+- **Is the right amount kept back for breaking news?** Today it's enough for the best version that the available quota can carry after the story's next event starts or ends (README.md, step 4). If a large reservation leaves too little for the full version, ordinary stories still get the rest, and so can spend what it will want. The alternative is to keep all of it back, and hold them at their minimums. Nothing is kept back for a high priority alone.
+- **Should views of a deleted graphic be counted?** Cached pages may still show it, and the supplier charges for those. Today a report that names it is refused whole, and those views can never be recorded. The alternative is to remember its costs for a while.
+- **Should quota that's too little for one graphic's view pass to a cheaper graphic?** Today it doesn't, since that view is served anyway. With 999 units left, a map whose minimum costs 1,000 takes them all, and a less important one with 461 views at 1 unit is reported 461 short. If page servers leave the first out, that overstates the shortfall.
+- **Should an event's end be final if the clock is then set back?** Today its reservation comes back, even if that quota has been reserved again, and spending it is an overrun. If it were final, a clock that briefly ran fast would cancel reservations for good. Likewise, a wait that starts while the clock is ten days fast lasts ten days longer, and nobody can end it.
 
 ## Rules that must always hold
 1. Quota that I reserved for an event is never spent on other stories, or promised twice.
@@ -35,6 +39,7 @@ None.
 - If a reservation can't pay for all of its stories' minimums, the graphics that rank highest get it first.
 - A view that a reservation only partly pays for is a shortfall, unless what's available pays the rest. Two events' reservations never add up to one view.
 - `planned_units` counts a better version until the story's next event starts or ends, and the minimum from then on.
+- A preview of an event in this month shows what would be stepped down on saving it, and not what may follow when it starts or ends.
 - A preview of an event in a later month compares the plans for the start of that month, from today's traffic. If it moves the event out of this month, it first lists what that would step down at once, each with its own `as_of`.
 - `GET /plan` is worked out as it's asked for, so it can be up to a minute ahead of what's being served.
 - The limits are 10,000 graphics, 16 versions of each, 1,000 events (counting past ones until they're deleted), 200 stories in an event, a cost of 10^6, 10^9 views of a graphic in an hour, 10^15 units in a month, and a wait of 31 days. Times are in the years 0 to 9999 in UTC.

@@ -65,7 +65,8 @@ The plan is made again with every change, and once a minute.
 
 1. **Forecast.** A story's views are taken to fall with the square of one plus its age in days. That
    curve is fitted to each graphic's last hour and last day, and the higher forecast is used. It's
-   for the whole rest of the month, and events don't change it.
+   for the whole rest of the month, and events don't change it. It runs low until a graphic has had
+   an hour of views.
 2. **Minimums.** Every graphic's minimum version is paid for first, to the month's end. Views that
    can't be paid for at the minimum's cost are its shortfall, in a plan and in a preview.
 3. **Better versions.** Each graphic in turn gets the best version that still fits, until its
@@ -147,12 +148,15 @@ deleted, and there are at most 10,000 graphics and 1,000 events.
 
 **Only tested:**
 - The forecast, and where each month begins and ends. The claims use the same code for both.
-- That each graphic draws on events to come in its turn, with its own forecast and cost.
+- That each graphic draws on events to come in its turn, with its own forecast and cost, and which
+  of its views each event pays for in full.
 - Counting the later views that breaking news has to protect, and that it stays up from one plan to
   the next.
 - What the routes do around the proved parts: pricing a report's counts at the named version's
   cost, passing on what an editor asked for, and making the plan again after each change and once a
   minute.
+- That only an editor's request changes a minimum or a waiting period's length, and that only a
+  report spends a reservation. The proofs about every route would allow another to do those.
 - Previews, `planned_units`, `affordable_views`, `unpaid_views`, and the rest of each reply.
 - Roles, refusing to start with one token under two roles, and that reports survive crashes and
   retries.
