@@ -1,12 +1,5 @@
 # Notes
 
-## Open questions
-- **Should a story's first minutes be forecast at their own pace?** Today they count as a whole hour's views, so a forecast is 8% of the truth after 5 minutes, half after 30, and right after 60. Meanwhile shortfalls and previews look too good, and older graphics step down late. The alternative is right sooner, but one burst at launch could step breaking news down for a whole waiting period.
-- **Is the right amount kept back for breaking news?** Today it's enough for the best version that the available quota can carry after the story's next event starts or ends (README.md, step 4). If a large reservation leaves too little for the full version, ordinary stories still get the rest, and so can spend what it will want. The alternative is to keep all of it back, and hold them at their minimums. Nothing is kept back for a high priority alone.
-- **Should views of a deleted graphic be counted?** Cached pages may still show it, and the supplier charges for those. Today a report that names it is refused whole, and those views can never be recorded. The alternative is to remember its costs for a while.
-- **Should quota that's too little for one graphic's view pass to a cheaper graphic?** Today it doesn't, since that view is served anyway. With 999 units left, a map whose minimum costs 1,000 takes them all, and a less important one with 461 views at 1 unit is reported 461 short. If page servers leave the first out, that overstates the shortfall.
-- **Should an event's end be final if the clock is then set back?** Today its reservation comes back, even if that quota has been reserved again, and spending it is an overrun. If it were final, a clock that briefly ran fast would cancel reservations for good. Likewise, a wait that starts while the clock is ten days fast lasts ten days longer, and nobody can end it.
-
 ## Rules that must always hold
 1. Quota that I reserved for an event is never spent on other stories, or promised twice.
 2. My graphic never drops below the minimum version that I set.
@@ -16,6 +9,8 @@
 6. Breaking news is never stepped down to give an ordinary story a better version, unless that quota was reserved for it.
 7. A report of views that was acknowledged is counted, and a retry isn't counted twice.
 8. A plan uses a reservation only for its own stories' views while its event is on.
+9. While a story will still be breaking when its next event starts or ends, no ordinary story's better version gets available quota that it needs to stay at its version, however much I reserved.
+10. Views of a graphic that's deleted but remembered are counted once, and never come out of another story's reservation.
 
 ## Other rules
 - A month is a calendar month in UTC, and nothing carries over.
@@ -25,10 +20,14 @@
 - A report with one bad count is refused whole. An idempotency key is remembered for a day.
 - `overrun_units` shrinks if the quota is raised or a reservation is given back. `unpaid_views` counts the views that had no quota when they were reported, and doesn't.
 - A story's `published_at` defaults to when it's first saved, and is kept if an edit leaves it out. Its other fields go back to their defaults. A story that's dated in the future counts as new.
+- A story's first minutes count as a whole hour's views, so that a burst at launch doesn't step breaking news down.
 - Graphics that rank equally go in order of id.
 - A version above the minimum needs quota for at least one view, even if none are forecast.
 - A new graphic gets the best version that fits, with no waiting period.
 - A graphic's story is fixed. Its costs can change and cheaper versions can be added, but none can be removed, renamed or reordered. An added version isn't used until an editor lowers the minimum to it.
+- A deleted graphic is remembered for seven days, at the costs that it had, and its views are charged as any others of its story are. Once that story is deleted too, no reservation pays for them, even if its id is used again.
+- A remembered graphic is in no list, forecast, plan or preview, doesn't count toward the limit on graphics, and doesn't stop its story being deleted. It has no traffic, so the limit on an hour's views doesn't apply to it.
+- Registering a deleted graphic's id makes a new graphic with no traffic, and the old one is forgotten. At most 10,000 are remembered, and past that the one that was deleted first is forgotten.
 - A new minimum that would cut a waiting period short is refused until the wait ends.
 - Each step down starts a waiting period. A change to `wait_minutes` affects only later ones.
 - An event lies within one month, and a story is in one event at a time. One that crosses midnight at the month's end takes two reservations.
@@ -37,6 +36,7 @@
 - A plan doesn't count on what's left of a reservation coming back.
 - Breaking news keeps nothing back for views that an event to come can pay for at the best version that's allowed. What it does keep back only affects which versions are chosen: it's still in `available_units`, and isn't in `planned_units`.
 - If a reservation can't pay for all of its stories' minimums, the graphics that rank highest get it first.
+- Quota that's too little for one view at a graphic's minimum doesn't pass to a cheaper graphic, since that view is served anyway.
 - A view that a reservation only partly pays for is a shortfall, unless what's available pays the rest. Two events' reservations never add up to one view.
 - `planned_units` counts a better version until the story's next event starts or ends, and the minimum from then on.
 - A preview of an event in this month shows what would be stepped down on saving it, and not what may follow when it starts or ends.

@@ -33,6 +33,12 @@ each caller. It listens on `HOST:PORT` (127.0.0.1:8080), and keeps its data in `
     editor $api/events/election/preview --json '{"reserved_units": 489000, "stories": [],
       "starts": "'$today'T20:00:00Z", "ends": "'$today'T23:59:59Z"}'
 
+**The machine's clock has to be right,** since events, waits and months all go by it. If it's set
+back into an event that had ended, the reservation comes back, even if that quota has since been
+spent or reserved again, and the excess is an overrun. While it's fast, events and waits end early.
+A wait that starts while it's ten days fast lasts ten days longer once it's put right, and nobody
+can end it.
+
 ## Routes
 
 Any token may `GET`. Costs and quotas are whole *units* of whatever the supplier counts, and times
