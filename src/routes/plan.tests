@@ -248,3 +248,80 @@ test "nothing is kept back for news that will have stopped breaking, or that has
     expect served("quake") == "full" and served("archive") == expected
   })
 }
+
+// The flood's map needs 480,000 units in full until 15:00, and about 1,844,000 after that. The
+// archive's needs about 667,000.
+fn publish_flood_and_archive(quota: Int, breaks_until: Str = "03-04T09") {
+  _ = set_quota(quota)
+  publish("flood", "\{\"priority\":5,\"breaking_until\":\"2027-{breaks_until}:00:00Z\"}")
+  publish("archive", `{"priority":1,"published_at":"2026-05-05T09:00:00Z"}`)
+  reserve_until_three("flood", 1_200_000)
+}
+
+fn reserve_until_three(story: Str, units: Int) {
+  body = event_of("03-01T09", "03-01T15", [story], units)
+  expect editor().put("/events/{story}", body).status() == 201
+}
+
+fn read_flood_and_archive(others: [(Str, Str, Int)] = []) {
+  var counts: List<(Str, Str, Int)> = [("flood", "still", 10_000), ("archive", "still", 100)]
+  counts.extend(others)
+  expect newsroom.page_server().post("/views", newsroom.report_of(counts)).status() == 204
+}
+
+test "a large reservation doesn't hand ordinary stories what breaking news needs afterward" {
+  (quota, expected) = each((2_330_000, "still"), (3_200_000, "lite"), (5_000_000, "full"))
+  with_server(() => {
+    publish_flood_and_archive(quota)
+    read_flood_and_archive()
+    expect served("flood") == "full" and served("archive") == expected
+    expect newsroom.quota("available_units") == quota - 1_200_000
+
+    plan = editor().get("/plan")
+    expect (plan.int_at("graphics.0.forecast_views") - 232_412).abs() <= 1
+    expect (plan.int_at("graphics.1.forecast_views") - 66_704).abs() <= 1
+    expect plan.int_at("graphics.0.planned_units") == 480_000
+    expect plan.int_at("shortfall_views") == 0
+  })
+}
+
+test "breaking news stays up when its event ends, though the reservation was far more than it used" {
+  with_server(() => {
+    publish_flood_and_archive(2_330_000)
+    read_flood_and_archive()
+    report("archive", served("archive"), 24_000)
+    for hour in 1..=5 {  // The flood's traffic fades as forecast.
+      scenarios.move_clock(if hour == 1 { 119m } else { 1h })
+      report("flood", served("flood"), 10_000 * 24 * 24 / ((24 + hour) * (25 + hour)))
+    }
+
+    wait(3m)
+    expect newsroom.quota("held_units") == 0 and served("flood") == "full"
+  })
+}
+
+test "what's kept back for one breaking story doesn't cost another its version" {
+  with_server(() => {
+    publish_flood_and_archive(2_330_000)
+    publish("fire", `{"priority":4,"breaking_until":"2027-03-04T09:00:00Z"}`)
+    read_flood_and_archive([("fire", "still", 1_000)])
+    expect served("flood") == "full" and served("fire") == "full" and served("archive") == "still"
+  })
+}
+
+test "an ordinary story can use its own reservation while all that's available is kept back" {
+  with_server(() => {
+    publish_flood_and_archive(2_330_000)
+    reserve_until_three("archive", 10_000)
+    read_flood_and_archive()
+    expect served("flood") == "full" and served("archive") == "full"
+  })
+}
+
+test "nothing is kept back for news that stops breaking as its event ends" {
+  with_server(() => {
+    publish_flood_and_archive(2_330_000, breaks_until: "03-01T15")
+    read_flood_and_archive()
+    expect served("flood") == "full" and served("archive") == "full"
+  })
+}
