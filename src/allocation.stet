@@ -263,7 +263,7 @@ pub spec fn Share.is_best_with(self, spare: Int) -> Bool {
   }
 }
 
-spec fn Demand.price_to_stay_at(self, version: Int) -> Int {
+pub spec fn Demand.price_to_stay_at(self, version: Int) -> Int {
   @protected_views * ((@costs.get(version) else 0) - @costs[@minimum])
 }
 

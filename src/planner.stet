@@ -38,6 +38,7 @@ pub fn plan_from(state: State, now: Moment, start: Moment) -> List<Share> {
   // Breaking news is never held down to give an ordinary story a better version.
   claim every share in result { spares_breaking_news(state, share, result, start) }
   claim every share in result { share.kept_back == 0 or is_breaking(state, share, start) }
+  claim leaves_enough_to_stay_up(state, result, start)
 
   ranked = in_rank_order(state, now, start)
   var to_come = Upcoming(state, start), left = ledger.funds_at(state, start)
@@ -240,6 +241,16 @@ spec fn is_breaking(state: State, share: Share, now: Moment) -> Bool {
 spec fn spares_breaking_news(state: State, share: Share, shares: [Share], now: Moment) -> Bool {
   if is_breaking(state, share, now) {
     share.is_best_with(shares.sum(it => ordinary_upgrade(state, it, share.demand.event, now)))
+  }
+}
+
+// If ordinary stories' better versions get any of the available quota, then it covers the whole
+// plan, with all of breaking news's protected views at the versions that it has now.
+spec fn leaves_enough_to_stay_up(state: State, shares: [Share], now: Moment) -> Bool {
+  spent = shares.sum(it => it.from_available()) - shares.sum(it => it.kept_back)
+  if any share in shares { ordinary_upgrade(state, share, none, now) > 0 } {
+    spent + shares.sum(it => it.demand.price_to_stay_at(it.version))
+      <= state.monthly_quota - state.promised_in(month.containing(now), now)
   }
 }
 

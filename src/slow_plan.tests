@@ -186,3 +186,54 @@ test "ordinary stories never get quota that breaking news needs to keep its vers
     if needed <= available { expect needed + for_ordinary_upgrades <= twins.books.quota }
   }
 }
+
+// Whether it's breaking now, and still will be when its next event this month starts or ends.
+fn Twins.stays_breaking(self, story: Str) -> Bool {
+  events = @books.events.values().filter(event => event.stories.any(it => it == story))
+  moments = events.map(event => event.starts) + events.map(event => event.ends)
+  next = moments.filter(it => today() < it < books.month_end(today())).min() else today()
+  (@books.stories[story].breaking_until else next) > next
+}
+
+// The least available quota that could pay for the rest of the month, with each graphic at its cost
+// in `costs`, and each reservation put to its best use.
+fn Twins.least_needed(self, costs: Map<Text, Int>) -> Int {
+  end = books.month_end(today())
+  var needed = 0, held = @books.held(end, today())
+  for id, entry in @books.graphics {
+    forecast = entry.traffic.forecast(@books.stories[entry.story], today(), today())
+    needed += forecast.views_until(end) * costs[id]
+    for name in held.keys() {
+      event = @books.events[name]
+      if not event.stories.any(it => it == entry.story) { continue }
+      views = forecast.views_between(max(event.starts, today()), event.ends)
+      paid = min(views * costs[id], held[name])
+      held[name] -= paid
+      needed -= paid
+    }
+  }
+
+  needed
+}
+
+test "however much is reserved, ordinary stories get only what breaking news can stay up without" (
+  stories: [DrawnStory; 3],
+  graphics: [DrawnGraphic; 4],
+  events: [DrawnEvent; 3],
+) {
+  var twins = Twins(stories, graphics, events)
+  for available in 0..1_000 by 25 {
+    twins.leave_available(available, today())
+    var costs = Map<Text, Int>(), for_ordinary_upgrades = 0
+    for share in planner.plan(twins.state, today()) {
+      entry = twins.books.graphics[share.demand.graphic]
+      version = if twins.stays_breaking(entry.story) { share.version } else { entry.minimum }
+      costs[share.demand.graphic] = entry.costs[version]
+      if not twins.books.stories[entry.story].is_breaking(today()) {
+        for_ordinary_upgrades += share.for_upgrade.from_available
+      }
+    }
+
+    expect for_ordinary_upgrades <= max(available - twins.least_needed(costs), 0)
+  }
+}
