@@ -5,7 +5,7 @@
 2. My graphic never drops below the minimum version that I set.
 3. If the minimums can't be paid for to the month's end, I'm told by how many whole views, whatever events there are.
 4. A graphic that was stepped down doesn't step up until its waiting period ends.
-5. The chosen versions fit the remaining quota, and nothing is stepped down without need.
+5. The chosen versions fit the remaining quota, and nothing is stepped down without need. Keeping quota back for breaking news counts as a need.
 6. Breaking news is never stepped down to give an ordinary story a better version, unless that quota was reserved for it.
 7. A report of views that was acknowledged is counted, and a retry isn't counted twice.
 8. A plan uses a reservation only for its own stories' views while its event is on.

@@ -81,6 +81,9 @@ The plan is made again with every change, and once a minute.
 4. **Keeping breaking news up.** If a story will still be breaking when its next event starts or
    ends, then in their turns its graphics also keep back what they need to stay at their versions
    for the rest of the month, or else at the best ones that fit. Graphics after them can't have that.
+   Once all breaking news has had its turn, it keeps back the rest of what it needs, as far as the
+   available quota goes. That can hold ordinary graphics at their minimums, even if breaking news
+   will have to step down anyway. They can still use their own events' reservations.
 
 Views during an event, begun or not, use its reservation and then what's available to everyone.
 Other views use only what's available. So a reservation can carry its story at a better version
@@ -140,11 +143,13 @@ The proofs are about calls that return, and they trust the library that stores t
   is available and none is left in an event that's on. No better version gets quota that those
   views could have used.
 - It holds a graphic below the best version that it's allowed only if no better one would fit, even
-  with what the graphics after it got for their better versions. So breaking news never gives way to
-  an ordinary story's better version in the same plan, unless that's paid for by another event's
-  reservation.
+  with what the graphics after it got for their better versions. An ordinary story's has to fit in
+  what isn't kept back. So breaking news never gives way to an ordinary story's better version in
+  the same plan, unless that's paid for by another event's reservation.
 - Only breaking news keeps quota back. Given the later views that it has to protect, it keeps no
-  more than they need to stay at its version, and enough for the best version up to that which fits.
+  more than they need to stay at its version. In its turn it keeps enough for the best version up to
+  that which fits, and the rest holds no breaking graphic down. If any ordinary story's better
+  version gets available quota, there's enough left for all those views to stay at their versions.
 - Given what the plan pays for a graphic, its shortfall is the fewest whole views that will do.
 - Putting it into effect serves every graphic at its planned version, starts the waiting periods,
   and changes nothing else.

@@ -1,7 +1,8 @@
 // Shares out the quota that's left. Every graphic's minimum is paid for first, to the month's end,
 // since that will be served whatever happens. Then each graphic in turn gets the best version that
 // still fits, until its story's next event starts or ends. Breaking news also keeps back what it
-// needs after that, so that the graphics behind it don't spend it meanwhile.
+// needs after that, so that the graphics behind it don't spend it meanwhile. What it can't keep
+// back in its turn is still withheld from ordinary stories.
 import ./funds { Funds, Payment, Prepaid }
 import ./values { Cost, ExpectedViews, Units }
 
@@ -15,6 +16,7 @@ pub data Demand {
   near_views: ExpectedViews,      // those before its story's next event starts or ends
   event: Text?,                   // the one whose reservation pays for the near views
   prepaid: Prepaid = Prepaid {},  // what events to come pay toward the later ones, at the minimum
+  is_breaking: Bool = false,
 
   // Later views of breaking news, whose better version no reservation would pay for.
   protected_views: ExpectedViews = 0,
@@ -22,6 +24,7 @@ pub data Demand {
   where best <= minimum < costs.size
     and (every version in 0..minimum { costs[version] > costs[version + 1] >= costs[minimum] })
     and near_views + prepaid.views + prepaid.parts.size <= views
+    and (is_breaking or protected_views == 0)
 
 pub fn Demand.minimum_cost(self) -> Cost { @costs[@minimum] }
 
@@ -40,15 +43,22 @@ fn Demand.price_of(self, version: Size) -> Int {
   max(@near_views, 1) * @costs[version]
 }
 
-// What the protected views need beyond their minimum, to stay at `version`, or else at the best one
-// below it that's affordable.
+// What the protected views need beyond their minimum, to stay at `version`.
+fn Demand.units_to_stay_at(self, version: Size) -> Int {
+  require version <= @minimum
+  claim result == @price_to_stay_at(version)
+
+  @protected_views * (@costs[version] - @minimum_cost())
+}
+
+// Enough to stay at `version`, or else at the best one below it that's affordable.
 fn Demand.units_to_keep(self, version: Size, available: Units) -> Units {
   require version <= @minimum
   claim result <= available and result <= @price_to_stay_at(version)
   claim @is_kept_up_by(result, version, available - result)
 
   for later_version in version..@minimum {
-    units = @protected_views * (@costs[later_version] - @minimum_cost())
+    units = @units_to_stay_at(later_version)
     if units <= available { return units }
   }
 
@@ -87,8 +97,9 @@ pub fn Share.shortfall(self) -> Size {
   prepaid.unpaid_of(@demand.views, @demand.minimum_cost(), @for_minimum.from_available + @for_later)
 }
 
-// `demands` has the most important first. What isn't needed stays in `left`.
+// `demands` has the most important first. What goes to no share stays in `left`.
 pub fn allocate(demands: [Demand], edit left: Funds) -> List<Share> {
+  proved require has_breaking_first(demands)
   claim result.size == demands.size
     and every at in 0..demands.size { result[at].demand == demands[at] }
 
@@ -122,14 +133,18 @@ fn pay_minimums(demands: [Demand], edit left: Funds) -> List<Share> {
 
 fn upgrade_in_order(minimums: [Share], edit left: Funds) -> List<Share> {
   proved require every share in minimums { share.is_at_minimum() and share.is_sound(left) }
+  proved require has_breaking_first(minimums.map(share => share.demand))
   claim result.size == minimums.size
     and every at in 0..minimums.size { result[at].demand == minimums[at].demand }
   claim adds_up(result, minimums, old left, left)
   claim every share in result { share.is_sound(left) }
   claim every share in result { puts_minimum_first(share, result) }
   claim every at in 0..result.size { comes_first(result, at, left) }
+  claim keeps_breaking_news_up(result, left)
 
-  var shares = List<Share>()
+  // `withheld` is the rest of what breaking news needs, as far as the available quota goes. It
+  // stays in `left`, since other breaking news may still have it.
+  var shares = List<Share>(), withheld: Units = 0
   for done, minimum in minimums {
     invariant shares.size == done
       and every at in 0..done { shares[at].demand == minimums[at].demand }
@@ -145,8 +160,13 @@ fn upgrade_in_order(minimums: [Share], edit left: Funds) -> List<Share> {
 
     invariant every share in shares { share.is_sound(left) }
     invariant every at in 0..done { comes_first(shares, at, left) }
+    invariant withheld == min(shares.sum(it => it.still_needs()), left.available)
+    invariant keeps_breaking_news_up(shares, left)
 
-    shares.push(minimum.upgraded(edit left))
+    share = minimum.upgraded(edit left, if minimum.demand.is_breaking { 0 } else { withheld })
+    rest = share.demand.units_to_stay_at(share.version) - share.kept_back
+    withheld = min(withheld + rest, left.available)
+    shares.push(share)
   }
 
   prove shares.sum(it => it.taken_from(none)) == (old left).reach(none) - left.reach(none)
@@ -160,8 +180,9 @@ fn upgrade_in_order(minimums: [Share], edit left: Funds) -> List<Share> {
   shares
 }
 
-fn Share.upgraded(self, edit left: Funds) -> Share {
-  proved require @is_at_minimum() and @is_sound(left)
+// Its better version has to leave `withheld` units of the available quota.
+fn Share.upgraded(self, edit left: Funds, withheld: Units) -> Share {
+  proved require @is_at_minimum() and @is_sound(left) and withheld <= left.available
   claim result.demand == @demand and result.is_sound(left)
   claim result.for_minimum == @for_minimum and result.for_later == @for_later
   claim result.from_available() - @from_available() == old left.available - left.available
@@ -173,12 +194,13 @@ fn Share.upgraded(self, edit left: Funds) -> Share {
     left.reach(event) == (old left).reach(event) - result.taken_from(event)
   }
 
-  claim result.is_best_with(left.reach(@demand.event))
+  claim withheld <= left.available + result.kept_back
+  claim result.is_best_with(left.reach(@demand.event) - withheld)
   claim @demand.is_kept_up_by(result.kept_back, result.version, left.available)
 
   for version in @demand.best..@demand.minimum {
     extra = @demand.price_of(version) - @for_minimum.total()
-    if extra <= left.reach(@demand.event) {
+    if extra <= left.reach(@demand.event) - withheld {
       for_upgrade = left.pay(@demand.event, extra)
       kept_back = left.pay(none, @demand.units_to_keep(version, left.available)).from_available
       return Share { ..self, version, for_upgrade, kept_back }
@@ -200,8 +222,26 @@ pub spec fn is_fair(shares: [Share], before: Funds, left: Funds) -> Bool {
 
   // No graphic is held down without need, or for the sake of a less important one.
   is_in_turn = every at in 0..shares.size { comes_first(shares, at, left) }
-  fits and has_minimums_first and is_in_turn
+  fits and has_minimums_first and is_in_turn and keeps_breaking_news_up(shares, left)
 }
+
+spec fn has_breaking_first(demands: [Demand]) -> Bool {
+  every later in 0..demands.size {
+    every earlier in 0..later {
+      demands[earlier].is_breaking or not demands[later].is_breaking
+    }
+  }
+}
+
+// An ordinary story's better version gets available quota only if that leaves all that breaking
+// news still needs.
+spec fn keeps_breaking_news_up(shares: [Share], left: Funds) -> Bool {
+  shares.sum(it => it.still_needs()) <= left.available
+    or every share in shares { share.demand.is_breaking or share.taken_from(none) == 0 }
+}
+
+// What it needs to stay at its version, beyond what it kept back in its turn.
+pub spec fn Share.still_needs(self) -> Int { @demand.price_to_stay_at(@version) - @kept_back }
 
 pub spec fn Share.from_available(self) -> Int {
   @for_minimum.from_available + @for_later + @for_upgrade.from_available + @kept_back
@@ -292,12 +332,14 @@ spec fn puts_minimum_first(share: Share, shares: [Share]) -> Bool {
 }
 
 // A better version wouldn't fit, for its near views or its protected ones, even if no later graphic
-// were above its minimum.
+// were above its minimum. An ordinary story has to leave what breaking news still needs.
 pub spec fn comes_first(shares: [Share], at: Size, left: Funds) -> Bool {
   if at >= shares.size { return false }
   (share, event) = (shares[at], shares[at].demand.event)
   spare = left.reach(none) + shares[at + 1..].sum(it => it.taken_from(none))
-  share.is_best_with(left.reach(event) + shares[at + 1..].sum(it => it.taken_from(event)))
+  needed = if share.demand.is_breaking { 0 } else { shares[..at].sum(it => it.still_needs()) }
+  reach = left.reach(event) + shares[at + 1..].sum(it => it.taken_from(event))
+  share.is_best_with(reach - min(needed, spare))
     and share.demand.is_kept_up_by(share.kept_back, share.version, spare)
 }
 
@@ -306,7 +348,8 @@ pub spec fn Demand.is_same_need(self, other: Demand) -> Bool {
   (@graphic, @best, @minimum, @event) == (other.graphic, other.best, other.minimum, other.event)
     and (@views, @near_views) == (other.views, other.near_views)
     and @costs == other.costs
+    and @is_breaking == other.is_breaking
     and @protected_views <= other.protected_views
 }
 
-pub spec fn Demand.prepaid_units(self) -> Int { @prepaid.exact_units(@minimum_cost()) }
+pub spec fn Demand.prepaid_units(self) -> Int { @prepaid.exact_units(@costs[@minimum]) }

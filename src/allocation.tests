@@ -65,6 +65,19 @@ test "a minimum's later views are paid for before any better version" {
   expect versions_of(demands, 199) == [2, 1]
 }
 
+test "breaking news may need more between them than an Int can hold" {
+  busiest = Demand {
+    ..demand_for(2_000_000_000_000),
+    costs: [1_000_000, 1, 0],
+    near_views: 1,
+    is_breaking: true,
+    protected_views: 1_999_999_999_999,
+  }
+
+  demands = List.filled(5, busiest) + [demand_for(0)]
+  expect versions_of(demands, 9_000_000) == [0, 0, 0, 0, 0, 2]
+}
+
 type Position = Int where 0 <= it <= 2
 type Few = Int where 0 <= it <= 12
 type Small = Int where 0 <= it <= 200

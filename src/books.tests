@@ -164,7 +164,11 @@ pub fn Books.plan(self, now: Moment, start: Moment) -> List<Line> {
   }
 
   var lines = ids.map(id => draft.pay_minimum(id))
-  for edit line in lines { draft.upgrade(edit line) }
+  breaking = ids.count(id => start < (@stories[@graphics[id].story].breaking_until else start))
+  var still_needed = 0
+  for edit line in lines[..breaking] { still_needed += draft.upgrade(edit line) }
+  draft.available = max(draft.available - still_needed, 0)
+  for edit line in lines[breaking..] { _ = draft.upgrade(edit line) }
   lines
 }
 
@@ -229,7 +233,8 @@ fn Draft.protected_views(edit self, id: Str, first_cut: Int) -> Int {
   count
 }
 
-fn Draft.upgrade(edit self, edit line: Line) {
+// Returns what it needs to stay at its new version, but hasn't kept back.
+fn Draft.upgrade(edit self, edit line: Line) -> Int {
   (entry, event) = (@books.graphics[line.id], @event_from(line.id, 0))
   var cut = 1
   while cut < @cuts.size - 1 and @event_from(line.id, cut) == event { cut += 1 }
@@ -243,9 +248,12 @@ fn Draft.upgrade(edit self, edit line: Line) {
       to_stay = entry.costs[version..=entry.minimum].map(
         cost => protected * (cost - entry.costs[entry.minimum])
       )
-      @available -= to_stay.filter(units => units <= @available).max()
-        else panic("the minimum needs nothing")
-      return
+      kept =
+        to_stay.filter(units => units <= @available).max() else panic("the minimum needs nothing")
+      @available -= kept
+      return to_stay[0] - kept
     }
   }
+
+  0
 }

@@ -44,6 +44,7 @@ pub fn plan_from(state: State, now: Moment, start: Moment) -> List<Share> {
   var to_come = Upcoming(state, start), left = ledger.funds_at(state, start)
   prepaid = with_prepayments(ranked, edit to_come)
   demands = with_reserved_upgrades(ranked, prepaid, edit to_come)
+  spec before = left
   shares = allocation.allocate(demands, edit left)
   prove every at, share in shares { share.demand.prepaid_units() == prepaid[at].prepaid_units() }
   prove shares.sum(it => it.demand.prepaid_units()) == prepaid.sum(demand => demand.prepaid_units())
@@ -52,6 +53,7 @@ pub fn plan_from(state: State, now: Moment, start: Moment) -> List<Share> {
     breaking_news_comes_first(state, shares, at, left, start)
   }
 
+  proof breaking_news_stays_up(state, shares, before, left, start)
   shares
 }
 
@@ -85,6 +87,7 @@ fn in_id_order(state: State, now: Moment, start: Moment) -> List<Ranked> {
       views,
       near_views,
       event: payers.get(graphic.story),
+      is_breaking: story.is_breaking(start),
       protected_views: if story.is_breaking(until) { views - near_views } else { 0 },
     }
 
@@ -174,6 +177,7 @@ pub fn replan(edit state: State, now: Moment) {
 
   shares = plan(state, now)
   proof has_no_repeats(state, shares)
+  prove identical(shares, plan_from(old state, now, now))
   for done, share in shares {
     invariant every at in 0..done { is_served(state, shares[at]) }
     invariant every at in done..shares.size {
@@ -296,7 +300,7 @@ spec fn fits_events_to_come(state: State, shares: [Share], now: Moment) -> Bool 
 }
 
 // The demand has its graphic's own costs and minimum, is held back only by a waiting period, and
-// names the event that covers its story, if one does. Only breaking news has protected views.
+// names the event that covers its story, if one does. It says whether that story is breaking.
 spec fn is_true_of(state: State, demand: Demand, now: Moment) -> Bool {
   graphic = state.graphics.row(demand.graphic) else return false
   is_waiting = graphic.wait_ends is some(ends) and now < ends
@@ -305,8 +309,7 @@ spec fn is_true_of(state: State, demand: Demand, now: Moment) -> Bool {
     and demand.best == (if is_waiting { graphic.current } else { 0 })
     and demand.minimum == graphic.minimum
     and schedule.is_payer(state, demand.event, graphic.story, now)
-    and (demand.protected_views == 0
-      or (state.stories.row(graphic.story) is some(its) and its.breaks_at(now)))
+    and demand.is_breaking == (state.stories.row(graphic.story) is some(its) and its.breaks_at(now))
     and demand.near_views + demand.protected_views <= demand.views
 }
 
@@ -359,6 +362,7 @@ proof fn breaking_news_comes_first(
   now: Moment,
 ) {
   require at < shares.size and allocation.comes_first(shares, at, left)
+  require shares[at].demand.is_breaking == is_breaking(state, shares[at], now)
   require every earlier in 0..at {
     goes_before(state, shares[earlier].demand.graphic, shares[at].demand.graphic, now)
   }
@@ -373,5 +377,24 @@ proof fn breaking_news_comes_first(
     // And `comes_first` has already counted all that those after it took.
     prove shares[at + 1..].sum(it => ordinary_upgrade(state, it, event, now))
       <= shares[at + 1..].sum(it => it.taken_from(event))
+  }
+}
+
+proof fn breaking_news_stays_up(
+  state: State,
+  shares: [Share],
+  before: Funds,
+  left: Funds,
+  now: Moment,
+) {
+  require allocation.is_fair(shares, before, left)
+  require every share in shares { share.demand.is_breaking == is_breaking(state, share, now) }
+  require ledger.are_funds_of(state, month.containing(now), now, before)
+  claim leaves_enough_to_stay_up(state, shares, now)
+
+  prove shares.sum(it => it.still_needs())
+    == shares.sum(it => it.demand.price_to_stay_at(it.version)) - shares.sum(it => it.kept_back)
+  prove every share in shares {
+    share.from_available() <= shares.sum(it => it.from_available())
   }
 }
