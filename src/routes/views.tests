@@ -71,3 +71,91 @@ test "a graphic can't record more than a billion views in an hour" {
     expect quota("spent_units") == 0
   })
 }
+
+// The flood has 1,200,000 units reserved until 15:00, which leaves 3,800,000 available.
+fn publish_flood_and_archive() {
+  _ = set_quota(5_000_000)
+  for id in ["flood", "archive"] {
+    publish(id)
+    report(id, "still", 100)
+  }
+
+  reserve_for(["flood"])
+}
+
+fn reserve_for(stories: List<Text>) {
+  body = newsroom.event_of("03-01T09", "03-01T15", stories, 1_200_000)
+  expect editor().put("/events/rescue", body).int_at("reserved_units") == 1_200_000
+}
+
+fn event_spent() -> Int { editor().get("/events").int_at("events.0.spent_units") }
+
+fn delete(path: Str) { expect editor().delete(path).status() == 204 }
+
+// The code that a count is refused with.
+fn refusal_of(graphic: Str, version: Str) -> Text {
+  reply = page_server().post("/views", report_of([(graphic, version, 1)]))
+  expect reply.status() == 422
+  reply.text_at("error")
+}
+
+test "a deleted graphic's views are counted for seven days, even after a restart" {
+  with_server(() => {
+    publish_flood_and_archive()
+    delete("/graphics/archive")
+    newsroom.restart_after(0s)
+    counts = report_of([("archive", "full", 50), ("flood", "lite", 100)])
+    expect page_server().post("/views", counts).status() == 204 and quota("spent_units") == 700
+    expect editor().get("/graphics/archive").status() == 404
+    plan = editor().get("/plan")
+    expect plan.int_at("graphics.size") == 1 and plan.text_at("graphics.0.id") == "flood"
+    expect refusal_of("archive", "huge") == "unknown_version"
+
+    newsroom.restart_after(day * 7 - 1m)
+    report("archive", "full", 1)
+    scenarios.wait(2m)
+    expect refusal_of("archive", "full") == "unknown_graphic"
+    expect refusal_of("archive", "huge") == "unknown_graphic"
+  })
+}
+
+test "a deleted graphic's views come out of its story's reservation, until its id is used again" {
+  with_server(() => {
+    publish_flood_and_archive()
+    delete("/graphics/flood")
+    report("flood", "full", 30)
+    expect event_spent() == 300 and quota("available_units") == 3_800_000
+
+    plain = `{"story":"flood","versions":[{"name":"plain","cost":1}]}`
+    expect newsroom.developer().put("/graphics/flood", plain).status() == 201
+    delete("/graphics/archive")
+    expect editor().get("/plan").int_at("graphics.0.forecast_views") == 0
+    expect refusal_of("flood", "full") == "unknown_version"
+    delete("/graphics/flood")
+    expect refusal_of("flood", "full") == "unknown_version"
+  })
+}
+
+test "no reservation pays for a deleted story's graphic, even if the story's id is used again" {
+  with_server(() => {
+    publish_flood_and_archive()
+    delete("/graphics/archive")
+    delete("/stories/archive")
+    expect editor().put("/stories/archive", `{}`).status() == 201
+    reserve_for(["flood", "archive"])
+    report("archive", "full", 30)
+    expect event_spent() == 0 and quota("available_units") == 3_799_700
+  })
+}
+
+test "whatever fails, reports that race with their graphic's deletion are each counted once" {
+  with_server(() => {
+    publish_flood_and_archive()
+    _ = simulate(() => tasks.map_index(3, key => {
+      if key == 1 { editor().delete("/graphics/flood") } else { report_once(key) }
+    }))
+
+    expect [0, 2].all(key => report_once(key).status() == 204)
+    expect quota("spent_units") == 20 and event_spent() == 20
+  })
+}
