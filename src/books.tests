@@ -17,10 +17,14 @@ pub data Entry {
   traffic: Traffic = Traffic(),
 }
 
+// What a graphic's views cost, and the story that they're charged to.
+pub data Tariff { story: Text?, costs: List<Int>, until: Moment? = none }
+
 pub data Books {
   quota: Int = 0,
   stories: Map<Text, Story> = Map(),
   graphics: Map<Text, Entry> = Map(),
+  deleted: Map<Text, Tariff> = Map(),
   events: Map<Text, Event> = Map(),
   spent: Map<Moment, Int> = Map(),         // by month
   unpaid_views: Map<Moment, Int> = Map(),  // by month
@@ -102,14 +106,21 @@ pub fn Books.reserve(edit self, id: Str, wanted: Event, now: Moment) -> Text {
   ""
 }
 
+pub fn Books.tariff(self, id: Str, now: Moment) -> Tariff? {
+  if @graphics.get(id) is some(entry) { return Tariff { story: entry.story, costs: entry.costs } }
+  tariff = try @deleted.get(id)
+  if now < (tariff.until else now) { tariff } else { none }
+}
+
 // Pays for the views one at a time.
 pub fn Books.record(edit self, id: Str, version: Int, views: Views, now: Moment) {
-  (end, cost) = (month_end(now), @graphics[id].costs[version])
-  expect @graphics[id].traffic.add(views, now)
+  tariff = @tariff(id, now) else panic("the report was accepted")
+  (end, cost) = (month_end(now), tariff.costs[version])
+  if @graphics.has(id) { expect @graphics[id].traffic.add(views, now) }
   for _ in 0..views {
     var owed = cost
     available = @available(end, now)
-    if @event_at(@graphics[id].story, now) is some(payer) {
+    if tariff.story is some(story) and @event_at(story, now) is some(payer) {
       event = copy @events[payer]
       @events[payer] = Event { ..event, spent: min(event.spent + cost, event.reserved) }
       owed -= @events[payer].spent - event.spent

@@ -3,7 +3,7 @@
 // happens on the half hour, so steps often fall just as an event, a wait or the month ends.
 import json
 import server/scenarios { Reply }
-import ./books { Books, Entry, Line, month_end }
+import ./books { Books, Entry, Line, Tariff, month_end }
 import ./event { Event }
 import ./graphic { Version }
 import ./newsroom { developer, editor, page_server, with_server }
@@ -30,6 +30,7 @@ type Step =
   | register(Slot, DrawnCosts)
   | set_limits(Slot, minimum: Position, wait: Few)
   | remove(Slot)
+  | replace_story(Topic, DrawnStory)
   | reserve(Occasion, DrawnEvent)
   | cancel(Occasion)
   | report([DrawnCount; 2], is_retried: Bool)
@@ -100,7 +101,21 @@ fn History.remove(edit self, id: Str) {
   entry = @books.graphics.get(id) else return expect_code(code, "not_found")
   if entry.is_waiting(@now) { return expect_code(code, "still_waiting") }
   expect code == ""
+  @books.deleted[id] = Tariff { story: entry.story, costs: entry.costs, until: @now + 24h * 7 }
   _ = @books.graphics.swap_remove(id)
+}
+
+// Deletes the story, unless it's in use, and gives its id to a new one.
+fn History.replace_story(edit self, id: Str, drawn: DrawnStory) {
+  is_in_use = @books.graphics.any((_, entry) => entry.story == id)
+    or @books.events.any((_, event) => event.stories.any(it => it == id))
+  expect editor().delete("/stories/{id}").status() == if is_in_use { 409 } else { 204 }
+  if is_in_use { return }
+  for graphic in @books.deleted.keys() {
+    if @books.deleted[graphic].story == id { @books.deleted[graphic].story = none }
+  }
+
+  @describe(id, drawn)
 }
 
 fn expect_code(code: Str, expected: Str) { expect code == expected }
@@ -147,7 +162,7 @@ fn check_preview(shown: Reply, before: [Line], after: [Line]) {
 fn History.report(edit self, counts: [DrawnCount], is_retried: Bool) {
   @reports += 1
   body = newsroom.report_of(counts.map(it => (it.slot.name, versions[it.version][..], it.views)))
-  is_known = counts.all(count => @books.graphics.has(count.slot.name))
+  is_known = counts.all(count => @books.tariff(count.slot.name, @now) is not none)
   sender = page_server().with_header("idempotency-key", "report-{@reports}")
   for _ in 0..if is_retried { 2 } else { 1 } {
     expect refusal(sender.post("/views", body)) == if is_known { "" } else { "unknown_graphic" }
@@ -166,6 +181,23 @@ fn History.move_clock_to(edit self, moment: Moment) {
   @now = moment
 }
 
+// Reports each deleted graphic shortly before it's to be forgotten, and again just as it is.
+fn History.outlast_deleted_graphics(edit self) {
+  ends = @books.deleted.filter_map((id, tariff) => if @books.graphics.has(id) {
+    none
+  } else {
+    tariff.until
+  })
+
+  for moment in Set.of(ends + ends.map(end => end - 30m)).keys().sorted() {
+    @move_clock_to(moment)
+    @books.replan(@now)
+    for slot in Slot.all.filter(it => not @books.graphics.has(it.name)) {
+      @apply(:report([DrawnCount { slot, version: 0, views: 1 }; 2], false))
+    }
+  }
+}
+
 fn History.apply(edit self, step: Step) {
   match step {
     :set_quota(amount) => {
@@ -176,6 +208,7 @@ fn History.apply(edit self, step: Step) {
     :register(slot, drawn) => @register(slot, drawn)
     :set_limits(slot, minimum, wait) => @set_limits(slot.name, minimum, 30 * wait)
     :remove(slot) => @remove(slot.name)
+    :replace_story(topic, drawn) => @replace_story(topic.name, drawn)
     :reserve(occasion, drawn) => @reserve(occasion.name, drawn)
     :cancel(occasion) => {
       expected = if @books.events.swap_remove(occasion.name) is none { "not_found" } else { "" }
@@ -263,5 +296,6 @@ test "whatever the history, the server shows what the model does" (
   with_server(() => {
     var history = History(quota, stories, costs)
     for step in steps { history.apply(step) }
+    history.outlast_deleted_graphics()
   })
 }
