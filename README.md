@@ -55,7 +55,7 @@ are RFC 3339. You choose the ids, from up to 64 of `a-z`, `0-9`, `-` and `_`.
 | `PATCH /graphics/:id` | editor | Sets `minimum` (at first the cheapest) and `wait_minutes` (at first 60) |
 | `GET /graphics/:id` | | The `version` to serve, `affordable_views` of it (null if it's free), and `waiting_until` |
 | `GET /graphics` | | The same in pages, with `limit`, and `from` set to the last page's `next` |
-| `DELETE /graphics/:id` | editor | Removes a graphic, unless it is waiting |
+| `DELETE /graphics/:id` | editor | Removes a graphic, unless it is waiting. Its views can be reported for seven more days |
 | `POST /views` | page server | Reports up to 1,000 `counts`. Send an `Idempotency-Key`, so that a retry isn't counted twice |
 | `GET /plan` | | Each graphic's version, and its `forecast_views`, `planned_units` and `shortfall_views` for the rest of the month, the most important first |
 | `PUT /events/:id` | editor | Reserves `reserved_units` for `stories`, from `starts` until `ends` |
@@ -99,7 +99,10 @@ come out of an event's share.
 Report every view, including those of a free version, since the forecast is made from them. Give
 each report a random `Idempotency-Key`, because callers with one name share their keys. Keys are
 kept in memory for a day, so allow about 500 MB for each million reports a day. If a report is
-refused for one count, as when its graphic has been deleted, send the rest again.
+refused for one count, send the rest again.
+
+Cached pages go on showing a deleted graphic, so report those views too. They're accepted for seven
+days, at the costs that it had, and after that they get `unknown_graphic`.
 
 A plan takes about 15 ms with 10,000 graphics, or about 130 ms if every one of them also has 1,000
 events to come, and twice that if they're all breaking news. Changes happen one at a time. So report
@@ -118,6 +121,8 @@ The proofs are about calls that return, and they trust the library that stores t
   into an event that had ended.
 - Each event lies within one month, and no story is in two at once. That's true of a new store, and
   every change keeps it so. Rows from elsewhere aren't checked.
+- If a deleted graphic is remembered, it's with the costs and story that it had, and the time of its
+  deletion. It may lose that story, but never gets another.
 
 **Proved of the accounts:**
 - What's available in a month is its quota, less what it has spent and what its events still hold.
@@ -125,6 +130,9 @@ The proofs are about calls that return, and they trust the library that stores t
   exist and are free then, keeps what it has spent, and either fits the quota or asks for no more
   than it had. A new quota is refused only if it's a cut that a reservation wouldn't fit. A refusal
   changes nothing. The limit of 1,000 events comes on top of this.
+- A count is priced if and only if it names a version of a graphic that's registered, or that's
+  remembered and was deleted under seven days ago. It goes to that graphic's story, if it has one,
+  at that version's cost.
 - Recording views adds exactly their price to this month's spending, and nothing to another's. It's
   refused only past 10^15 units. An event that's on pays for all of its own stories' views, as far
   as its reservation goes, and no event pays for anything else.
@@ -155,7 +163,8 @@ The proofs are about calls that return, and they trust the library that stores t
   and changes nothing else.
 
 **Checked on every change,** at run time: a graphic's story exists, a story that's in use isn't
-deleted, and there are at most 10,000 graphics and 1,000 events.
+deleted, and there are at most 10,000 graphics and 1,000 events. A remembered graphic loses its story
+when that's deleted, and is forgotten when its id is registered again.
 
 **Only tested:**
 - The forecast, and where each month begins and ends. The claims use the same code for both.
@@ -163,9 +172,9 @@ deleted, and there are at most 10,000 graphics and 1,000 events.
   of its views each event pays for in full.
 - Counting the later views that breaking news has to protect, and that it stays up from one plan to
   the next.
-- What the routes do around the proved parts: pricing a report's counts at the named version's
-  cost, passing on what an editor asked for, and making the plan again after each change and once a
-  minute.
+- What the routes do around the proved parts: recording each of a report's counts once, passing on
+  what an editor asked for, and making the plan again after each change and once a minute.
+- That deleting a graphic remembers it and drops its traffic, and which is forgotten past 10,000.
 - That only an editor's request changes a minimum or a waiting period's length, and that only a
   report spends a reservation. The proofs about every route would allow another to do those.
 - Previews, `planned_units`, `affordable_views`, `unpaid_views`, and the rest of each reply.

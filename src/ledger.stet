@@ -51,8 +51,8 @@ pub fn funds_at(state: State, now: Moment) -> Funds {
   Funds { available: balance_in(state, period, now).available(), held }
 }
 
-// Some views of a story's graphic, at `cost` each.
-pub data Charge { story: Text, views: Views, cost: Cost }
+// Some views of a story's graphic, at `cost` each. It has no story if that has been deleted.
+pub data Charge { story: Text?, views: Views, cost: Cost }
 
 // The views have already happened, so they're recorded whether or not there's quota for them.
 pub fn record(edit state: State, charges: [Charge], now: Moment) {
@@ -94,7 +94,7 @@ pub fn record(edit state: State, charges: [Charge], now: Moment) {
     usage.spent = Units.of(usage.spent + price)
       else fail error.new(422, "a month can't record over 10^15 units", code: "too_many_views")
 
-    payer = payers.get(charge.story)
+    payer = if charge.story is some(story) { payers.get(story) } else { none }
     proof is_sole_payer(old state, payer, charge, now)
     payment = left.pay(payer, price)
     if payer is some(id) {
@@ -143,7 +143,12 @@ spec fn spent_with(before: State, charges: [Charge], now: Moment) -> Int {
 
 // An event that's on is one of this month's, and no other event pays for its stories.
 proof fn is_sole_payer(state: State, payer: Text?, charge: Charge, now: Moment) {
-  require schedule.is_payer(state, payer, charge.story, now)
+  require if charge.story is some(story) {
+    schedule.is_payer(state, payer, story, now)
+  } else {
+    payer is none
+  }
+
   claim every id: Text {
     if state.has_orderly_events() and state.events.row(id) is some(event) {
       own_price(event, charge, now) == (if payer == id { charge.views * charge.cost } else { 0 })
@@ -153,6 +158,6 @@ proof fn is_sole_payer(state: State, payer: Text?, charge: Charge, now: Moment) 
 }
 
 spec fn own_price(event: Event, charge: Charge, now: Moment) -> Int {
-  is_own = event.lists(charge.story)
+  is_own = charge.story is some(story) and event.lists(story)
   if is_own and event.starts <= now < event.ends { charge.views * charge.cost } else { 0 }
 }

@@ -1,6 +1,7 @@
 // The stored data, and the rules that every change to it has to pass.
 import server/saved_state { Tx }
 import server/store
+import ./deletions { DeletedGraphic }
 import ./event { Event }
 import ./graphic { Graphic }
 import ./month { Month }
@@ -18,6 +19,8 @@ pub type State {
   pub graphics: store.Table<Text, Graphic, store.InMemory, GraphicIndexes> = store.Table(),
   pub traffic: store.Table<Text, Traffic> = store.Table(),  // by graphic
   pub events: store.Table<Text, Event, store.InMemory, EventIndexes> = store.Table(),
+  pub deleted_graphics: store.Table<Text, DeletedGraphic, store.InMemory, DeletedIndexes> =
+    store.Table(),
 }
 
 pub State is store.Tables
@@ -36,6 +39,15 @@ EventIndexes is store.Indexes<Text, Event> {
   }
 }
 
+pub data DeletedIndexes { story: store.Index<Text>, order: store.Index<Text> }
+
+DeletedIndexes is store.Indexes<Text, DeletedGraphic> {
+  fn add_keys(edit self, _id: Text, deleted: DeletedGraphic) {
+    if deleted.story is some(story) { @story.add(story) }
+    @order.add(deleted.order)
+  }
+}
+
 pub const max_events = 1_000
 
 pub const database = saved_state.Database<State>.new()
@@ -45,7 +57,8 @@ pub State is saved_state.Stored {
 
   fn rules(before: State, after: State, edit tx: Tx) {
     // A new table won't compile until it's listed here. Give it a rule, or write `name: _`.
-    State { monthly_quota: _, usage: _, stories, graphics, traffic: _, events } = after
+    State { monthly_quota: _, usage: _, stories, graphics, traffic: _, events, deleted_graphics } =
+      after
 
     waits_hold = graphics.all_changes(before.graphics, (_, earlier, later) => {
       keeps_wait(earlier else return true, later, tx.now)
@@ -63,6 +76,25 @@ pub State is saved_state.Stored {
     })
 
     tx.guard_rule("a story in use is kept", none_orphaned, message: "The story is still in use.")
+
+    are_faithful = deleted_graphics.all_changes(before.deleted_graphics, (id, earlier, later) => {
+      is_faithful(later else return true, earlier, before.graphics.get(id), tx.now)
+    })
+
+    kept_faith = tx.keeps_rule("a deleted graphic is remembered as it was", are_faithful)
+    proved require kept_faith
+
+    none_dangle = stories.all_changes(before.stories, (id, _, _) => {
+      stories.has(id) or deleted_graphics.count_by(it => it.story, id) == 0
+    })
+
+    tx.guard_rule("a deleted graphic doesn't name a deleted story", none_dangle)
+
+    none_twice = graphics.all_changes(before.graphics, (id, _, _) => {
+      not (graphics.has(id) and deleted_graphics.has(id))
+    })
+
+    tx.guard_rule("a deleted graphic is forgotten when its id is used again", none_twice)
 
     // Every plan reads every graphic and event, so these bound how long a change takes.
     tx.guard_rule(
@@ -96,6 +128,21 @@ fn keeps_wait(earlier: Graphic, later: Graphic?, now: Moment) -> Bool {
   moved = later else return true
   moved.current <= earlier.current
     or (moved.wait_ends is some(new_end) and new_end >= now + 1m * moved.wait_minutes)
+}
+
+// A deleted graphic's row starts as a true record of it, and after that can only lose its story.
+fn is_faithful(
+  deleted: DeletedGraphic,
+  earlier: DeletedGraphic?,
+  graphic: Graphic?,
+  now: Moment,
+) -> Bool {
+  if earlier is some(was) and (deleted == was or deleted == DeletedGraphic { ..was, story: none }) {
+    return true
+  }
+
+  live = graphic else return false
+  deleted.story == live.story and deleted.versions == live.versions and deleted.deleted_at == now
 }
 
 // The rest of this file defines terms for claims.

@@ -44,3 +44,40 @@ test "there may be 10,000 graphics and no more" {
     for number in 1..graphics { state.graphics.put("{number}", full_map("flood")) }
   })
 }
+
+test "a deleted graphic is remembered with its own story, costs and time, or not at all" {
+  now = start + 1h
+  truth = DeletedGraphic {
+    story: "flood",
+    versions: full_map("flood").versions,
+    deleted_at: now,
+    order: "1",
+  }
+
+  deleted = each(
+    truth,
+    DeletedGraphic { ..truth, story: "fire" },
+    DeletedGraphic { ..truth, story: none },
+    DeletedGraphic { ..truth, versions: [truth.versions[0]] },
+    DeletedGraphic { ..truth, deleted_at: start },
+  )
+
+  expect (deleted == truth) == is_allowed(now, state => {
+    state.graphics.remove("map")
+    state.deleted_graphics.put("map", deleted)
+  })
+}
+
+test "a story isn't deleted while a deleted graphic still names it" {
+  expect not is_allowed(start + 1h, state => {
+    deletions.delete_graphic(edit state, "map", "1", start + 1h)
+    state.stories.remove("flood")
+  })
+}
+
+test "an id isn't both registered and remembered" {
+  expect not is_allowed(start + 1h, state => {
+    deletions.delete_graphic(edit state, "map", "1", start + 1h)
+    state.graphics.put("map", full_map("flood"))
+  })
+}

@@ -4,6 +4,7 @@ import json { Json }
 import server/http { Request, Response, SignedIn }
 import server/verbs { Verbs }
 import /src/access { Developer, Editor }
+import /src/deletions
 import /src/funds { Funds }
 import /src/graphic { Graphic, Version, Versions, WaitMinutes }
 import /src/ledger
@@ -97,6 +98,7 @@ fn register(developer: Developer, request: Request, id: Name, body: Registration
       Graphic(body.story, body.versions)
     }
 
+    state.deleted_graphics.remove(id)
     state.graphics.put(id, graphic)
     planner.replan(edit state, tx.now)
     http.json_of(if existing is none { 201 } else { 200 }, find(state, id, tx.now))
@@ -138,8 +140,8 @@ fn set_limits(editor: Editor, request: Request, id: Name, limits: Limits) -> Res
 fn delete(editor: Editor, request: Request, id: Name) -> Response {
   database.write(request, editor.caller, (state, tx) => {
     if error.found(state.graphics.get(id)).is_waiting(tx.now) { fail still_waiting() }
-    state.graphics.remove(id)
-    state.traffic.remove(id)
+    tx.allow_when_full()  // It's a removal, though it also writes a row.
+    deletions.delete_graphic(edit state, id, tx.new_id(), tx.now)
     planner.replan(edit state, tx.now)
     http.empty(204)
   })

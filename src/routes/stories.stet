@@ -4,6 +4,7 @@ import json { Json }
 import server/http { Request, Response, SignedIn }
 import server/verbs { Verbs }
 import /src/access { Editor }
+import /src/deletions
 import /src/planner
 import /src/state { database }
 import /src/story { Priority, Story }
@@ -51,9 +52,10 @@ fn put(editor: Editor, request: Request, id: Name, body: StoryBody) -> Response 
 }
 
 fn delete(editor: Editor, request: Request, id: Name) -> Response {
-  database.write(request, editor.caller, (state, _) => {
+  database.write(request, editor.caller, (state, tx) => {
     if not state.stories.has(id) { fail error.not_found() }
-    state.stories.remove(id)
+    tx.allow_when_full()  // It's a removal, though it may also write rows.
+    deletions.delete_story(edit state, id)
     http.empty(204)
   })
 }
