@@ -39,7 +39,7 @@ pub fn put(api: web.Client, kind: Str, id: Str, body: json.Whole) {
   _ = api.request("/{kind}/{id}", web.Request { method: "PUT", body: :json(body) })
 }
 
-fn longest_name(number: Int) -> Text { number.zero_pad(64) }
+pub fn longest_name(number: Int) -> Text { number.zero_pad(64) }
 
 fn main() { run_with(graphics: 1_000, events: 20) }
 
