@@ -1,15 +1,15 @@
 // Sends the built server a busy day's reports under one token, each with its own idempotency key.
-import exec
 import json
 import tasks
 import web
-import ./run { Count, Quota, Version, client, put }
+import ./run { Broken, Count, Quota, Version, client, put }
 
 const workers = 40
 const reports_each = 2_880  // one every 30 seconds
 
-fn main() {
-  var server = run.start()
+fn main() { run.with_server(_ => send_reports()) }
+
+fn send_reports() {
   put(client("editor"), "stories", "flood", json.object().finish())
   versions: List<Version> = [Version { name: "full", cost: 1 }]
   graphic = json.object().put("story", "flood").put("versions", versions).finish()
@@ -17,10 +17,8 @@ fn main() {
 
   _ = tasks.map_index(workers, worker => report_all_day(worker))
   if client("editor").get_json<Quota>("/quota").spent_units != workers * reports_each {
-    panic("each report is counted once")
+    fail Broken { rule: "each report is counted once" }
   }
-
-  _ = exec.stop(server, :term, 10s)
 }
 
 fn report_all_day(worker: Int) {

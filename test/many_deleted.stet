@@ -1,13 +1,13 @@
 // Deletes one more graphic than the built server remembers, all of the largest size, and then their
 // one story.
-import exec
 import json
 import tasks
 import web
-import ./run { Count, Quota, Version, client, longest_name, put }
+import ./run { Broken, Count, Quota, Server, Version, client, longest_name, put }
 
-fn main() {
-  var server = run.start()
+fn main() { run.with_server(server => delete_too_many(edit server)) }
+
+fn delete_too_many(edit server: Server) {
   story = longest_name(0)
   put(client("editor"), "stories", story, json.object().finish())
 
@@ -21,18 +21,18 @@ fn main() {
   delete("stories", story)
   Log.line("deleting the story took {Clock.monotonic() - began}")
 
-  _ = exec.stop(server, :kill, 0s)
-  server = run.start()
-  if status_of_report(10_000, 1) != 422 { panic("the first to be deleted is forgotten") }
+  server.kill_and_restart()
+  if status_of_report(10_000, 1) != 422 {
+    fail Broken { rule: "the first to be deleted is forgotten" }
+  }
+
   for first in 0..10_000 by 1_000 {
-    if status_of_report(first, 1_000) != 204 { panic("the rest are remembered") }
+    if status_of_report(first, 1_000) != 204 { fail Broken { rule: "the rest are remembered" } }
   }
 
   if client("editor").get_json<Quota>("/quota").spent_units != 160_000 {
-    panic("each view is counted once")
+    fail Broken { rule: "each view is counted once" }
   }
-
-  _ = exec.stop(server, :term, 10s)
 }
 
 fn add_and_delete(number: Int, story: Str) {

@@ -1,9 +1,11 @@
 // Runs the built server with the largest requests that it takes, and then kills it to see that its
 // data is really on the disk. slow/largest.stet does the same with the most rows that it keeps.
 import exec
+import io
 import json { Json }
 import settings
 import web
+import ./midnight
 
 const stories = 200  // the most that an event can have
 const counts_per_report = 1_000
@@ -15,7 +17,33 @@ data Planned is Json { version: Text }
 data Plan is Json { graphics: List<Planned> }
 data Preview is Json { shortfall_views_before: Int, shortfall_views_after: Int }
 
-pub fn start() -> exec.Child {
+// `today` is the midnight before it first started.
+pub type Server { process: exec.Child, pub readonly today: Moment }
+
+// A script's checks fail with this, since a panic wouldn't be tried again after midnight.
+pub data Broken { rule: Text }
+
+pub fn with_server<E>(script: fn(edit Server) fails E) {
+  midnight.retry_if_crossed(today => {
+    var server = Server { process: start(), today }
+    script(edit server) catch e {
+      _ = exec.stop(server.process, :kill, 0s)
+      io.rename("data", "failed-{today.seconds()}")  // so that a second attempt starts empty
+      fail e
+    }
+
+    if exec.stop(server.process, :term, 10s) is not :exited(0) {
+      panic("the server didn't stop cleanly")
+    }
+  })
+}
+
+pub fn Server.kill_and_restart(edit self) {
+  _ = exec.stop(@process, :kill, 0s)
+  @process = start()
+}
+
+fn start() -> exec.Child {
   program = settings.program("PROGRAM") else panic("PROGRAM isn't set")
   tokens = [
     exec.EnvVar { name: "EDITOR_TOKENS", value: "editor:editor-token-for-tests" },
@@ -44,7 +72,10 @@ pub fn longest_name(number: Int) -> Text { number.zero_pad(64) }
 fn main() { run_with(graphics: 1_000, events: 20) }
 
 pub fn run_with(graphics: Int, events: Int) {
-  var server = start()
+  with_server(server => fill(edit server, graphics, events))
+}
+
+fn fill(edit server: Server, graphics: Int, events: Int) {
   (editor, developer, pages) = (client("editor"), client("developer"), client("pages"))
   quota = json.object().put("monthly_units", 1_000_000_000_000_000).finish()
   _ = editor.request("/quota", web.Request { method: "PUT", body: :json(quota) })
@@ -60,7 +91,7 @@ pub fn run_with(graphics: Int, events: Int) {
   }
 
   // Every story is in every event. The first is on all today, and the rest follow tomorrow.
-  today = Clock.now().round_down(24h)
+  today = server.today
   for number in 0..events {
     starts = if number == 0 { today } else { today + 24h + 1m * number }
     ends = starts + if number == 0 { 24h } else { 1m }
@@ -78,13 +109,14 @@ pub fn run_with(graphics: Int, events: Int) {
     Log.line("a report took {Clock.monotonic() - began}")
   }
 
-  _ = exec.stop(server, :kill, 0s)
-  server = start()
-  if editor.get_json<Quota>("/quota").spent_units != graphics * 16_000 { panic("views are lost") }
+  server.kill_and_restart()
+  if editor.get_json<Quota>("/quota").spent_units != graphics * 16_000 {
+    fail Broken { rule: "no views are lost" }
+  }
 
   plan = editor.get_json<Plan>("/plan").graphics
   if plan.size != graphics or plan.any(it => it.version != longest_name(0)) {
-    panic("there's quota for every graphic's best version")
+    fail Broken { rule: "there's quota for every graphic's best version" }
   }
 
   event =
@@ -95,8 +127,6 @@ pub fn run_with(graphics: Int, events: Int) {
   )
   preview = json.decode<Preview>(reply.body)
   if preview.shortfall_views_before != 0 or preview.shortfall_views_after != 0 {
-    panic("there's quota for every minimum")
+    fail Broken { rule: "there's quota for every minimum" }
   }
-
-  if exec.stop(server, :term, 10s) is not :exited(0) { panic("the server didn't stop cleanly") }
 }
