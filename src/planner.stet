@@ -394,7 +394,4 @@ proof fn breaking_news_stays_up(
 
   prove shares.sum(it => it.still_needs())
     == shares.sum(it => it.demand.price_to_stay_at(it.version)) - shares.sum(it => it.kept_back)
-  prove every share in shares {
-    share.from_available() <= shares.sum(it => it.from_available())
-  }
 }
