@@ -285,6 +285,15 @@ test "a large reservation doesn't hand ordinary stories what breaking news needs
   })
 }
 
+test "the same quota gives the same versions with no reservation" {
+  with_server(() => {
+    publish_flood_and_archive(2_330_000)
+    expect editor().delete("/events/flood").status() == 204
+    read_flood_and_archive()
+    expect served("flood") == "full" and served("archive") == "still"
+  })
+}
+
 test "breaking news stays up when its event ends, though the reservation was far more than it used" {
   with_server(() => {
     publish_flood_and_archive(2_330_000)
