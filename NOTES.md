@@ -9,8 +9,10 @@
 6. Breaking news is never stepped down to give an ordinary story a better version, unless that quota was reserved for it.
 7. A report of views that was acknowledged is counted, and a retry isn't counted twice.
 8. A plan uses a reservation only for its own stories' views while its event is on.
-9. While a story will still be breaking when its next event starts or ends, no ordinary story's better version gets available quota that it needs to stay at its version, however much I reserved.
+9. No ordinary story's better version gets available quota that breaking news needs to stay at its version until it stops breaking, however much I reserved.
 10. Views of a graphic that's deleted but remembered are counted once, and never come out of another story's reservation.
+11. An outlook begins with the versions in today's plan, and keeps the rules on minimums, waits and reservations at every stop. If today's plan has no shortfall, it adds no unpaid views.
+12. Asking for an outlook or a preview changes nothing.
 
 ## Other rules
 - A month is a calendar month in UTC, and nothing carries over.
@@ -34,13 +36,17 @@
 - A reservation is held from when it's made, and pays from `starts` until `ends`. What's left then goes back to everyone.
 - An event can't be cut below what it has spent, or moved to another month once it has spent anything.
 - A plan doesn't count on what's left of a reservation coming back.
-- Breaking news keeps nothing back for views that an event to come can pay for at the best version that's allowed. What it does keep back only affects which versions are chosen: it's still in `available_units`, and isn't in `planned_units`.
+- Breaking news keeps quota back only for its views until it stops breaking, and not for those of them that an event to come can pay for at the best version that's allowed. What it does keep back only affects which versions are chosen: it's still in `available_units`, and isn't in `planned_units`.
 - If a reservation can't pay for all of its stories' minimums, the graphics that rank highest get it first.
 - Quota that's too little for one view at a graphic's minimum doesn't pass to a cheaper graphic, since that view is served anyway.
 - A view that a reservation only partly pays for is a shortfall, unless what's available pays the rest. Two events' reservations never add up to one view.
-- `planned_units` counts a better version until the story's next event starts or ends, and the minimum from then on.
-- A preview of an event in this month shows what would be stepped down on saving it, and not what may follow when it starts or ends.
+- `planned_units` counts a better version until the story's next event starts or ends, or it stops breaking if that's sooner, and the minimum from then on.
+- A story that has stopped breaking is an ordinary one, so it may then step down further than if it had never been breaking.
+- Every event and every breaking story gives an outlook its stops, even an event with no stories or a story with no graphics.
+- An outlook's `spent_units` includes what's left of an event that ends just at `until`. The limits on reports don't apply to an outlook, so that total can pass 10^15.
+- For an event in this month, a preview's `step_downs` are what would be stepped down on saving it. Its `later_step_downs` are those after that which leave a graphic lower than it would be at that stop without the reservation.
 - A preview of an event in a later month compares the plans for the start of that month, from today's traffic. If it moves the event out of this month, it first lists what that would step down at once, each with its own `as_of`.
+- A later month's outlooks begin from the versions and waits that graphics have today. The time in between isn't played forward.
 - `GET /plan` is worked out as it's asked for, so it can be up to a minute ahead of what's being served.
 - The limits are 10,000 graphics, 16 versions of each, 1,000 events (counting past ones until they're deleted), 200 stories in an event, a cost of 10^6, 10^9 views of a graphic in an hour, 10^15 units in a month, and a wait of 31 days. Times are in the years 0 to 9999 in UTC.
 - The server doesn't start if one token is listed under two roles.
