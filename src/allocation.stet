@@ -1,8 +1,8 @@
 // Shares out the quota that's left. Every graphic's minimum is paid for first, to the month's end,
 // since that will be served whatever happens. Then each graphic in turn gets the best version that
-// still fits, until its story's next event starts or ends. Breaking news also keeps back what it
-// needs after that, so that the graphics behind it don't spend it meanwhile. What it can't keep
-// back in its turn is still withheld from ordinary stories.
+// still fits, until its story's next event starts or ends, or it stops breaking. Breaking news also
+// keeps back what it needs for the rest of its breaking hours, so that the graphics behind it don't
+// spend it meanwhile. What it can't keep back in its turn is still withheld from ordinary stories.
 import ./funds { Funds, Payment, Prepaid }
 import ./values { Cost, ExpectedViews, Units }
 
@@ -14,15 +14,17 @@ pub data Demand {
   minimum: Size,
   views: ExpectedViews,           // in the rest of the month
   near_views: ExpectedViews,      // those before its story's next event starts or ends
+  upgrade_views: ExpectedViews,   // those of the near views that a better version has to fit for
   event: Text?,                   // the one whose reservation pays for the near views
   prepaid: Prepaid = Prepaid {},  // what events to come pay toward the later ones, at the minimum
   is_breaking: Bool = false,
 
-  // Later views of breaking news, whose better version no reservation would pay for.
+  // Later views while it's still breaking, whose better version no reservation would pay for.
   protected_views: ExpectedViews = 0,
 }
   where best <= minimum < costs.size
     and (every version in 0..minimum { costs[version] > costs[version + 1] >= costs[minimum] })
+    and upgrade_views <= near_views
     and near_views + prepaid.views + prepaid.parts.size <= views
     and (is_breaking or protected_views == 0)
 
@@ -35,12 +37,13 @@ fn Demand.later_price(self) -> Int {
   (@views - @near_views) * @minimum_cost() - @prepaid.units(@minimum_cost())
 }
 
-// The quota that's needed to choose this version over the minimum. It's at least one view's worth,
-// so that a graphic which nobody is reading isn't left at a version that nothing could pay for.
+// What the near views need, to choose this version over the minimum. It's at least one view's
+// worth, so that a graphic which nobody is reading isn't left at a version that nothing could pay
+// for.
 fn Demand.price_of(self, version: Size) -> Int {
   require version < @costs.size
 
-  max(@near_views, 1) * @costs[version]
+  max(@upgrade_views, 1) * @costs[version] + (@near_views - @upgrade_views) * @minimum_cost()
 }
 
 // What the protected views need beyond their minimum, to stay at `version`.
@@ -346,7 +349,8 @@ pub spec fn comes_first(shares: [Share], at: Size, left: Funds) -> Bool {
 // They differ at most in what events to come pay for.
 pub spec fn Demand.is_same_need(self, other: Demand) -> Bool {
   (@graphic, @best, @minimum, @event) == (other.graphic, other.best, other.minimum, other.event)
-    and (@views, @near_views) == (other.views, other.near_views)
+    and (@views, @near_views, @upgrade_views)
+      == (other.views, other.near_views, other.upgrade_views)
     and @costs == other.costs
     and @is_breaking == other.is_breaking
     and @protected_views <= other.protected_views

@@ -1,5 +1,14 @@
 fn demand_for(views: ExpectedViews, minimum: Size = 2, event: Text? = none) -> Demand {
-  Demand { graphic: "map", costs: [10, 2, 0], best: 0, minimum, views, near_views: views, event }
+  Demand {
+    graphic: "map",
+    costs: [10, 2, 0],
+    best: 0,
+    minimum,
+    views,
+    near_views: views,
+    upgrade_views: views,
+    event,
+  }
 }
 
 fn shares_of(demands: [Demand], available: Int, held: Int = 0) -> List<Share> {
@@ -48,6 +57,7 @@ test "available quota can finish a view that a reservation began, but another re
   demand = Demand {
     ..demand_for(3, minimum: 0),
     near_views: 1,
+    upgrade_views: 1,
     event: "election",
     prepaid: Prepaid { parts: [8] },
   }
@@ -59,7 +69,10 @@ test "available quota can finish a view that a reservation began, but another re
 }
 
 test "a minimum's later views are paid for before any better version" {
-  demands = [demand_for(10), Demand { ..demand_for(100, minimum: 1), near_views: 1 }]
+  demands = [
+    demand_for(10),
+    Demand { ..demand_for(100, minimum: 1), near_views: 1, upgrade_views: 1 },
+  ]
   expect versions_of(demands, 219) == [2, 0]
   expect versions_of(demands, 220) == [1, 1]
   expect versions_of(demands, 199) == [2, 1]
@@ -70,6 +83,7 @@ test "breaking news may need more between them than an Int can hold" {
     ..demand_for(2_000_000_000_000),
     costs: [1_000_000, 1, 0],
     near_views: 1,
+    upgrade_views: 1,
     is_breaking: true,
     protected_views: 1_999_999_999_999,
   }
@@ -114,6 +128,7 @@ test "the versions are those that an exhaustive search prefers" (
     minimum: max(it.one, it.other),
     views: it.views,
     near_views: it.views,
+    upgrade_views: it.views,
     event: if it.is_in_event { "election" } else { none },
   })
 

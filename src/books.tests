@@ -164,6 +164,10 @@ pub fn Books.plan(self, now: Moment, start: Moment) -> List<Line> {
     cuts.extend([event.starts, event.ends].filter(it => start < it < end))
   }
 
+  for _, story in @stories {
+    if story.breaking_until is some(ends) and start < ends < end { cuts.push(ends) }
+  }
+
   cuts.sort()
 
   var draft = Draft {
@@ -183,7 +187,7 @@ pub fn Books.plan(self, now: Moment, start: Moment) -> List<Line> {
   lines
 }
 
-// `cuts` divides the rest of the month wherever any event starts or ends.
+// `cuts` divides the rest of the month wherever any event starts or ends, or news stops breaking.
 type Draft { books: Books, now: Moment, cuts: List<Moment>, held: Map<Text, Int>, available: Int }
 
 fn Draft.views_until(self, id: Str, cut: Int) -> Int {
@@ -193,6 +197,10 @@ fn Draft.views_until(self, id: Str, cut: Int) -> Int {
 
 fn Draft.event_from(self, id: Str, cut: Int) -> Text? {
   @books.event_at(@books.graphics[id].story, @cuts[cut])
+}
+
+fn Draft.is_breaking(self, id: Str, cut: Int) -> Bool {
+  @cuts[cut] < (@books.stories[@books.graphics[id].story].breaking_until else @cuts[0])
 }
 
 // Takes up to `price` from the event's reservation, and returns what's still owed.
@@ -227,14 +235,14 @@ fn Draft.pay_minimum(edit self, id: Str) -> Line {
   line
 }
 
-// If the story is still breaking at `first_cut`, counts the views from then on that no reservation
-// can lift to the best version that the graphic is allowed.
+// Counts the views from `first_cut` until the story stops breaking that no reservation can lift to
+// the best version that the graphic is allowed.
 fn Draft.protected_views(edit self, id: Str, first_cut: Int) -> Int {
   entry = @books.graphics[id]
-  if (@books.stories[entry.story].breaking_until else @cuts[0]) <= @cuts[first_cut] { return 0 }
   best = if entry.is_waiting(@cuts[0]) { entry.current } else { 0 }
   var count = 0
   for cut in first_cut..@cuts.size - 1 {
+    if not @is_breaking(id, cut) { break }
     event = @event_from(id, cut)
     for _ in @views_until(id, cut)..@views_until(id, cut + 1) {
       if @owed_after(event, entry.costs[best] - entry.costs[entry.minimum]) > 0 { count += 1 }
@@ -248,7 +256,12 @@ fn Draft.protected_views(edit self, id: Str, first_cut: Int) -> Int {
 fn Draft.upgrade(edit self, edit line: Line) -> Int {
   (entry, event) = (@books.graphics[line.id], @event_from(line.id, 0))
   var cut = 1
-  while cut < @cuts.size - 1 and @event_from(line.id, cut) == event { cut += 1 }
+  while cut < @cuts.size - 1
+      and @event_from(line.id, cut) == event
+      and @is_breaking(line.id, cut) == @is_breaking(line.id, 0) {
+    cut += 1
+  }
+
   (views, protected) = (@views_until(line.id, cut), @protected_views(line.id, cut))
   for version in 0..entry.minimum {
     if entry.is_waiting(@cuts[0]) and version < entry.current { continue }

@@ -34,6 +34,30 @@ pub fn publish(id: Str, story_json: Str = `{}`) {
   expect register(id, story: id).status() == 201
 }
 
+// Adds any of three stories, each with a map such as `quake-map`, and then reports their views. For
+// the rest of March, they're forecast 581,028, 333,516 and 488,998 more.
+pub fn publish_and_read(stories: [Sample], limits: Str = `{}`) {
+  for story in stories {
+    expect editor().put("/stories/{story.name}", story.body).status() == 201
+    expect register("{story.name}-map", story: story.name).status() == 201
+    expect editor().patch("/graphics/{story.name}-map", limits).status() == 200
+  }
+
+  counts = stories.map(story => Count {
+    graphic: "{story.name}-map",
+    version: "still",
+    views: story.views,
+  })
+
+  expect page_server().post("/views", json.object().put("counts", counts).finish()).status() == 204
+}
+
+pub table Sample | views: Int | body: Str {
+  quake          | 25_000     | `{"priority":10,"breaking_until":"2027-03-01T15:00:00Z"}`
+  archive        | 500        | `{"priority":1,"published_at":"2026-05-05T09:00:00Z"}`
+  polls          | 1_000      | `{"priority":5,"published_at":"2026-12-31T09:00:00Z"}`
+}
+
 pub fn served(id: Str) -> Text { page_server().get("/graphics/{id}").text_at("version") }
 
 pub fn set_quota(units: Int) -> Reply {

@@ -57,7 +57,7 @@ pub fn plan_from(state: State, now: Moment, start: Moment) -> List<Share> {
   shares
 }
 
-data Ranked { rank: Rank, story: Text, forecast: Forecast, demand: Demand }
+data Ranked { rank: Rank, story: Text, forecast: Forecast, breaking_ends: Moment, demand: Demand }
 
 fn in_id_order(state: State, now: Moment, start: Moment) -> List<Ranked> {
   claim result.map(entry => entry.demand.graphic) == graphic_ids(state)
@@ -79,6 +79,9 @@ fn in_id_order(state: State, now: Moment, start: Moment) -> List<Ranked> {
     // Other funds pay from the next boundary on, so a better version has to fit only until then.
     until = min(month_end, boundaries.get(graphic.story) else month_end)
     (views, near_views) = (forecast.views_until(month_end), forecast.views_until(until))
+
+    // A story is planned afresh once it stops breaking, so it needs only its minimum from then on.
+    breaking_ends = min(month_end, story.stops_breaking(start) else month_end)
     demand = Demand {
       graphic: id,
       costs: graphic.versions.map(version => version.cost),
@@ -86,12 +89,23 @@ fn in_id_order(state: State, now: Moment, start: Moment) -> List<Ranked> {
       minimum: graphic.minimum,
       views,
       near_views,
+      upgrade_views: forecast.views_until(min(until, breaking_ends)),
       event: payers.get(graphic.story),
       is_breaking: story.is_breaking(start),
-      protected_views: if story.is_breaking(until) { views - near_views } else { 0 },
+      protected_views: if story.is_breaking(until) {
+        forecast.views_between(until, breaking_ends)
+      } else {
+        0
+      },
     }
 
-    ranked.push(Ranked { rank: story.rank(start), story: graphic.story, forecast, demand })
+    ranked.push(Ranked {
+      rank: story.rank(start),
+      story: graphic.story,
+      forecast,
+      breaking_ends,
+      demand,
+    })
   }
 
   ranked
@@ -137,7 +151,7 @@ fn with_prepayments(ranked: [Ranked], edit to_come: Upcoming) -> List<Demand> {
 }
 
 // Nothing has to be kept back for views whose best version a reservation can pay for, from what the
-// minimums have left of it.
+// minimums have left of it. What it could pay for after the story stops breaking is no help.
 fn with_reserved_upgrades(
   ranked: [Ranked],
   prepaid: [Demand],
@@ -152,7 +166,8 @@ fn with_reserved_upgrades(
     var protected_views = demand.protected_views
     if protected_views > 0 {
       extra = demand.costs[demand.best] - demand.minimum_cost()
-      protected_views -= to_come.prepay(ranked[at].story, ranked[at].forecast, extra).views
+      while_breaking = ranked[at].forecast.cut_off_at(ranked[at].breaking_ends)
+      protected_views -= to_come.prepay(ranked[at].story, while_breaking, extra).views
     }
 
     demands.push(Demand { ..demand, protected_views })
@@ -272,17 +287,19 @@ spec fn fits_quota(state: State, shares: [Share], now: Moment) -> Bool {
     }
 }
 
-// A better version is paid for in full until the next boundary, and a graphic is given no more than
-// its views cost. Unlike `is_fair`, this shares no price with the code.
+// A better version is paid for in full, and so is the minimum from then until the next boundary. A
+// graphic is given no more than its views cost. Unlike `is_fair`, this shares no price with the
+// code.
 spec fn pays_real_prices(state: State, share: Share) -> Bool {
   graphic = state.graphics.row(share.demand.graphic) else return false
   if share.version > graphic.minimum { return false }
   (near, cost) = (share.demand.near_views, graphic.versions[share.version].cost)
   paid = share.for_minimum.total() + share.for_upgrade.total()
-  later_price = (share.demand.views - near) * graphic.versions[graphic.minimum].cost
+  (better, minimum_cost) = (share.demand.upgrade_views, graphic.versions[graphic.minimum].cost)
+  later_price = (share.demand.views - near) * minimum_cost
   share.for_later + share.demand.prepaid_units() <= later_price
     and if share.version < graphic.minimum {
-      paid == max(near, 1) * cost
+      paid == max(better, 1) * cost + (near - better) * minimum_cost
     } else {
       paid <= near * cost
     }
@@ -314,25 +331,28 @@ spec fn is_true_of(state: State, demand: Demand, now: Moment) -> Bool {
 }
 
 // The demand has all of its graphic's forecast views, to the month's end, whatever events there
-// are. Its near views are those before its story's next event starts or ends.
+// are. Its near views are those before its story's next event starts or ends. A better version is
+// priced for all of those, unless the story stops breaking first.
 spec fn is_for_whole_month(state: State, demand: Demand, now: Moment, start: Moment) -> Bool {
-  if month_and_near_views(state, demand.graphic, now, start) returns expected {
-    expected == some((demand.views, demand.near_views))
+  if expected_views(state, demand.graphic, now, start) returns expected {
+    expected == some((demand.views, demand.near_views, demand.upgrade_views))
   }
 }
 
 // Only claims use this. It isn't a spec function, because those can't call code that may panic.
-fn month_and_near_views(
+fn expected_views(
   state: State,
   id: Str,
   now: Moment,
   start: Moment,
-) -> (ExpectedViews, ExpectedViews)? {
+) -> (ExpectedViews, ExpectedViews, ExpectedViews)? {
   story = (try state.graphics.get(id)).story
-  forecast = forecast_for(state, id, try state.stories.get(story), now, start)
+  its = try state.stories.get(story)
+  forecast = forecast_for(state, id, its, now, start)
   month_end = month.containing(start).end
-  next = schedule.next_boundaries(state, start).get(story) else month_end
-  (forecast.views_until(month_end), forecast.views_until(min(next, month_end)))
+  next = min(schedule.next_boundaries(state, start).get(story) else month_end, month_end)
+  better_ends = if its.breaking_until is some(ends) and start < ends < next { ends } else { next }
+  (forecast.views_until(month_end), forecast.views_until(next), forecast.views_until(better_ends))
 }
 
 proof fn has_no_repeats(state: State, shares: [Share]) {

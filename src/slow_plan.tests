@@ -187,33 +187,35 @@ test "ordinary stories never get quota that breaking news needs to keep its vers
   }
 }
 
-// Whether it's breaking now, and still will be when its next event this month starts or ends.
-fn Twins.stays_breaking(self, story: Str) -> Bool {
-  events = @books.events.values().filter(event => event.stories.any(it => it == story))
-  moments = events.map(event => event.starts) + events.map(event => event.ends)
-  next = moments.filter(it => today() < it < books.month_end(today())).min() else today()
-  (@books.stories[story].breaking_until else next) > next
-}
-
-// The least available quota that could pay for the rest of the month, with each graphic at its cost
-// in `costs`, and each reservation put to its best use.
-fn Twins.least_needed(self, costs: Map<Text, Int>) -> Int {
+// The least available quota that could pay for the rest of the month, with each graphic at its
+// version in `versions` while it's breaking, and each reservation put to its best use.
+fn Twins.least_needed(self, versions: Map<Text, Int>) -> Int {
   end = books.month_end(today())
   var needed = 0, held = @books.held(end, today())
   for id, entry in @books.graphics {
-    forecast = entry.traffic.forecast(@books.stories[entry.story], today(), today())
-    needed += forecast.views_until(end) * costs[id]
+    needed += @price_until(id, versions[id], end)
     for name in held.keys() {
       event = @books.events[name]
       if not event.stories.any(it => it == entry.story) { continue }
-      views = forecast.views_between(max(event.starts, today()), event.ends)
-      paid = min(views * costs[id], held[name])
+      price = @price_until(id, versions[id], event.ends)
+        - @price_until(id, versions[id], max(event.starts, today()))
+      paid = min(price, held[name])
       held[name] -= paid
       needed -= paid
     }
   }
 
   needed
+}
+
+fn Twins.price_until(self, id: Str, version: Int, until: Moment) -> Int {
+  entry = @books.graphics[id]
+  story = @books.stories[entry.story]
+  forecast = entry.traffic.forecast(story, today(), today())
+  breaking_ends = max(story.breaking_until else today(), today())
+  breaking_views = forecast.views_until(min(breaking_ends, until))
+  breaking_views * entry.costs[version]
+    + (forecast.views_until(until) - breaking_views) * entry.costs[entry.minimum]
 }
 
 test "however much is reserved, ordinary stories get only what breaking news can stay up without" (
@@ -224,16 +226,15 @@ test "however much is reserved, ordinary stories get only what breaking news can
   var twins = Twins(stories, graphics, events)
   for available in 0..1_000 by 25 {
     twins.leave_available(available, today())
-    var costs = Map<Text, Int>(), for_ordinary_upgrades = 0
+    var versions = Map<Text, Int>(), for_ordinary_upgrades = 0
     for share in planner.plan(twins.state, today()) {
       entry = twins.books.graphics[share.demand.graphic]
-      version = if twins.stays_breaking(entry.story) { share.version } else { entry.minimum }
-      costs[share.demand.graphic] = entry.costs[version]
+      versions[share.demand.graphic] = share.version
       if not twins.books.stories[entry.story].is_breaking(today()) {
         for_ordinary_upgrades += share.for_upgrade.from_available
       }
     }
 
-    expect for_ordinary_upgrades <= max(available - twins.least_needed(costs), 0)
+    expect for_ordinary_upgrades <= max(available - twins.least_needed(versions), 0)
   }
 }

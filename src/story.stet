@@ -13,6 +13,11 @@ pub fn Story.is_breaking(self, now: Moment) -> Bool {
   @breaking_until is some(until) and now < until
 }
 
+// When it stops breaking, if it's breaking now.
+pub fn Story.stops_breaking(self, now: Moment) -> Moment? {
+  if @is_breaking(now) { @breaking_until } else { none }
+}
+
 pub type Rank = (Bool, i128)
 
 // Stories with a lower rank get their pick of the quota first. Breaking news comes before all else,

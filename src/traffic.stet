@@ -45,7 +45,7 @@ fn Traffic.fitted_scale(self, story: Story, window: Duration, now: Moment) -> F6
 }
 
 // The curve that's fitted to a graphic's traffic, from the moment that a plan starts.
-pub type Forecast { from: Moment, staleness: F64, scale: F64 }
+pub type Forecast { from: Moment, staleness: F64, scale: F64, cutoff: Moment? = none }
 
 pub fn Traffic.forecast(self, story: Story, now: Moment, from: Moment) -> Forecast {
   require now <= from
@@ -55,11 +55,18 @@ pub fn Traffic.forecast(self, story: Story, now: Moment, from: Moment) -> Foreca
   Forecast { from, staleness: story.staleness(now) + in_days(from - now), scale }
 }
 
+// The same forecast, but with no views from `cutoff` on.
+pub fn Forecast.cut_off_at(self, cutoff: Moment) -> Forecast {
+  require @from <= cutoff
+
+  Forecast { ..self, cutoff }
+}
+
 // The views that are expected before `until`, rounded up.
 pub fn Forecast.views_until(self, until: Moment) -> ExpectedViews {
   require @from <= until and until - @from <= 24h * 31
 
-  span = in_days(until - @from)
+  span = in_days(min(until, @cutoff else until) - @from)
   views = @scale * span / (@staleness * (@staleness + span))
   views.ceil().to_int(0, 2_000_000_000_000) else panic("a forecast is at most a month at its pace")
 }

@@ -1,7 +1,8 @@
 import json
 import server/scenarios { day, wait }
 import /src/newsroom {
-  editor, event_of, publish, report, restart_after, served, set_quota, with_server,
+  Sample, editor, event_of, publish, publish_and_read, report, restart_after, served, set_quota,
+  with_server,
 }
 
 with scenarios
@@ -35,9 +36,10 @@ test "a high priority outweighs a week of age" {
   })
 }
 
+// The feature needs 23,250 units in full, and the quake 90 for its five minutes.
 test "breaking news comes before any priority, until it stops breaking" {
   with_server(() => {
-    _ = set_quota(30_000)
+    _ = set_quota(23_300)
     publish("feature", `{"priority":10}`)
     publish("quake", `{"priority":1,"breaking_until":"2027-03-01T09:05:00Z"}`)
     for id in ["feature", "quake"] { read_100_times(id) }
@@ -234,13 +236,17 @@ test "breaking news that the quota can carry all month stays up when its event e
   })
 }
 
-// The archive's map needs about 153,000 units in full, and the quake's about 23,000.
+// The archive's map needs about 153,000 units in full, and the quake's about 23,000 by 20 March.
 test "nothing is kept back for news that will have stopped breaking, or that has a reservation" {
-  (breaks_until, reserved, expected) =
-    each(("11", 1, "lite"), ("10", 1, "full"), ("11", 23_000, "full"))
+  (breaks_until, reserved, expected) = each(
+    ("20T00", 1, "lite"),
+    ("01T11", 1, "full"),
+    ("01T10", 1, "full"),
+    ("20T00", 23_000, "full"),
+  )
   with_server(() => {
     _ = set_quota(160_000 + reserved)
-    publish("quake", "\{\"breaking_until\":\"2027-03-01T{breaks_until}:00:00Z\"}")
+    publish("quake", "\{\"breaking_until\":\"2027-03-{breaks_until}:00:00Z\"}")
     publish("archive", last_week)
     rest_of_month = event_of("03-01T10", "04-01T00", ["quake"], reserved)
     expect editor().put("/events/rescue", rest_of_month).status() == 201
@@ -249,8 +255,8 @@ test "nothing is kept back for news that will have stopped breaking, or that has
   })
 }
 
-// The flood's map needs 480,000 units in full until 15:00, and about 1,844,000 after that. The
-// archive's needs about 667,000.
+// The flood's map needs 480,000 units in full until 15:00, and 1,320,000 more until it stops
+// breaking. The archive's needs about 667,000.
 fn publish_flood_and_archive(quota: Int, breaks_until: Str = "03-04T09") {
   _ = set_quota(quota)
   publish("flood", "\{\"priority\":5,\"breaking_until\":\"2027-{breaks_until}:00:00Z\"}")
@@ -270,7 +276,8 @@ fn read_flood_and_archive(others: [(Str, Str, Int)] = []) {
 }
 
 test "a large reservation doesn't hand ordinary stories what breaking news needs afterward" {
-  (quota, expected) = each((2_330_000, "still"), (3_200_000, "lite"), (5_000_000, "full"))
+  (quota, expected) =
+    each((2_330_000, "still"), (3_100_000, "lite"), (3_200_000, "full"), (5_000_000, "full"))
   with_server(() => {
     publish_flood_and_archive(quota)
     read_flood_and_archive()
@@ -285,12 +292,23 @@ test "a large reservation doesn't hand ordinary stories what breaking news needs
   })
 }
 
-test "the same quota gives the same versions with no reservation" {
+test "with no reservation, ordinary stories get what breaking news leaves in its three days" {
   with_server(() => {
     publish_flood_and_archive(2_330_000)
     expect editor().delete("/events/flood").status() == 204
     read_flood_and_archive()
-    expect served("flood") == "full" and served("archive") == "still"
+    expect served("flood") == "full" and served("archive") == "lite"
+  })
+}
+
+test "a later reservation lessens what's kept back only if it's for the breaking hours" {
+  (starts, expected) = each(("03-05T09", "still"), ("03-02T09", "lite"))
+  with_server(() => {
+    publish_flood_and_archive(3_330_000)
+    body = event_of(starts, "03-31T09", ["flood"], 1_000_000)
+    expect editor().put("/events/cleanup", body).status() == 201
+    read_flood_and_archive()
+    expect served("flood") == "full" and served("archive") == expected
   })
 }
 
@@ -332,5 +350,35 @@ test "nothing is kept back for news that stops breaking as its event ends" {
     publish_flood_and_archive(2_330_000, breaks_until: "03-01T15")
     read_flood_and_archive()
     expect served("flood") == "full" and served("archive") == "full"
+  })
+}
+
+test "a breaking story's better version has to fit only until it stops breaking" {
+  with_server(() => {
+    _ = set_quota(5_000_000)
+    publish_and_read([:quake, :archive])
+    expect served("quake-map") == "full" and served("archive-map") == "full"
+    plan = editor().get("/plan")
+    expect plan.int_at("graphics.0.forecast_views") == 581_028
+    expect plan.int_at("graphics.0.planned_units") == 1_200_000
+  })
+}
+
+test "an event still pays for the minimum after its story stops breaking" {
+  (is_breaking, version, units) = each((true, "full", 1_560_000), (false, "lite", 600_000))
+  with_server(() => {
+    _ = set_quota(1_600_000)
+    expect editor().put("/stories/quake", `{}`).status() == 201
+    first_day = event_of("03-01T09", "03-02T09", ["quake"], 1_600_000)
+    expect editor().put("/events/rescue", first_day).status() == 201
+    if is_breaking { _ = editor().put("/stories/quake", Sample.quake.body) }
+    _ = newsroom.register("quake-map", story: "quake")
+    _ = editor().patch("/graphics/quake-map", `{"minimum":"lite"}`)
+    report("quake-map", "still", 25_000)
+
+    expect served("quake-map") == version
+    plan = editor().get("/plan")
+    expect plan.int_at("graphics.0.planned_units") == units
+    expect plan.int_at("shortfall_views") == 281_028
   })
 }
