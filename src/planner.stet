@@ -16,9 +16,10 @@ pub fn plan(state: State, now: Moment) -> List<Share> { plan_from(state, now, no
 
 // The plan that would be made at `start`, going by the traffic that's known `now`.
 pub fn plan_from(state: State, now: Moment, start: Moment) -> List<Share> {
-  claim is_permutation(result.map(share => share.demand.graphic), graphic_ids(state))
-  claim every share in result { is_true_of(state, share.demand, start) }
-  claim every share in result { is_for_whole_month(state, share.demand, now, start) }
+  claim is_plan_of(state, result, start)
+  claim every share in result {
+    is_for_whole_month(state, share.demand, Basis { now, from: start }, start)
+  }
 
   // It shares out the quota that's really left.
   claim any left: Funds {
@@ -26,25 +27,31 @@ pub fn plan_from(state: State, now: Moment, start: Moment) -> List<Share> {
   }
 
   claim fits_quota(state, result, start)
-  claim fits_events_to_come(state, result, start)
-  claim every share in result { pays_real_prices(state, share) }
-
-  claim every later, share in result {
-    every earlier in 0..later {
-      goes_before(state, result[earlier].demand.graphic, share.demand.graphic, start)
-    }
-  }
-
-  // Breaking news is never held down to give an ordinary story a better version.
-  claim every share in result { spares_breaking_news(state, share, result, start) }
-  claim every share in result { share.kept_back == 0 or is_breaking(state, share, start) }
   claim leaves_enough_to_stay_up(state, result, start)
+  claim follows_the_rules(state, result, start)
 
-  ranked = in_rank_order(state, now, start)
-  var to_come = Upcoming(state, start), left = ledger.funds_at(state, start)
+  var left = ledger.funds_at(state, start)
+  spec before = left
+  shares = share_out(state, edit left, Basis { now, from: start }, start)
+  proof breaking_news_stays_up(state, shares, before, left, start)
+  shares
+}
+
+// Forecasts go by the traffic that's known `now`, and round their running totals `from` that
+// moment.
+pub data Basis { now: Moment, from: Moment }
+
+// The plan that would be made at `start` with these funds. What goes to no share stays in `left`.
+pub fn share_out(state: State, edit left: Funds, basis: Basis, start: Moment) -> List<Share> {
+  claim is_plan_of(state, result, start)
+  claim every share in result { is_for_whole_month(state, share.demand, basis, start) }
+  claim allocation.is_fair(result, old left, left)
+  claim follows_the_rules(state, result, start)
+
+  ranked = in_rank_order(state, basis, start)
+  var to_come = Upcoming(state, start)
   prepaid = with_prepayments(ranked, edit to_come)
   demands = with_reserved_upgrades(ranked, prepaid, edit to_come)
-  spec before = left
   shares = allocation.allocate(demands, edit left)
   prove every at, share in shares { share.demand.prepaid_units() == prepaid[at].prepaid_units() }
   prove shares.sum(it => it.demand.prepaid_units()) == prepaid.sum(demand => demand.prepaid_units())
@@ -53,17 +60,16 @@ pub fn plan_from(state: State, now: Moment, start: Moment) -> List<Share> {
     breaking_news_comes_first(state, shares, at, left, start)
   }
 
-  proof breaking_news_stays_up(state, shares, before, left, start)
   shares
 }
 
 data Ranked { rank: Rank, story: Text, forecast: Forecast, breaking_ends: Moment, demand: Demand }
 
-fn in_id_order(state: State, now: Moment, start: Moment) -> List<Ranked> {
+fn in_id_order(state: State, basis: Basis, start: Moment) -> List<Ranked> {
   claim result.map(entry => entry.demand.graphic) == graphic_ids(state)
   claim every entry in result { entry.has_its_story(state, start) }
   claim every entry in result { is_true_of(state, entry.demand, start) }
-  claim every entry in result { is_for_whole_month(state, entry.demand, now, start) }
+  claim every entry in result { is_for_whole_month(state, entry.demand, basis, start) }
 
   month_end = month.containing(start).end
   payers = schedule.payers(state, start)
@@ -74,11 +80,12 @@ fn in_id_order(state: State, now: Moment, start: Moment) -> List<Ranked> {
 
     graphic = state.graphics.get(id) else panic("it was just listed")
     story = state.stories.get(graphic.story) else panic("a graphic's story exists")
-    forecast = forecast_for(state, id, story, now, start)
+    forecast = forecast_for(state, id, story, basis)
 
     // Other funds pay from the next boundary on, so a better version has to fit only until then.
     until = min(month_end, boundaries.get(graphic.story) else month_end)
-    (views, near_views) = (forecast.views_until(month_end), forecast.views_until(until))
+    (views, near_views) =
+      (forecast.views_between(start, month_end), forecast.views_between(start, until))
 
     // A story is planned afresh once it stops breaking, so it needs only its minimum from then on.
     breaking_ends = min(month_end, story.stops_breaking(start) else month_end)
@@ -89,7 +96,7 @@ fn in_id_order(state: State, now: Moment, start: Moment) -> List<Ranked> {
       minimum: graphic.minimum,
       views,
       near_views,
-      upgrade_views: forecast.views_until(min(until, breaking_ends)),
+      upgrade_views: forecast.views_between(start, min(until, breaking_ends)),
       event: payers.get(graphic.story),
       is_breaking: story.is_breaking(start),
       protected_views: if story.is_breaking(until) {
@@ -111,11 +118,11 @@ fn in_id_order(state: State, now: Moment, start: Moment) -> List<Ranked> {
   ranked
 }
 
-fn in_rank_order(state: State, now: Moment, start: Moment) -> List<Ranked> {
+fn in_rank_order(state: State, basis: Basis, start: Moment) -> List<Ranked> {
   claim is_permutation(result.map(entry => entry.demand.graphic), graphic_ids(state))
   claim every entry in result { entry.has_its_story(state, start) }
   claim every entry in result { is_true_of(state, entry.demand, start) }
-  claim every entry in result { is_for_whole_month(state, entry.demand, now, start) }
+  claim every entry in result { is_for_whole_month(state, entry.demand, basis, start) }
   claim every later in 0..result.size {
     every earlier in 0..later {
       goes_before(state, result[earlier].demand.graphic, result[later].demand.graphic, start)
@@ -124,7 +131,7 @@ fn in_rank_order(state: State, now: Moment, start: Moment) -> List<Ranked> {
     sorts_by_the_rule(state, result[earlier], result[later], start)
   }
 
-  var ranked = in_id_order(state, now, start)
+  var ranked = in_id_order(state, basis, start)
   ranked.sort_by(entry => entry.rank)  // Ties stay in order of id.
   ranked
 }
@@ -176,9 +183,9 @@ fn with_reserved_upgrades(
   demands
 }
 
-fn forecast_for(state: State, id: Str, story: Story, now: Moment, start: Moment) -> Forecast {
-  state.traffic.read(id, recent => recent.forecast(story, now, start))
-    else Traffic().forecast(story, now, start)
+pub fn forecast_for(state: State, id: Str, story: Story, basis: Basis) -> Forecast {
+  state.traffic.read(id, recent => recent.forecast(story, basis.now, basis.from))
+    else Traffic().forecast(story, basis.now, basis.from)
 }
 
 // Every change that could alter the plan ends with this.
@@ -191,8 +198,25 @@ pub fn replan(edit state: State, now: Moment) {
   claim identical(state, State { ..old state, graphics: state.graphics })
 
   shares = plan(state, now)
-  proof has_no_repeats(state, shares)
   prove identical(shares, plan_from(old state, now, now))
+  _ = put_into_effect(edit state, shares, now)
+}
+
+// A step down or up, between two positions in a graphic's versions.
+pub data Move { graphic: Text, from: Size, to: Size }
+
+// Returns the moves that it made, in the plan's order.
+pub fn put_into_effect(edit state: State, shares: [Share], now: Moment) -> List<Move> {
+  proved require is_plan_of(state, shares, now)
+  claim every share in shares { is_served(state, share) }
+  claim every id: Text {
+    is_only_moved((old state).graphics.row(id), state.graphics.row(id), now)
+  }
+
+  claim identical(state, State { ..old state, graphics: state.graphics })
+
+  proof has_no_repeats(state, shares)
+  var moves = List<Move>()
   for done, share in shares {
     invariant every at in 0..done { is_served(state, shares[at]) }
     invariant every at in done..shares.size {
@@ -205,23 +229,51 @@ pub fn replan(edit state: State, now: Moment) {
     }
 
     id = share.demand.graphic
-    if state.graphics.read(id, graphic => graphic.current) != share.version {
+    current =
+      state.graphics.read(id, graphic => graphic.current) else panic("a planned graphic exists")
+    if current != share.version {
       _ = state.graphics.update(id, graphic => graphic.move_to(share.version, now))
+      moves.push(Move { graphic: id, from: current, to: share.version })
     }
   }
+
+  moves
 }
 
 // The rest of this file defines the terms that the claims use, and then their lemmas.
 
 spec fn graphic_ids(state: State) -> [Text] { state.graphics.entries().map(entry => entry.0) }
 
-spec fn is_served(state: State, share: Share) -> Bool {
+// It has every graphic once, as it's stored.
+pub spec fn is_plan_of(state: State, shares: [Share], now: Moment) -> Bool {
+  is_permutation(shares.map(share => share.demand.graphic), graphic_ids(state))
+    and every share in shares { is_true_of(state, share.demand, now) }
+}
+
+// What's true of a plan whatever funds it shares out.
+pub spec fn follows_the_rules(state: State, shares: [Share], now: Moment) -> Bool {
+  is_in_order = every later, share in shares {
+    every earlier in 0..later {
+      goes_before(state, shares[earlier].demand.graphic, share.demand.graphic, now)
+    }
+  }
+
+  // Breaking news is never held down to give an ordinary story a better version.
+  is_news_first = every share in shares { spares_breaking_news(state, share, shares, now) }
+  is_in_order
+    and is_news_first
+    and (every share in shares { share.kept_back == 0 or is_breaking(state, share, now) })
+    and (every share in shares { pays_real_prices(state, share) })
+    and fits_events_to_come(state, shares, now)
+}
+
+pub spec fn is_served(state: State, share: Share) -> Bool {
   state.graphics.row(share.demand.graphic) is some(graphic) and graphic.current == share.version
 }
 
 // Only the graphic's version may have changed, and with a step down, its wait. It hasn't stepped up
 // while it was waiting.
-spec fn is_only_moved(before: Graphic?, after: Graphic?, now: Moment) -> Bool {
+pub spec fn is_only_moved(before: Graphic?, after: Graphic?, now: Moment) -> Bool {
   was = before else return after is none
   graphic = after else return false
   if (graphic.story, graphic.minimum, graphic.wait_minutes)
@@ -333,8 +385,8 @@ spec fn is_true_of(state: State, demand: Demand, now: Moment) -> Bool {
 // The demand has all of its graphic's forecast views, to the month's end, whatever events there
 // are. Its near views are those before its story's next event starts or ends. A better version is
 // priced for all of those, unless the story stops breaking first.
-spec fn is_for_whole_month(state: State, demand: Demand, now: Moment, start: Moment) -> Bool {
-  if expected_views(state, demand.graphic, now, start) returns expected {
+spec fn is_for_whole_month(state: State, demand: Demand, basis: Basis, start: Moment) -> Bool {
+  if expected_views(state, demand.graphic, basis, start) returns expected {
     expected == some((demand.views, demand.near_views, demand.upgrade_views))
   }
 }
@@ -343,16 +395,20 @@ spec fn is_for_whole_month(state: State, demand: Demand, now: Moment, start: Mom
 fn expected_views(
   state: State,
   id: Str,
-  now: Moment,
+  basis: Basis,
   start: Moment,
 ) -> (ExpectedViews, ExpectedViews, ExpectedViews)? {
   story = (try state.graphics.get(id)).story
   its = try state.stories.get(story)
-  forecast = forecast_for(state, id, its, now, start)
+  forecast = forecast_for(state, id, its, basis)
   month_end = month.containing(start).end
   next = min(schedule.next_boundaries(state, start).get(story) else month_end, month_end)
   better_ends = if its.breaking_until is some(ends) and start < ends < next { ends } else { next }
-  (forecast.views_until(month_end), forecast.views_until(next), forecast.views_until(better_ends))
+  (
+    forecast.views_between(start, month_end),
+    forecast.views_between(start, next),
+    forecast.views_between(start, better_ends),
+  )
 }
 
 proof fn has_no_repeats(state: State, shares: [Share]) {

@@ -181,3 +181,15 @@ test "no history breaks a rule" (steps: List<Step>) {
     newsroom.check_plan()
   }
 }
+
+test "a plan for later on has just the views that are left of today's forecast" (minutes: Amount) {
+  var newsroom = Newsroom()
+  newsroom.apply(:view(:quake, 2, 77))
+  (state, now) = (newsroom.state, newsroom.now)
+  (basis, later) = (Basis { now, from: now }, now + 1m * minutes)
+  quake = state.stories.get("quake") else panic("every topic has a story")
+  var funds = ledger.funds_at(state, now)
+  expect share_out(state, edit funds, basis, later)[0].demand.views
+    == plan(state, now)[0].demand.views
+      - forecast_for(state, "quake", quake, basis).views_until(later)
+}
