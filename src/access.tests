@@ -38,7 +38,9 @@ test "nothing can be read without a token" {
   with_server(() => {
     newsroom.publish("flood")
     stranger = anonymous().with_header("authorization", "Bearer [REDACTED]")
-    for path in ["/quota", "/plan", "/events", "/graphics", "/graphics/flood", "/stories/flood"] {
+    for path in [
+      "/quota", "/plan", "/outlook", "/events", "/graphics", "/graphics/flood", "/stories/flood",
+    ] {
       expect anonymous().get(path).status() == 401 and stranger.get(path).status() == 401
     }
   })

@@ -6,7 +6,7 @@ import server/scenarios { Reply }
 import ./books { Books, Entry, Line, Tariff, month_end }
 import ./event { Event }
 import ./graphic { Version }
-import ./newsroom { developer, editor, page_server, with_server }
+import ./newsroom { developer, editor, page_server, rows, with_server }
 import ./samples { at }
 import ./story { Priority, Story }
 
@@ -226,14 +226,6 @@ fn History.apply(edit self, step: Step) {
   @check_plan()
   @check_graphics()
   @check_accounts()
-}
-
-// Some fields of each item in one of a reply's lists, with spaces between them.
-fn rows(reply: Reply, list: Str, fields: [Str]) -> List<Text> {
-  items = json.decode<Map<Text, json.RawJson>>(reply.body)[list]
-  items.decode<List<Map<Text, json.RawJson>>>().map(item => {
-    fields.map(field => item[field].text().replace("\"", "")).join(" ")
-  })
 }
 
 fn History.check_plan(self) {

@@ -10,6 +10,7 @@ import server/saved_state
 import ./access
 import ./routes/events
 import ./routes/graphics
+import ./routes/outlook
 import ./routes/plan
 import ./routes/quota
 import ./routes/stories
@@ -23,6 +24,7 @@ fn add_routes(edit router: http.Router<Text>) {
   views.add_routes(edit router)
   events.add_routes(edit router)
   plan.add_routes(edit router)
+  outlook.add_routes(edit router)
   router.health("/healthz", () => true)
 }
 

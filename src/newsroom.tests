@@ -14,6 +14,16 @@ pub fn with_server(scene: fn()) {
   scenarios.run(main.main, settings: tokens, scene)
 }
 
+// The same with the clock stopped at 09:00, since even a tenth of a second can change how a
+// forecast is rounded.
+pub fn at_nine_sharp(scene: fn()) {
+  with_server(() => {
+    scenarios.main_host().set_clock_speed(0)
+    scenarios.move_clock(Clock.now().round_down(1h) - Clock.now().round_down(1ms))
+    scene()
+  })
+}
+
 fn client(name: Str) -> TestClient {
   as_user(name).with_header("authorization", "Bearer {name}-token-for-tests")
 }
@@ -93,4 +103,11 @@ pub fn event_of(starts: Str, ends: Str, stories: List<Text>, units: Int) -> Text
     .put("stories", stories)
     .put("reserved_units", units)
     .finish()
+}
+
+// Some fields of each item in one of a reply's lists, with spaces between them.
+pub fn rows(reply: Reply, list: Str, fields: [Str]) -> List<Text> {
+  json.decode<List<Map<Text, json.RawJson>>>(reply.json_at(list)).map(item => {
+    fields.map(field => item[field].text().replace("\"", "")).join(" ")
+  })
 }

@@ -1,0 +1,51 @@
+// The route that shows what the rest of the month is expected to bring.
+import json { Json, RawJson }
+import server/http { Request, SignedIn }
+import server/verbs { Verbs }
+import /src/outlook { Outlook }
+import /src/planner { Move }
+import /src/state { State, database }
+
+pub fn add_routes(edit router: http.Router<Text>) { router.read("GET /outlook", show) }
+
+data ChangeReply is Json { graphic: Text, story: Text, from: Text, to: Text }
+data StopReply is Json { at: Moment, available_units: Int, changes: List<ChangeReply> }
+
+data OutlookReply is Json {
+  stops: List<StopReply>,
+  until: Moment,
+  spent_units: RawJson,  // It may be too large for an Int, and an i128 would be in quotes.
+  unpaid_views: Int,
+}
+
+fn change_for(state: State, move: Move) -> ChangeReply {
+  state.graphics.read(move.graphic, graphic => ChangeReply {
+    graphic: move.graphic,
+    story: graphic.story,
+    from: graphic.versions[move.from].name,
+    to: graphic.versions[move.to].name,
+  }) else panic("a planned graphic exists")
+}
+
+fn reply_for(state: State, now: Moment) -> OutlookReply {
+  legs = outlook.legs(state, now)
+  var ahead = Outlook(state, now, now), stops = List<StopReply>()
+  for leg in legs {
+    // allow(lost-edit): an outlook saves nothing
+    stop = ahead.play(leg)
+    changes = stop.moves.map(move => change_for(state, move))
+    stops.push(StopReply { at: stop.at, available_units: stop.available, changes })
+  }
+
+  OutlookReply {
+    stops,
+    until: legs[legs.size - 1].until,
+    spent_units: RawJson.read_json("{ahead.spent}") else panic("a number is JSON"),
+    unpaid_views: ahead.unpaid_views,
+  }
+}
+
+fn show(_: SignedIn<Text>, request: Request) -> OutlookReply {
+  now = Clock.now()
+  database.read(request, state => reply_for(state, now))
+}

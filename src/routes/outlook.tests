@@ -1,0 +1,127 @@
+import json
+import server/scenarios { Reply }
+import /src/newsroom {
+  at_nine_sharp, editor, event_of, page_server, publish_and_read, rows, set_quota,
+}
+import /src/samples { at }
+
+with scenarios
+
+fn look_ahead() -> Reply { page_server().get("/outlook") }
+
+// Each change, after its stop's month, day and hour.
+fn changes(shown: Reply) -> List<Text> {
+  var found = List<Text>()
+  for stop in 0..shown.int_at("stops.size") {
+    hour = shown.text_at("stops.{stop}.at")[5..13]
+    for change in rows(shown, "stops.{stop}.changes", ["graphic", "story", "from", "to"]) {
+      found.push("{hour} {change}")
+    }
+  }
+
+  found
+}
+
+fn reserve(id: Str, body: Str) { expect editor().put("/events/{id}", body).status() == 201 }
+
+test "an outlook shows what follows when news stops breaking, and changes nothing" {
+  at_nine_sharp(() => {
+    _ = set_quota(5_000_000)
+    publish_and_read([:quake, :archive])
+    paths = ["/plan", "/quota", "/graphics"]
+    before = paths.map(path => editor().get(path).body)
+
+    shown = look_ahead()
+    expect shown.int_at("stops.size") == 32
+    expect changes(shown) == [
+      "03-01T15 quake-map quake full lite",
+      "03-01T15 archive-map archive full lite",
+      "03-02T00 quake-map quake lite full",
+      "03-02T00 archive-map archive lite still",
+      "03-31T00 archive-map archive still lite",
+    ]
+
+    expect shown.int_at("stops.1.available_units") == 3_770_020
+    expect shown.text_at("until") == "2027-04-01T00:00:00.000Z"
+    expect shown.int_at("spent_units") == 4_982_900 and shown.int_at("unpaid_views") == 0
+    expect paths.map(path => editor().get(path).body) == before
+    expect rows(editor().get("/graphics"), "graphics", ["waiting_until"]) == ["null", "null"]
+  })
+}
+
+test "a month that fits has a stop for each day, and no changes" {
+  at_nine_sharp(() => {
+    _ = set_quota(6_000_000)
+    publish_and_read([:polls])
+    shown = look_ahead()
+    expect shown.int_at("stops.size") == 31 and changes(shown) == []
+    expect shown.int_at("spent_units") == 4_889_980
+  })
+}
+
+test "a reservation is taken as spent, and the step down after it waits as usual" {
+  (wait_minutes, step_ups, spent) = each((60, 1, 5_985_630), (44_640, 0, 4_922_534))
+  at_nine_sharp(() => {
+    _ = set_quota(6_000_000)
+    publish_and_read([:polls], "\{\"wait_minutes\":{wait_minutes}}")
+    reserve("election", event_of("03-06T20", "03-07T06", ["polls"], 3_000_000))
+    shown = look_ahead()
+    expect shown.int_at("stops.size") == 33
+    expected: List<Text> = [
+      "03-07T06 polls-map polls full lite",
+      "03-21T00 polls-map polls lite full",
+    ]
+    expect changes(shown) == expected[..1 + step_ups]
+    expect shown.int_at("stops.8.available_units") == 1_798_410
+    expect shown.int_at("spent_units") == spent
+  })
+}
+
+test "a shortfall becomes unpaid views, and they don't touch a reservation" {
+  at_nine_sharp(() => {
+    _ = set_quota(1_000_000)
+    publish_and_read([:polls], `{"minimum":"lite"}`)
+    reserve("standby", event_of("03-20T20", "03-20T21", [], 400_000))
+    expect editor().get("/plan").int_at("shortfall_views") == 188_998
+    shown = look_ahead()
+    expect changes(shown) == []
+    expect rows(shown, "stops", ["at", "available_units"]).first_where(stop => stop.ends_with(" 0"))
+      == "2027-03-18T00:00:00.000Z 0"
+    expect shown.int_at("unpaid_views") == 188_998 and shown.int_at("spent_units") == 1_377_996
+  })
+}
+
+test "an outlook ends at the first stop after the hundredth" {
+  at_nine_sharp(() => {
+    _ = set_quota(6_000_000)
+    for number in 0..60 {
+      starts = at("2027-03-01T09:10:00Z") + 1h * number
+      body = json.object().put("starts", starts).put("ends", starts + 10m)
+      reserve("{number}", body.put("stories", List<Text>()).put("reserved_units", 1).finish())
+    }
+
+    publish_and_read([:polls])
+    shown = look_ahead()
+    expect shown.int_at("stops.size") == 100
+    expect shown.text_at("until") == "2027-03-03T09:20:00.000Z"
+    expect shown.int_at("spent_units") == 467_619
+  })
+}
+
+test "a forecast may cost more than a month can record, or an Int can hold" {
+  at_nine_sharp(() => {
+    _ = editor().put("/stories/old", `{"published_at":"0001-01-01T00:00:00Z"}`)
+    dearest =
+      `{"story":"old","versions":[{"name":"full","cost":1000000},{"name":"still","cost":0}]}`
+    for number in 0..20 {
+      _ = newsroom.developer().put("/graphics/{number}", dearest)
+      _ = editor().patch("/graphics/{number}", `{"minimum":"full"}`)
+      newsroom.report("{number}", "still", 1_000_000_000)
+    }
+
+    shown = look_ahead()
+    views = shown.int_at("unpaid_views")
+    expect views > Int.max_value() / 1_000_000
+    expect shown.body.contains("\"spent_units\":{views}000000,")
+  })
+}
