@@ -112,15 +112,19 @@ pub fn Books.tariff(self, id: Str, now: Moment) -> Tariff? {
   if now < (tariff.until else now) { tariff } else { none }
 }
 
-// Pays for the views one at a time.
 pub fn Books.record(edit self, id: Str, version: Int, views: Views, now: Moment) {
   tariff = @tariff(id, now) else panic("the report was accepted")
-  (end, cost) = (month_end(now), tariff.costs[version])
   if @graphics.has(id) { expect @graphics[id].traffic.add(views, now) }
+  @charge(tariff.story, tariff.costs[version], views, now)
+}
+
+// Pays for the views one at a time.
+fn Books.charge(edit self, story: Text?, cost: Int, views: Int, now: Moment) {
+  end = month_end(now)
   for _ in 0..views {
     var owed = cost
     available = @available(end, now)
-    if tariff.story is some(story) and @event_at(story, now) is some(payer) {
+    if story is some(id) and @event_at(id, now) is some(payer) {
       event = copy @events[payer]
       @events[payer] = Event { ..event, spent: min(event.spent + cost, event.reserved) }
       owed -= @events[payer].spent - event.spent
@@ -131,8 +135,10 @@ pub fn Books.record(edit self, id: Str, version: Int, views: Views, now: Moment)
   }
 }
 
-pub fn Books.replan(edit self, now: Moment) {
-  for line in @plan(now, now) {
+pub fn Books.replan(edit self, now: Moment) { @serve(@plan(now, now), now) }
+
+fn Books.serve(edit self, lines: [Line], now: Moment) {
+  for line in lines {
     edit entry = @graphics[line.id]
     if line.version > entry.current {
       entry.wait_ends = max(entry.wait_ends else now, now + 1m * entry.wait_minutes)
@@ -154,7 +160,10 @@ fn Books.is_ahead(self, id: Str, other: Str, now: Moment) -> Bool {
 }
 
 // The plan that would be made at `start`, going by the traffic that's known `now`.
-pub fn Books.plan(self, now: Moment, start: Moment) -> List<Line> {
+pub fn Books.plan(self, now: Moment, start: Moment) -> List<Line> { @plan_at(now, start, start) }
+
+// The same, but with each forecast's running total rounded from `first`.
+fn Books.plan_at(self, now: Moment, first: Moment, start: Moment) -> List<Line> {
   var ids = @graphics.keys()
   ids.sort_with((id, other) => @is_ahead(id, other, start))
 
@@ -173,6 +182,7 @@ pub fn Books.plan(self, now: Moment, start: Moment) -> List<Line> {
   var draft = Draft {
     books: self,
     now,
+    first,
     cuts,
     held: @held(end, start),
     available: @available(end, start),
@@ -187,12 +197,67 @@ pub fn Books.plan(self, now: Moment, start: Moment) -> List<Line> {
   lines
 }
 
+fn Books.running_total(self, id: Str, now: Moment, first: Moment, until: Moment) -> Int {
+  entry = @graphics[id]
+  entry.traffic.forecast(@stories[entry.story], now, first).views_until(until)
+}
+
+// Every stop of an outlook that begins at `start`, however many there are.
+pub fn Books.stops(self, start: Moment) -> List<Moment> {
+  end = month_end(start)
+  var moments = List.filled_by(31, days => end - 24h * days)
+  for _, event in @events { moments.extend([event.starts, event.ends]) }
+  moments.extend(@stories.filter_map((_, story) => story.breaking_until))
+  Set.of([start] + moments.filter(it => start < it < end)).keys().sorted()
+}
+
+// One graphic's step down or up, between two positions in its costs.
+pub data Change { id: Text, from: Int, to: Int }
+
+pub data Visit { at: Moment, available: Int, changes: List<Change>, versions: Map<Text, Int> }
+
+// Lives through each of `stops` in turn, and on to the month's end.
+pub fn Books.play(edit self, now: Moment, stops: [Moment]) -> List<Visit> {
+  end = month_end(stops[0])
+  var visits = List<Visit>()
+  for place, stop in stops {
+    (lines, next) = (@plan_at(now, stops[0], stop), stops.get(place + 1) else end)
+    changes = lines.map(it => Change { id: it.id, from: @graphics[it.id].current, to: it.version })
+    visits.push(Visit {
+      at: stop,
+      available: @available(end, stop),
+      changes: changes.filter(it => it.from != it.to),
+      versions: Map.of(lines, line => (line.id, line.version)),
+    })
+
+    @serve(lines, stop)
+    for line in lines {
+      views =
+        @running_total(line.id, now, stops[0], next) - @running_total(line.id, now, stops[0], stop)
+      @charge(@graphics[line.id].story, @graphics[line.id].costs[line.version], views, stop)
+    }
+
+    for _, event in @events {
+      if event.ends == next { @spent.get_or_insert(end, 0) += event.reserved - event.spent }
+    }
+  }
+
+  visits
+}
+
 // `cuts` divides the rest of the month wherever any event starts or ends, or news stops breaking.
-type Draft { books: Books, now: Moment, cuts: List<Moment>, held: Map<Text, Int>, available: Int }
+type Draft {
+  books: Books,
+  now: Moment,
+  first: Moment,
+  cuts: List<Moment>,
+  held: Map<Text, Int>,
+  available: Int,
+}
 
 fn Draft.views_until(self, id: Str, cut: Int) -> Int {
-  entry = @books.graphics[id]
-  entry.traffic.forecast(@books.stories[entry.story], @now, @cuts[0]).views_until(@cuts[cut])
+  @books.running_total(id, @now, @first, @cuts[cut])
+    - @books.running_total(id, @now, @first, @cuts[0])
 }
 
 fn Draft.event_from(self, id: Str, cut: Int) -> Text? {

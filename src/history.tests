@@ -226,6 +226,7 @@ fn History.apply(edit self, step: Step) {
   @check_plan()
   @check_graphics()
   @check_accounts()
+  @check_outlook()
 }
 
 fn History.check_plan(self) {
@@ -265,6 +266,22 @@ fn History.check_accounts(self) {
   })
 
   expect rows(editor().get("/events"), "events", ["id", "spent_units", "held_units"]) == expected
+}
+
+fn History.check_outlook(self) {
+  (end, shown) = (month_end(@now), developer().get("/outlook"))
+  var later = copy @books
+  visits = later.play(Clock.now(), @books.stops(Clock.now()))
+  expect shown.int_at("stops.size") == visits.size and at(shown.text_at("until")) == end
+  for place, visit in visits {
+    expect at(shown.text_at("stops.{place}.at")) == visit.at
+    expect shown.int_at("stops.{place}.available_units") == visit.available
+    expect rows(shown, "stops.{place}.changes", ["graphic", "from", "to"])
+      == visit.changes.map(it => "{it.id} {versions[it.from]} {versions[it.to]}")
+  }
+
+  expect shown.int_at("spent_units") == (later.spent.get(end) else 0)
+  expect shown.int_at("unpaid_views") == (later.unpaid_views.get(end) else 0)
 }
 
 // Starts three hours before April, with every story and graphic.

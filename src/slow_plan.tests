@@ -1,8 +1,9 @@
-// Draws stories, graphics and events. Their plans are compared with the slow ones in books.tests,
-// and also tested for harm in ways that don't depend on that model.
-import ./books { Books, Entry, Line }
+// Draws stories, graphics and events. Their plans and outlooks are compared with the slow ones in
+// books.tests, and also tested for harm in ways that don't depend on that model.
+import ./books { Books, Change, Entry, Line }
 import ./event { Event }
 import ./graphic { Graphic, Version }
+import ./outlook { Outlook }
 import ./planner
 import ./preview
 import ./reservations
@@ -31,6 +32,7 @@ data DrawnGraphic {
   minimum: Position,
   current: Position,
   waits_until: Day?,
+  wait_days: Position,
   readers: Few,
 }
 
@@ -58,6 +60,7 @@ fn Twins.add_graphic(edit self, id: Str, drawn: DrawnGraphic) {
     costs: [lite + drawn.gaps[1], lite, drawn.cheapest],
     current: min(drawn.current, drawn.minimum),
     minimum: drawn.minimum,
+    wait_minutes: 1_440 * drawn.wait_days,
   }
 
   var map = Graphic(entry.story, entry.costs.map(cost => Version { name: "at-{cost}", cost }))
@@ -66,6 +69,7 @@ fn Twins.add_graphic(edit self, id: Str, drawn: DrawnGraphic) {
   wait_ends = today() + 24h * (drawn.waits_until else -1)
   map.wait_minutes = 14_400
   map.move_to(entry.current, wait_ends - 240h)
+  map.wait_minutes = 1_440 * drawn.wait_days
   if entry.current > 0 { entry.wait_ends = wait_ends }
 
   @state.graphics.put(id, map)
@@ -236,5 +240,91 @@ test "however much is reserved, ordinary stories get only what breaking news can
     }
 
     expect for_ordinary_upgrades <= max(available - twins.least_needed(versions), 0)
+  }
+}
+
+test "an outlook is what living through the month would bring" (
+  stories: [DrawnStory; 3],
+  graphics: [DrawnGraphic; 4],
+  events: [DrawnEvent; 4],
+  spare: Amount,
+  hours: Amount,
+) {
+  var twins = Twins(stories, graphics, events)
+  now = today() + 30m * hours
+  twins.leave_available(spare * spare, now)
+  visits = twins.books.play(now, twins.books.stops(now))
+  legs = outlook.legs(twins.state, now)
+  expect legs.map(leg => leg.at) == visits.map(visit => visit.at)
+
+  var ahead = Outlook(twins.state, now, now)
+  for place, leg in legs {
+    stop = ahead.play(leg)
+    expect stop.available == visits[place].available
+    expect stop.moves.map(it => Change { id: it.graphic, from: it.from, to: it.to })
+      == visits[place].changes
+  }
+
+  expect ahead.spent == (twins.books.spent.get(books.month_end(now)) else 0)
+  expect ahead.unpaid_views == (twins.books.unpaid_views.get(books.month_end(now)) else 0)
+}
+
+test "an outlook begins with today's plan, keeps minimums and waits, and overspends only if short" (
+  stories: [DrawnStory; 3],
+  graphics: [DrawnGraphic; 4],
+  events: [DrawnEvent; 4],
+) {
+  var twins = Twins(stories, graphics, events)
+  for available in 0..1_000 by 37 {
+    twins.leave_available(available, today())
+    shares = planner.plan(twins.state, today())
+    var ahead = Outlook(twins.state, today(), today()), entries = copy twins.books.graphics
+    for leg in outlook.legs(twins.state, today()) {
+      stop = ahead.play(leg)
+      expect stop.available <= available  // No reservation ever goes to everyone.
+      for move in stop.moves {
+        edit entry = entries[move.graphic]
+        expect move.from == entry.current and move.to <= entry.minimum
+        if move.to < move.from {
+          expect not entry.is_waiting(leg.at)
+        } else {
+          entry.wait_ends = max(entry.wait_ends else leg.at, leg.at + 1m * entry.wait_minutes)
+        }
+
+        entry.current = move.to
+      }
+
+      if leg.at == today() {
+        expect shares.all(share => entries[share.demand.graphic].current == share.version)
+      }
+    }
+
+    if shares.all(share => share.shortfall() == 0) {
+      expect ahead.unpaid_views == 0 and ahead.spent <= twins.books.quota
+    }
+  }
+}
+
+// Breaking graphics here have views every day, since nothing is kept back for one that has none.
+test "if ordinary stories get any quota, breaking news at its best stays there while it's breaking" (
+  stories: [DrawnStory; 3],
+  graphics: [DrawnGraphic; 4],
+  events: [DrawnEvent; 3],
+) {
+  var twins = Twins(stories, graphics.map(drawn => DrawnGraphic { ..drawn, readers: 4 }), events)
+  for available in 0..4_000 by 97 {
+    twins.leave_available(available, today())
+    shares = planner.plan(twins.state, today())
+    is_at_best = shares.all(it => it.version == 0 or not it.demand.is_breaking)
+    has_spare = shares.any(it => it.for_upgrade.from_available > 0 and not it.demand.is_breaking)
+    if not (is_at_best and has_spare) { continue }
+
+    var ahead = Outlook(twins.state, today(), today())
+    for leg in outlook.legs(twins.state, today()) {
+      for move in ahead.play(leg).moves {
+        story = twins.books.stories[twins.books.graphics[move.graphic].story]
+        expect move.to == 0 or not story.is_breaking(leg.at)
+      }
+    }
   }
 }
