@@ -245,6 +245,27 @@ pub fn Books.play(edit self, now: Moment, stops: [Moment]) -> List<Visit> {
   visits
 }
 
+// What a preview should list, if its reservation would turn these books into `after`.
+pub fn Books.later_step_downs(
+  self,
+  after: Books,
+  now: Moment,
+  start: Moment,
+) -> List<(Moment, Change)> {
+  stops = Set.of(@stops(start) + after.stops(start)).keys().sorted()
+  var without = copy self, reserved = copy after, found = List<(Moment, Change)>()
+  others = without.play(now, stops)
+  for place, visit in reserved.play(now, stops) {
+    for change in visit.changes {
+      if place > 0 and change.to > max(change.from, others[place].versions[change.id]) {
+        found.push((visit.at, change))
+      }
+    }
+  }
+
+  found
+}
+
 // `cuts` divides the rest of the month wherever any event starts or ends, or news stops breaking.
 type Draft {
   books: Books,

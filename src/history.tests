@@ -137,12 +137,16 @@ fn History.reserve(edit self, id: Str, drawn: DrawnEvent) {
     .finish()
 
   as_of = if month_end(event.starts) > month_end(@now) { month_end(@now) } else { Clock.now() }
-  before = @books.plan(Clock.now(), as_of)
+  before = copy @books
   code = @books.reserve(id, event, @now)
   shown = editor().post("/events/{id}/preview", body)
   expect refusal(shown) == code and refusal(editor().put("/events/{id}", body)) == code
   if code == "" {
-    check_preview(shown, before, @books.plan(Clock.now(), as_of))
+    check_preview(shown, before.plan(Clock.now(), as_of), @books.plan(Clock.now(), as_of))
+    expect at(shown.text_at("until")) == month_end(as_of)
+    expect rows(shown, "later_step_downs", ["at", "graphic", "from", "to"])
+      == before.later_step_downs(@books, Clock.now(), as_of)
+        .map(((moment, it)) => { "{moment} {it.id} {versions[it.from]} {versions[it.to]}" })
   }
 }
 

@@ -14,10 +14,12 @@ const max_stops = 100
 // The time from one stop until the next, or until the outlook ends.
 pub data Leg { at: Moment, until: Moment }
 
-// The legs of an outlook that begins at `start`. There's always at least one.
-pub fn legs(state: State, start: Moment) -> List<Leg> {
+// The legs of an outlook that begins at `start`, with `other_stops` as well as its own. There's
+// always at least one.
+pub fn legs(state: State, start: Moment, other_stops: [Moment] = []) -> List<Leg> {
   month_end = month.containing(start).end
   var moments = List.filled_by(31, day => start.round_down(24h) + 24h * (day + 1))
+  moments.extend(other_stops)
   for row in state.events.all() {
     moments.extend(row.read(event => [event.starts, event.ends]))
   }
@@ -79,6 +81,11 @@ pub fn Outlook.play(edit self, leg: Leg) -> Stop {
   for share in shares { @charge(share, leg) }
   @close_events(leg.until)
   Stop { at: leg.at, available, moves }
+}
+
+// The position of the version that the graphic has reached.
+pub fn Outlook.version_of(self, id: Str) -> Size {
+  @state.graphics.read(id, graphic => graphic.current) else panic("a planned graphic exists")
 }
 
 fn Outlook.charge(edit self, share: Share, leg: Leg) {

@@ -328,3 +328,26 @@ test "if ordinary stories get any quota, breaking news at its best stays there w
     }
   }
 }
+
+test "a preview's later step downs are the model's, whatever day an event is moved to" (
+  stories: [DrawnStory; 3],
+  graphics: [DrawnGraphic; 4],
+  events: [DrawnEvent; 2],
+  spare: Amount,
+) {
+  var twins = Twins(stories, graphics, events)
+  twins.leave_available(spare * spare, today())
+  for first_day in -1..=7 {
+    drawn = DrawnEvent { ..events[0], first_day }.event()
+    moved = Event { ..drawn, starts: drawn.starts + 5h, ends: drawn.ends - 7h }
+    var after = copy twins.books
+    if after.reserve("0", moved, today()) != "" { continue }
+    shown = preview.of_reserving(twins.state, "0", moved, today())
+    expected = twins.books.later_step_downs(after, today(), shown.as_of).map(((moment, it)) => {
+      costs = after.graphics[it.id].costs
+      "{moment} {it.id} at-{costs[it.from]} at-{costs[it.to]}"
+    })
+
+    expect shown.later_step_downs.map(it => "{it.at} {it.graphic} {it.from} {it.to}") == expected
+  }
+}

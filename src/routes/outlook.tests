@@ -91,16 +91,24 @@ test "a shortfall becomes unpaid views, and they don't touch a reservation" {
   })
 }
 
+// The body of an event that reserves one unit for no stories.
+fn ten_minutes_from(starts: Moment) -> Text {
+  body = json.object().put("starts", starts).put("ends", starts + 10m)
+  body.put("stories", List<Text>()).put("reserved_units", 1).finish()
+}
+
+fn reserve_every_hour() {
+  _ = set_quota(6_000_000)
+  for number in 0..60 {
+    reserve("{number}", ten_minutes_from(at("2027-03-01T09:10:00Z") + 1h * number))
+  }
+
+  publish_and_read([:polls])
+}
+
 test "an outlook ends at the first stop after the hundredth" {
   at_nine_sharp(() => {
-    _ = set_quota(6_000_000)
-    for number in 0..60 {
-      starts = at("2027-03-01T09:10:00Z") + 1h * number
-      body = json.object().put("starts", starts).put("ends", starts + 10m)
-      reserve("{number}", body.put("stories", List<Text>()).put("reserved_units", 1).finish())
-    }
-
-    publish_and_read([:polls])
+    reserve_every_hour()
     shown = look_ahead()
     expect shown.int_at("stops.size") == 100
     expect shown.text_at("until") == "2027-03-03T09:20:00.000Z"
@@ -123,5 +131,44 @@ test "a forecast may cost more than a month can record, or an Int can hold" {
     views = shown.int_at("unpaid_views")
     expect views > Int.max_value() / 1_000_000
     expect shown.body.contains("\"spent_units\":{views}000000,")
+  })
+}
+
+fn later_step_downs(shown: Reply) -> List<Text> {
+  rows(shown, "later_step_downs", ["at", "graphic", "story", "from", "to"])
+}
+
+test "a preview of election night shows the next morning's step down, even in a later month" {
+  (quota, month, until) = each((6_000_000, "03", "04"), (4_000_000, "04", "05"))
+  at_nine_sharp(() => {
+    _ = set_quota(quota)
+    publish_and_read([:polls])
+    paths = ["/plan", "/quota", "/graphics", "/events", "/outlook"]
+    before = paths.map(path => editor().get(path).body)
+
+    body = event_of("{month}-06T20", "{month}-07T06", ["polls"], 3_000_000)
+    shown = editor().post("/events/election/preview", body)
+    expect shown.int_at("step_downs.size") == 0
+    expect later_step_downs(shown) == ["2027-{month}-07T06:00:00.000Z polls-map polls full lite"]
+    expect shown.text_at("until") == "2027-{until}-01T00:00:00.000Z"
+    expect paths.map(path => editor().get(path).body) == before
+  })
+}
+
+test "a preview leaves out step downs that would happen anyway" {
+  at_nine_sharp(() => {
+    _ = set_quota(5_000_000)
+    publish_and_read([:quake, :archive])
+    shown = editor().post("/events/standby/preview", event_of("03-20T20", "03-20T21", [], 1))
+    expect later_step_downs(shown) == []
+  })
+}
+
+// The event's old stops still count, so with its two new ones the hundredth comes an hour sooner.
+test "a preview uses the first hundred of both outlooks' stops" {
+  at_nine_sharp(() => {
+    reserve_every_hour()
+    shown = editor().post("/events/0/preview", ten_minutes_from(at("2027-03-01T09:30:00Z")))
+    expect shown.text_at("until") == "2027-03-03T08:20:00.000Z"
   })
 }
