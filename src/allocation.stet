@@ -6,10 +6,11 @@
 import ./funds { Funds, Payment, Prepaid }
 import ./values { Cost, ExpectedViews, Units }
 
-// What one graphic may need. `best` and `minimum` are positions in `costs`.
+// What one graphic may need. `current`, `best` and `minimum` are positions in `costs`.
 pub data Demand {
   graphic: Text,
   costs: List<Cost>,
+  current: Size = 0,
   best: Size,
   minimum: Size,
   views: ExpectedViews,           // in the rest of the month
@@ -352,6 +353,7 @@ pub spec fn Demand.is_same_need(self, other: Demand) -> Bool {
     and (@views, @near_views, @upgrade_views)
       == (other.views, other.near_views, other.upgrade_views)
     and @costs == other.costs
+    and @current == other.current
     and @is_breaking == other.is_breaking
     and @protected_views <= other.protected_views
 }

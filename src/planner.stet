@@ -78,44 +78,56 @@ fn in_id_order(state: State, basis: Basis, start: Moment) -> List<Ranked> {
   for done, id in state.graphics.all().keys() {
     invariant ranked.map(entry => entry.demand.graphic) == graphic_ids(state)[..done]
 
-    graphic = state.graphics.get(id) else panic("it was just listed")
-    story = state.stories.get(graphic.story) else panic("a graphic's story exists")
-    forecast = forecast_for(state, id, story, basis)
-
-    // Other funds pay from the next boundary on, so a better version has to fit only until then.
-    until = min(month_end, boundaries.get(graphic.story) else month_end)
-    (views, near_views) =
-      (forecast.views_between(start, month_end), forecast.views_between(start, until))
-
-    // A story is planned afresh once it stops breaking, so it needs only its minimum from then on.
-    breaking_ends = min(month_end, story.stops_breaking(start) else month_end)
-    demand = Demand {
-      graphic: id,
-      costs: graphic.versions.map(version => version.cost),
-      best: graphic.best_allowed(start),
-      minimum: graphic.minimum,
-      views,
-      near_views,
-      upgrade_views: forecast.views_between(start, min(until, breaking_ends)),
-      event: payers.get(graphic.story),
-      is_breaking: story.is_breaking(start),
-      protected_views: if story.is_breaking(until) {
-        forecast.views_between(until, breaking_ends)
-      } else {
-        0
-      },
-    }
-
-    ranked.push(Ranked {
-      rank: story.rank(start),
-      story: graphic.story,
-      forecast,
-      breaking_ends,
-      demand,
+    entry = state.graphics.read(id, graphic => {
+      boundary = min(month_end, boundaries.get(graphic.story) else month_end)
+      span = Span { start, boundary, month_end }
+      ranked_for(state, id, graphic, payers.get(graphic.story), basis, span)
     })
+
+    ranked.push(entry else panic("it was just listed"))
   }
 
   ranked
+}
+
+// The time that a plan covers. At `boundary` a story's next event starts or ends, or the month
+// does.
+data Span { start: Moment, boundary: Moment, month_end: Moment }
+
+fn ranked_for(
+  state: State,
+  id: Text,
+  graphic: Graphic,
+  take event: Text?,
+  basis: Basis,
+  span: Span,
+) -> Ranked {
+  Span { start, boundary, month_end } = span
+  story = state.stories.get(graphic.story) else panic("a graphic's story exists")
+  forecast = forecast_for(state, id, story, basis)
+
+  // Other funds pay from the boundary on, so a better version has to fit only until then. And a
+  // story is planned afresh once it stops breaking, so it needs only its minimum after that.
+  breaking_ends = min(month_end, story.stops_breaking(start) else month_end)
+  demand = Demand {
+    graphic: id,
+    costs: graphic.versions.map(version => version.cost),
+    current: graphic.current,
+    best: graphic.best_allowed(start),
+    minimum: graphic.minimum,
+    views: forecast.views_between(start, month_end),
+    near_views: forecast.views_between(start, boundary),
+    upgrade_views: forecast.views_between(start, min(boundary, breaking_ends)),
+    event,
+    is_breaking: story.is_breaking(start),
+    protected_views: if story.is_breaking(boundary) {
+      forecast.views_between(boundary, breaking_ends)
+    } else {
+      0
+    },
+  }
+
+  Ranked { rank: story.rank(start), story: graphic.story, forecast, breaking_ends, demand }
 }
 
 fn in_rank_order(state: State, basis: Basis, start: Moment) -> List<Ranked> {
@@ -228,9 +240,7 @@ pub fn put_into_effect(edit state: State, shares: [Share], now: Moment) -> List<
       is_only_moved((old state).graphics.row(id), state.graphics.row(id), now)
     }
 
-    id = share.demand.graphic
-    current =
-      state.graphics.read(id, graphic => graphic.current) else panic("a planned graphic exists")
+    (id, current) = (share.demand.graphic, share.demand.current)
     if current != share.version {
       _ = state.graphics.update(id, graphic => graphic.move_to(share.version, now))
       moves.push(Move { graphic: id, from: current, to: share.version })
@@ -376,7 +386,7 @@ spec fn is_true_of(state: State, demand: Demand, now: Moment) -> Bool {
   demand.costs.size == graphic.versions.size
     and (every at, version in graphic.versions { demand.costs[at] == version.cost })
     and demand.best == (if is_waiting { graphic.current } else { 0 })
-    and demand.minimum == graphic.minimum
+    and (demand.current, demand.minimum) == (graphic.current, graphic.minimum)
     and schedule.is_payer(state, demand.event, graphic.story, now)
     and demand.is_breaking == (state.stories.row(graphic.story) is some(its) and its.breaks_at(now))
     and demand.near_views + demand.protected_views <= demand.views

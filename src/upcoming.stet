@@ -119,6 +119,7 @@ pub fn Upcoming.prepay(edit self, story: Str, forecast: Forecast, cost: Cost) ->
             <= forecast.views_between(event.starts, event.ends) * cost)
     }
 
+    if @held[place] == 0 { continue }
     views = forecast.views_between(@reservations[place].starts, @reservations[place].ends)
     if views * cost <= @held[place] {
       prepaid.views += views
