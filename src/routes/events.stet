@@ -3,10 +3,11 @@ import error
 import json { Json }
 import server/http { Request, Response, SignedIn }
 import server/verbs { Verbs }
+import ./outlook
 import /src/access { Editor }
 import /src/event { Event, Stories }
 import /src/planner
-import /src/preview { Preview }
+import /src/preview
 import /src/reservations
 import /src/state { database }
 import /src/values { Name, Time, Units }
@@ -14,7 +15,7 @@ import /src/values { Name, Time, Units }
 pub fn add_routes(edit router: http.Router<Text>) {
   router.read("GET /events", list)
   router.write("PUT /events/:id", reserve)
-  router.read("POST /events/:id/preview", show_preview)
+  router.with(outlook.limits, group => group.read("POST /events/:id/preview", show_preview))
   router.write("DELETE /events/:id", delete)
 }
 
@@ -70,9 +71,9 @@ fn reserve(editor: Editor, request: Request, id: Name, body: EventBody) -> Respo
   })
 }
 
-fn show_preview(_: Editor, request: Request, id: Name, body: EventBody) -> Preview {
+fn show_preview(_: Editor, request: Request, id: Name, body: EventBody) -> Response {
   (wanted, now) = (body.event(), Clock.now())
-  database.read(request, state => preview.of_reserving(state, id, wanted, now))
+  database.read(request, state => http.json_of(200, preview.of_reserving(state, id, wanted, now)))
 }
 
 fn delete(editor: Editor, request: Request, id: Name) -> Response {

@@ -1,12 +1,18 @@
 // The route that shows what the rest of the month is expected to bring.
 import json { Json, RawJson }
-import server/http { Request, SignedIn }
+import server/http { Request, Response, SignedIn }
 import server/verbs { Verbs }
 import /src/outlook { Outlook }
 import /src/planner { Move }
 import /src/state { State, database }
 
-pub fn add_routes(edit router: http.Router<Text>) { router.read("GET /outlook", show) }
+// With the most graphics and events, an outlook can take half a minute and list a million changes.
+// A preview makes two.
+pub const limits = http.Options { time_limit: 3m, memory: 2 << 30 }
+
+pub fn add_routes(edit router: http.Router<Text>) {
+  router.with(limits, group => group.read("GET /outlook", show))
+}
 
 data ChangeReply is Json { graphic: Text, story: Text, from: Text, to: Text }
 data StopReply is Json { at: Moment, available_units: Int, changes: List<ChangeReply> }
@@ -45,7 +51,8 @@ fn reply_for(state: State, now: Moment) -> OutlookReply {
   }
 }
 
-fn show(_: SignedIn<Text>, request: Request) -> OutlookReply {
+// The reply is written inside the read, since a long one would otherwise hold up other requests.
+fn show(_: SignedIn<Text>, request: Request) -> Response {
   now = Clock.now()
-  database.read(request, state => reply_for(state, now))
+  database.read(request, state => http.json_of(200, reply_for(state, now)))
 }
