@@ -2,4 +2,6 @@
 // the server's path in PROGRAM, a free port in PORT, and that port's address in URL.
 import /test/run
 
-fn main() { run.run_with(graphics: 10_000, events: 1_000) }
+fn main() {
+  run.run_with(graphics: 10_000, events: 1_000, outlook_limit: 30s)
+}

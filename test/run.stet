@@ -4,6 +4,7 @@ import exec
 import io
 import json { Json }
 import settings
+import tasks
 import web
 import ./midnight
 
@@ -15,6 +16,8 @@ pub data Count is Json { graphic: Text, version: Text, views: Int }
 pub data Quota is Json { spent_units: Int }
 data Planned is Json { version: Text }
 data Plan is Json { graphics: List<Planned> }
+data Stop is Json { at: Moment }
+data Outlook is Json { stops: List<Stop>, until: Moment, unpaid_views: Int }
 data Preview is Json { shortfall_views_before: Int, shortfall_views_after: Int }
 
 // `today` is the midnight before it first started.
@@ -69,10 +72,13 @@ pub fn put(api: web.Client, kind: Str, id: Str, body: json.Whole) {
 
 pub fn longest_name(number: Int) -> Text { number.zero_pad(64) }
 
-fn main() { run_with(graphics: 1_000, events: 20) }
+fn main() { run_with(graphics: 1_000, events: 20, outlook_limit: 5s) }
 
-pub fn run_with(graphics: Int, events: Int) {
-  with_server(server => fill(edit server, graphics, events))
+pub fn run_with(graphics: Int, events: Int, outlook_limit: Duration) {
+  with_server(server => {
+    fill(edit server, graphics, events)
+    look_ahead_while_reporting(outlook_limit)
+  })
 }
 
 fn fill(edit server: Server, graphics: Int, events: Int) {
@@ -128,5 +134,53 @@ fn fill(edit server: Server, graphics: Int, events: Int) {
   preview = json.decode<Preview>(reply.body)
   if preview.shortfall_views_before != 0 or preview.shortfall_views_after != 0 {
     fail Broken { rule: "there's quota for every minimum" }
+  }
+}
+
+fn look_ahead_while_reporting(limit: Duration) {
+  // Each story stops breaking at a moment of its own, which gives the outlook all its stops.
+  editor = client("editor")
+  for number in 0..stories {
+    body = json.object().put("breaking_until", Clock.now() + 10m + 1s * number)
+    put(editor, "stories", longest_name(number), body.finish())
+  }
+
+  spent = editor.get_json<Quota>("/quota").spent_units
+  ends = Clock.monotonic() + 5s
+  reports = tasks.map_index(5, worker => {
+    if worker > 0 { return report_until(ends) }
+    check_outlook(limit)
+    0
+  })
+
+  if editor.get_json<Quota>("/quota").spent_units != spent + reports.sum() * 16 {
+    fail Broken { rule: "an outlook spends nothing, and loses no report" }
+  }
+}
+
+// Returns how many reports it sent, each of one view.
+fn report_until(ends: MonotonicTime) -> Int {
+  pages = client("pages")
+  counts: List<Count> = [Count { graphic: longest_name(0), version: longest_name(0), views: 1 }]
+  var sent = 0
+  while Clock.monotonic() < ends {
+    _ = pages.post("/views", :json(json.object().put("counts", counts).finish()))
+    sent += 1
+  }
+
+  sent
+}
+
+fn check_outlook(limit: Duration) {
+  began = Clock.monotonic()
+  outlook = client("pages").get_json<Outlook>("/outlook")
+  took = Clock.monotonic() - began
+  Log.line("an outlook of {outlook.stops.size} stops took {took}")
+  if took > limit { fail Broken { rule: "an outlook is answered in time" } }
+  if outlook.unpaid_views != 0 { fail Broken { rule: "there's quota for every view" } }
+
+  // It has fewer only in a month's last minutes.
+  if outlook.stops.size != 100 and outlook.until != outlook.until.round_down(24h) {
+    fail Broken { rule: "an outlook has a hundred stops" }
   }
 }

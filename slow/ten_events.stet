@@ -1,0 +1,7 @@
+// Times an outlook with the most graphics and ten events, while reports arrive. Run it as you would
+// largest.stet.
+import /test/run
+
+fn main() {
+  run.run_with(graphics: 10_000, events: 10, outlook_limit: 5s)
+}
