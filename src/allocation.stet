@@ -27,6 +27,7 @@ pub data Demand {
     and (every version in 0..minimum { costs[version] > costs[version + 1] >= costs[minimum] })
     and upgrade_views <= near_views
     and near_views + prepaid.views + prepaid.parts.size <= views
+    and near_views + protected_views <= views
     and (is_breaking or protected_views == 0)
 
 pub fn Demand.minimum_cost(self) -> Cost { @costs[@minimum] }

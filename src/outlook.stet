@@ -74,11 +74,26 @@ pub fn Outlook.new(state: State, now: Moment, start: Moment) -> Outlook {
 
 // Each leg has to be played in its turn.
 pub fn Outlook.play(edit self, leg: Leg) -> Stop {
+  // A stop keeps the rules on waits, and alters no minimum, story or event.
+  claim every id: Text {
+    planner.is_only_moved((old @state).graphics.row(id), @state.graphics.row(id), leg.at)
+  }
+
+  claim identical(@state, State { ..old @state, graphics: @state.graphics })
+
+  // What's been reserved never goes to everyone.
+  claim result.available == old @funds.available and @funds.available <= result.available
+
   available = @funds.available
   var left = copy @funds
   shares = planner.share_out(@state, edit left, @basis, leg.at)
   moves = planner.put_into_effect(edit @state, shares, leg.at)
-  for share in shares { @charge(share, leg) }
+  for share in shares {
+    invariant @funds.available <= available
+
+    @charge(share, leg)
+  }
+
   @close_events(leg.until)
   Stop { at: leg.at, available, moves }
 }
@@ -89,6 +104,11 @@ pub fn Outlook.version_of(self, id: Str) -> Size {
 }
 
 fn Outlook.charge(edit self, share: Share, leg: Leg) {
+  // Only the event that covers the graphic pays for its views.
+  claim every id: Text {
+    share.demand.event == id or @funds.held_for(id) == (old @funds).held_for(id)
+  }
+
   views = @forecasts[share.demand.graphic].views_between(leg.at, leg.until)
   cost = share.demand.costs[share.version]
   payment = @funds.pay(share.demand.event, views * cost)

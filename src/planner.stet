@@ -9,7 +9,6 @@ import ./state { State }
 import ./story { Rank, Story }
 import ./traffic { Forecast, Traffic }
 import ./upcoming { Upcoming }
-import ./values { ExpectedViews }
 
 // Each graphic's share of the rest of the month, the most important first.
 pub fn plan(state: State, now: Moment) -> List<Share> { plan_from(state, now, now) }
@@ -102,6 +101,14 @@ fn ranked_for(
   basis: Basis,
   span: Span,
 ) -> Ranked {
+  claim result.demand.graphic == id and result.story == graphic.story
+  claim result.demand.event == old event
+  claim state.stories.row(graphic.story)?.rank(span.start) == result.rank
+  claim has_limits_of(state, result.demand, graphic, span.start)
+  claim if views_in(state, id, graphic.story, basis, span) returns expected {
+    expected is some(views) and has_views(result.demand, views)
+  }
+
   Span { start, boundary, month_end } = span
   story = state.stories.get(graphic.story) else panic("a graphic's story exists")
   forecast = forecast_for(state, id, story, basis)
@@ -382,43 +389,58 @@ spec fn fits_events_to_come(state: State, shares: [Share], now: Moment) -> Bool 
 // names the event that covers its story, if one does. It says whether that story is breaking.
 spec fn is_true_of(state: State, demand: Demand, now: Moment) -> Bool {
   graphic = state.graphics.row(demand.graphic) else return false
+  has_limits_of(state, demand, graphic, now)
+    and schedule.is_payer(state, demand.event, graphic.story, now)
+}
+
+spec fn has_limits_of(state: State, demand: Demand, graphic: Graphic, now: Moment) -> Bool {
   is_waiting = graphic.wait_ends is some(ends) and now < ends
   demand.costs.size == graphic.versions.size
     and (every at, version in graphic.versions { demand.costs[at] == version.cost })
     and demand.best == (if is_waiting { graphic.current } else { 0 })
     and (demand.current, demand.minimum) == (graphic.current, graphic.minimum)
-    and schedule.is_payer(state, demand.event, graphic.story, now)
     and demand.is_breaking == (state.stories.row(graphic.story) is some(its) and its.breaks_at(now))
     and demand.near_views + demand.protected_views <= demand.views
 }
 
 // The demand has all of its graphic's forecast views, to the month's end, whatever events there
 // are. Its near views are those before its story's next event starts or ends. A better version is
-// priced for all of those, unless the story stops breaking first.
+// priced for all of those, unless the story stops breaking first. No view is protected unless it
+// comes after them, and while the story is still breaking.
 spec fn is_for_whole_month(state: State, demand: Demand, basis: Basis, start: Moment) -> Bool {
   if expected_views(state, demand.graphic, basis, start) returns expected {
-    expected == some((demand.views, demand.near_views, demand.upgrade_views))
+    expected is some(views) and has_views(demand, views)
   }
 }
 
-// Only claims use this. It isn't a spec function, because those can't call code that may panic.
-fn expected_views(
-  state: State,
-  id: Str,
-  basis: Basis,
-  start: Moment,
-) -> (ExpectedViews, ExpectedViews, ExpectedViews)? {
+data ViewCounts { in_month: Int, near: Int, upgrade: Int, later_breaking: Int }
+
+spec fn has_views(demand: Demand, views: ViewCounts) -> Bool {
+  (demand.views, demand.near_views, demand.upgrade_views)
+      == (views.in_month, views.near, views.upgrade)
+    and demand.protected_views <= views.later_breaking
+}
+
+// Only claims use these two. They aren't spec functions, because those can't call code that may
+// panic.
+fn expected_views(state: State, id: Text, basis: Basis, start: Moment) -> ViewCounts? {
   story = (try state.graphics.get(id)).story
-  its = try state.stories.get(story)
-  forecast = forecast_for(state, id, its, basis)
   month_end = month.containing(start).end
-  next = min(schedule.next_boundaries(state, start).get(story) else month_end, month_end)
-  better_ends = if its.breaking_until is some(ends) and start < ends < next { ends } else { next }
-  (
-    forecast.views_between(start, month_end),
-    forecast.views_between(start, next),
-    forecast.views_between(start, better_ends),
-  )
+  boundary = min(schedule.next_boundaries(state, start).get(story) else month_end, month_end)
+  views_in(state, id, story, basis, Span { start, boundary, month_end })
+}
+
+fn views_in(state: State, id: Text, story_id: Text, basis: Basis, span: Span) -> ViewCounts? {
+  Span { start, boundary, month_end } = span
+  story = try state.stories.get(story_id)
+  forecast = forecast_for(state, id, story, basis)
+  calms = min(story.breaking_until else start, month_end)
+  ViewCounts {
+    in_month: forecast.views_between(start, month_end),
+    near: forecast.views_between(start, boundary),
+    upgrade: forecast.views_between(start, if start < calms < boundary { calms } else { boundary }),
+    later_breaking: if boundary < calms { forecast.views_between(boundary, calms) } else { 0 },
+  }
 }
 
 proof fn has_no_repeats(state: State, shares: [Share]) {
