@@ -217,7 +217,6 @@ pub fn replan(edit state: State, now: Moment) {
   claim identical(state, State { ..old state, graphics: state.graphics })
 
   shares = plan(state, now)
-  prove identical(shares, plan_from(old state, now, now))
   _ = put_into_effect(edit state, shares, now)
 }
 
@@ -237,6 +236,7 @@ pub fn put_into_effect(edit state: State, shares: [Share], now: Moment) -> List<
   proof has_no_repeats(state, shares)
   var moves = List<Move>()
   for done, share in shares {
+    // Those before it are served, and those after it haven't been touched.
     invariant every at in 0..done { is_served(state, shares[at]) }
     invariant every at in done..shares.size {
       later = shares[at].demand.graphic

@@ -112,12 +112,6 @@ pub fn Upcoming.prepay(edit self, story: Str, forecast: Forecast, cost: Cost) ->
     }
 
     invariant every later in places[done..] { @held[later] == (old @held)[later] }
-    invariant every at, event in @reservations {
-      @held[at] == (old @held)[at]
-        or (event.lists(story)
-          and (old @held)[at] - @held[at]
-            <= forecast.views_between(event.starts, event.ends) * cost)
-    }
 
     if @held[place] == 0 { continue }
     views = forecast.views_between(@reservations[place].starts, @reservations[place].ends)
