@@ -28,6 +28,7 @@ each caller. It listens on `HOST:PORT` (127.0.0.1:8080), and keeps its data in `
     pages $api/views --json '{"counts": [{"graphic": "flood-map", "version": "full", "views": 1000}]}'
     pages $api/graphics/flood-map
     editor $api/plan
+    editor $api/outlook
 
     today=$(date -u +%F)
     editor $api/events/election/preview --json '{"reserved_units": 489000, "stories": [],
@@ -58,8 +59,9 @@ are RFC 3339. You choose the ids, from up to 64 of `a-z`, `0-9`, `-` and `_`.
 | `DELETE /graphics/:id` | editor | Removes a graphic, unless it is waiting. Its views can be reported for seven more days |
 | `POST /views` | page server | Reports up to 1,000 `counts`. Send an `Idempotency-Key`, so that a retry isn't counted twice |
 | `GET /plan` | | Each graphic's version, and its `forecast_views`, `planned_units` and `shortfall_views` for the rest of the month, the most important first |
+| `GET /outlook` | | Plays the rest of the month forward, and lists the steps down and up to come |
 | `PUT /events/:id` | editor | Reserves `reserved_units` for `stories`, from `starts` until `ends` |
-| `POST /events/:id/preview` | editor | Takes the same body, saves nothing, and lists the `step_downs` that it would cause |
+| `POST /events/:id/preview` | editor | Takes the same body, saves nothing, and lists the `step_downs` that it would cause, and the `later_step_downs` |
 | `GET /events` | | Each event, with what it has spent and still holds |
 | `DELETE /events/:id` | editor | Removes an event, and gives back what it holds |
 
@@ -76,11 +78,12 @@ The plan is made again with every change, and once a minute.
 2. **Minimums.** Every graphic's minimum version is paid for first, to the month's end. Views that
    can't be paid for at the minimum's cost are its shortfall, in a plan and in a preview.
 3. **Better versions.** Each graphic in turn gets the best version that still fits, until its
-   story's next event starts or ends. Breaking news goes first. Within that, and after it, the order
-   is by priority divided by one plus age in days.
+   story's next event starts or ends, or it stops breaking. Breaking news goes first. Within that,
+   and after it, the order is by priority divided by one plus age in days. A story that stops
+   breaking is then an ordinary one, and may have to step down for the rest of the month.
 4. **Keeping breaking news up.** If a story will still be breaking when its next event starts or
    ends, then in their turns its graphics also keep back what they need to stay at their versions
-   for the rest of the month, or else at the best ones that fit. Graphics after them can't have that.
+   until it stops breaking, or else at the best ones that fit. Graphics after them can't have that.
    Once all breaking news has had its turn, it keeps back the rest of what it needs, as far as the
    available quota goes. That can hold ordinary graphics at their minimums, even if breaking news
    will have to step down anyway. They can still use their own events' reservations.
@@ -88,6 +91,34 @@ The plan is made again with every change, and once a minute.
 Views during an event, begun or not, use its reservation and then what's available to everyone.
 Other views use only what's available. So a reservation can carry its story at a better version
 through the event, even though later views have a shortfall.
+
+## Looking ahead
+
+`GET /outlook` has `stops`: now, and each later moment this month at which a UTC day begins, an event
+starts or ends, or a story stops breaking. Only the first 100 are used. Each has its time, `at`, the
+`available_units` then, and its `changes`, which are the `graphic`, `story`, `from` and `to` of each
+step down or up. The first stop's are from what's being served. The outlook goes on `until` the
+month's end, or the first stop that was left out, and has the month's `spent_units` and
+`unpaid_views` by then.
+
+It assumes that:
+- Views come just as they're forecast now, and each is served at its graphic's planned version.
+  There's no surge, even during an event, and no cached page shows an older version.
+- An event spends all of its reservation, since its traffic can't be forecast. Really, what's left
+  goes back to everyone.
+- Nobody changes a story, a graphic, an event or the quota.
+- Versions are chosen only at stops. **The real service plans again every minute, so it can change a
+  version between stops,** as when a wait ends.
+
+A preview compares the outlooks with and without its reservation. Both begin at its `as_of`, use the
+first 100 of their stops taken together, and go on `until` the same moment. `later_step_downs` has
+each step down after the first stop that leaves a graphic lower than it would be without the
+reservation, with its `at`, `graphic`, `story`, `from` and `to`.
+
+With 10,000 graphics and ten events, an outlook takes about 2 seconds. Reports don't wait for it, and
+don't slow it if there's a core to spare. On one core that reports keep busy, it can take 10. If every
+graphic is breaking and has 1,000 well-funded events to come, it takes over 20, and if every one
+changes at every stop, it needs about 800 MB. A preview takes twice as long.
 
 ## For page servers
 
@@ -140,7 +171,7 @@ The proofs are about calls that return, and they trust the library that stores t
 **Proved of a plan,** whatever the forecast says:
 - It has every graphic once, with its stored costs, minimum and wait, and the event that covers it.
   It counts the forecast views to the month's end, whatever events there are, and prices a better
-  version until the story's next event starts or ends.
+  version until the story's next event starts or ends, or it stops breaking if that's sooner.
 - It's in the order given above, with ties in order of id.
 - It gives out no more than is available, and no more than each event that's on still holds. Such a
   reservation goes only to the graphics that its event covers.
@@ -158,9 +189,15 @@ The proofs are about calls that return, and they trust the library that stores t
   more than they need to stay at its version. In its turn it keeps enough for the best version up to
   that which fits, and the rest holds no breaking graphic down. If any ordinary story's better
   version gets available quota, there's enough left for all those views to stay at their versions.
+  It never protects more views than are forecast before it stops breaking.
 - Given what the plan pays for a graphic, its shortfall is the fewest whole views that will do.
 - Putting it into effect serves every graphic at its planned version, starts the waiting periods,
   and changes nothing else.
+
+**Proved of an outlook,** at each stop:
+- No graphic goes below its minimum or steps up while it's waiting, and a step down starts a wait.
+- The available quota never grows, and charging a graphic's views takes nothing from any reservation
+  but the one that its plan names.
 
 **Checked on every change,** at run time: a graphic's story exists, a story that's in use isn't
 deleted, and there are at most 10,000 graphics and 1,000 events. A remembered graphic loses its story
@@ -170,8 +207,11 @@ when that's deleted, and is forgotten when its id is registered again.
 - The forecast, and where each month begins and ends. The claims use the same code for both.
 - That each graphic draws on events to come in its turn, with its own forecast and cost, and which
   of its views each event pays for in full.
-- Counting the later views that breaking news has to protect, and that it stays up from one plan to
-  the next.
+- That breaking news protects enough of its later views, and that it stays up from one plan to the
+  next.
+- The rest of an outlook: its stops, changes and totals, that it begins with today's plan, and that
+  it adds no unpaid views unless that plan has a shortfall. Its route and a preview's are declared
+  as reads, so the compiler checks that they save nothing.
 - What the routes do around the proved parts: recording each of a report's counts once, passing on
   what an editor asked for, and making the plan again after each change and once a minute.
 - That deleting a graphic remembers it and drops its traffic, and which is forgotten past 10,000.
@@ -182,7 +222,7 @@ when that's deleted, and is forgotten when its id is registered again.
   retries.
 
 src/books.tests is a slow model of the whole service, which shares the forecast with it but none of
-its decisions. Drawn plans are compared with the model's, and so is every reply in random histories
-that go through the routes. Versions are also compared with an exhaustive search.
+its decisions. Drawn plans, outlooks and previews are compared with the model's, and so is every reply
+in random histories that go through the routes. Versions are also compared with an exhaustive search.
 
 NOTES.md has the rules that must always hold, and the smaller ones.
