@@ -1,11 +1,14 @@
 # Notes
 
+## Open questions
+- Should archiving override a graphic's minimum? The ticket sends an archived story's graphics to "their cheapest versions", but SPEC.md says that no graphic drops below its editor's minimum. The minimum wins, so an editor who has raised one has to lower it to free the rest of that quota.
+
 ## Rules that must always hold
 1. Quota that I reserved for an event is never spent on other stories, or promised twice.
 2. My graphic never drops below the minimum version that I set.
 3. If the minimums can't be paid for to the month's end, I'm told by how many whole views, whatever events there are.
 4. A graphic that was stepped down doesn't step up until its waiting period ends.
-5. The chosen versions fit the remaining quota, and nothing is stepped down without need. Keeping quota back for breaking news counts as a need.
+5. The chosen versions fit the remaining quota, and nothing is stepped down without need. Keeping quota back for breaking news counts as a need, and so does archiving.
 6. Breaking news is never stepped down to give an ordinary story a better version, unless that quota was reserved for it.
 7. A report of views that was acknowledged is counted, and a retry isn't counted twice.
 8. A plan uses a reservation only for its own stories' views while its event is on.
@@ -13,6 +16,7 @@
 10. Views of a graphic that's deleted but remembered are counted once, and never come out of another story's reservation.
 11. An outlook begins with the versions in today's plan, and keeps the rules on minimums, waits and reservations at every stop. If today's plan has no shortfall, it adds no unpaid views.
 12. Asking for an outlook or a preview changes nothing.
+13. No amount of spare or reserved quota steps up a graphic of an archived story that isn't breaking.
 
 ## Other rules
 - A month is a calendar month in UTC, and nothing carries over.
@@ -23,9 +27,11 @@
 - `overrun_units` shrinks if the quota is raised or a reservation is given back. `unpaid_views` counts the views that had no quota when they were reported, and doesn't.
 - A story's `published_at` defaults to when it's first saved, and is kept if an edit leaves it out. Its other fields go back to their defaults. A story that's dated in the future counts as new.
 - A story's first minutes count as a whole hour's views, so that a burst at launch doesn't step breaking news down.
+- An archived story's graphics follow their minimums. Raising one steps the graphic up, unless it's waiting, and lowering one steps it down and starts a wait.
+- Archiving starts no wait for a graphic that's already at its minimum. A wait that it does start runs its course, even if the switch is turned off or the story starts breaking.
 - Graphics that rank equally go in order of id.
 - A version above the minimum needs quota for at least one view, even if none are forecast.
-- A new graphic gets the best version that fits, with no waiting period.
+- A new graphic gets the best version that fits, or its cheapest if its story is archived and isn't breaking. It has no waiting period.
 - A graphic's story is fixed. Its costs can change and cheaper versions can be added, but none can be removed, renamed or reordered. An added version isn't used until an editor lowers the minimum to it.
 - A deleted graphic is remembered for seven days, at the costs that it had, and its views are charged as any others of its story are. Once that story is deleted too, no reservation pays for them, even if its id is used again.
 - A remembered graphic is in no list, forecast, plan or preview, doesn't count toward the limit on graphics, and doesn't stop its story being deleted. It has no traffic, so the limit on an hour's views doesn't apply to it.
