@@ -2,7 +2,12 @@
 
 pub type Priority = Int where 1 <= it <= 10  // 10 matters most.
 
-pub data Story { published_at: Moment, priority: Priority, breaking_until: Moment? = none }
+pub data Story {
+  published_at: Moment,
+  priority: Priority,
+  breaking_until: Moment? = none,
+  archived: Bool = false,
+}
 
 // One more than the story's age in days. A story that isn't published yet counts as new.
 pub fn Story.staleness(self, now: Moment) -> F64 {

@@ -16,7 +16,14 @@ pub fn add_routes(edit router: http.Router<Text>) {
   router.write("DELETE /stories/:id", delete)
 }
 
-data StoryReply { id: Text, published_at: Moment, priority: Int, breaking_until: Moment? }
+data StoryReply {
+  id: Text,
+  published_at: Moment,
+  priority: Int,
+  breaking_until: Moment?,
+  archived: Bool,
+}
+
 StoryReply is Json { writes_null = true }
 
 fn reply_for(id: Str, story: Story) -> StoryReply {
@@ -25,6 +32,7 @@ fn reply_for(id: Str, story: Story) -> StoryReply {
     published_at: story.published_at,
     priority: story.priority,
     breaking_until: story.breaking_until,
+    archived: story.archived,
   }
 }
 
@@ -36,6 +44,7 @@ data StoryBody is Json {
   published_at: Time? = none,
   priority: Priority = 5,
   breaking_until: Time? = none,
+  archived: Bool = false,
 }
 
 fn put(editor: Editor, request: Request, id: Name, body: StoryBody) -> Response {
@@ -44,7 +53,13 @@ fn put(editor: Editor, request: Request, id: Name, body: StoryBody) -> Response 
 
     // An edit that leaves out the date mustn't make an old story look new.
     published_at = body.published_at else existing?.published_at else tx.now
-    story = Story { published_at, priority: body.priority, breaking_until: body.breaking_until }
+    story = Story {
+      published_at,
+      priority: body.priority,
+      breaking_until: body.breaking_until,
+      archived: body.archived,
+    }
+
     state.stories.put(id, story)
     planner.replan(edit state, tx.now)
     http.json_of(if existing is none { 201 } else { 200 }, reply_for(id, story))

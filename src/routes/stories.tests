@@ -36,3 +36,27 @@ test "a time that's past the year 9999 in UTC is refused, since no reply could s
     expect reply.status() == 400 and reply.text_at("field") == "breaking_until"
   })
 }
+
+test "a story is archived only if its last save said so" {
+  with_server(() => {
+    for (body, archived) in [
+      (`{}`, "false"),
+      (`{"archived":true}`, "true"),
+      (`{"archived":false}`, "false"),
+      (`{"archived":true,"breaking_until":"2027-03-02T00:00:00Z"}`, "true"),
+      (`{}`, "false"),
+    ] {
+      expect editor().put("/stories/flood", body).json_at("archived") == archived
+      expect page_server().get("/stories/flood").json_at("archived") == archived
+    }
+  })
+}
+
+test "archived is true or false, and nothing else" {
+  with_server(() => {
+    for value in [`"no"`, `"true"`, "1", "null"] {
+      reply = editor().put("/stories/flood", "\{\"archived\":{value}}")
+      expect reply.status() == 400 and reply.text_at("field") == "archived"
+    }
+  })
+}
