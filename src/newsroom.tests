@@ -19,7 +19,11 @@ pub fn with_server(scene: fn()) {
 pub fn at_nine_sharp(scene: fn()) {
   with_server(() => {
     scenarios.main_host().set_clock_speed(0)
-    scenarios.move_clock(Clock.now().round_down(1h) - Clock.now().round_down(1ms))
+
+    // The store ignores a small step back, so it's shown a large one first.
+    scenarios.move_clock(Clock.now().round_down(1h) - Clock.now().round_down(1ms) - 1h)
+    expect set_quota(0).status() == 200
+    scenarios.move_clock(1h)
     scene()
   })
 }
@@ -44,8 +48,8 @@ pub fn publish(id: Str, story_json: Str = `{}`) {
   expect register(id, story: id).status() == 201
 }
 
-// Adds any of three stories, each with a map such as `quake-map`, and then reports their views. For
-// the rest of March, they're forecast 581,028, 333,516 and 488,998 more.
+// Adds any of the samples, each with a map such as `quake-map`, and then reports their views. For
+// the rest of March, quake is forecast 581,028 more, polls 488,998, and each of the others 333,516.
 pub fn publish_and_read(stories: [Sample], limits: Str = `{}`) {
   for story in stories {
     expect editor().put("/stories/{story.name}", story.body).status() == 201
@@ -65,6 +69,7 @@ pub fn publish_and_read(stories: [Sample], limits: Str = `{}`) {
 pub table Sample | views: Int | body: Str {
   quake          | 25_000     | `{"priority":10,"breaking_until":"2027-03-01T15:00:00Z"}`
   archive        | 500        | `{"priority":1,"published_at":"2026-05-05T09:00:00Z"}`
+  census         | 500        | `{"priority":1,"published_at":"2026-05-05T09:00:00Z"}`
   polls          | 1_000      | `{"priority":5,"published_at":"2026-12-31T09:00:00Z"}`
 }
 
@@ -110,4 +115,19 @@ pub fn rows(reply: Reply, list: Str, fields: [Str]) -> List<Text> {
   json.decode<List<Map<Text, json.RawJson>>>(reply.json_at(list)).map(item => {
     fields.map(field => item[field].text().replace("\"", "")).join(" ")
   })
+}
+
+pub fn look_ahead() -> Reply { page_server().get("/outlook") }
+
+// Each of an outlook's changes, after its stop's month, day and hour.
+pub fn changes(shown: Reply) -> List<Text> {
+  var found = List<Text>()
+  for stop in 0..shown.int_at("stops.size") {
+    hour = shown.text_at("stops.{stop}.at")[5..13]
+    for change in rows(shown, "stops.{stop}.changes", ["graphic", "story", "from", "to"]) {
+      found.push("{hour} {change}")
+    }
+  }
+
+  found
 }

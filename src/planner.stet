@@ -120,7 +120,7 @@ fn ranked_for(
     graphic: id,
     costs: graphic.versions.map(version => version.cost),
     current: graphic.current,
-    best: graphic.best_allowed(start),
+    best: if story.is_archived_at(start) { graphic.minimum } else { graphic.best_allowed(start) },
     minimum: graphic.minimum,
     views: forecast.views_between(start, month_end),
     near_views: forecast.views_between(start, boundary),

@@ -23,6 +23,9 @@ pub fn Story.stops_breaking(self, now: Moment) -> Moment? {
   if @is_breaking(now) { @breaking_until } else { none }
 }
 
+// The editor's switch has no effect until the story stops breaking.
+pub fn Story.is_archived_at(self, now: Moment) -> Bool { @archived and not @is_breaking(now) }
+
 pub type Rank = (Bool, i128)
 
 // Stories with a lower rank get their pick of the quota first. Breaking news comes before all else,

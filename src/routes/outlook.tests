@@ -1,26 +1,11 @@
 import json
 import server/scenarios { Reply }
 import /src/newsroom {
-  at_nine_sharp, editor, event_of, page_server, publish_and_read, rows, set_quota,
+  at_nine_sharp, changes, editor, event_of, look_ahead, publish_and_read, rows, set_quota,
 }
 import /src/samples { at }
 
 with scenarios
-
-fn look_ahead() -> Reply { page_server().get("/outlook") }
-
-// Each change, after its stop's month, day and hour.
-fn changes(shown: Reply) -> List<Text> {
-  var found = List<Text>()
-  for stop in 0..shown.int_at("stops.size") {
-    hour = shown.text_at("stops.{stop}.at")[5..13]
-    for change in rows(shown, "stops.{stop}.changes", ["graphic", "story", "from", "to"]) {
-      found.push("{hour} {change}")
-    }
-  }
-
-  found
-}
 
 fn reserve(id: Str, body: Str) { expect editor().put("/events/{id}", body).status() == 201 }
 
