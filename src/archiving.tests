@@ -1,4 +1,5 @@
 // What archiving a story does to its graphics, in plans, outlooks and previews.
+import tasks
 import server/scenarios { kill, start, wait }
 import ./newsroom {
   Sample, at_nine_sharp, changes, developer, editor, event_of, look_ahead, publish_and_read, quota,
@@ -169,5 +170,21 @@ test "a preview of next month follows a switch that takes effect before then" {
     archive(:quake)
     shown = editor().post(path, body)
     expect shown.int_at("step_downs.size") == 0 and shown.int_at("later_step_downs.size") == 0
+  })
+}
+
+test "a new graphic and more quota that arrive along with the switch leave nothing stepped up" {
+  with_server(() => {
+    publish_and_read([:polls])
+    statuses = simulate(only: [], () => {
+      tasks.map_index(3, caller => match caller {
+        0 => editor().put("/stories/polls", `{"archived":true}`).status()
+        1 => register("polls-chart", story: "polls").status()
+        else => set_quota(100_000_000).status()
+      })
+    })
+
+    expect statuses == [200, 201, 200]
+    expect served("polls-map") == "still" and served("polls-chart") == "still"
   })
 }

@@ -341,6 +341,8 @@ fn Draft.protected_views(edit self, id: Str, first_cut: Int) -> Int {
 // Returns what it needs to stay at its new version, but hasn't kept back.
 fn Draft.upgrade(edit self, edit line: Line) -> Int {
   (entry, event) = (@books.graphics[line.id], @event_from(line.id, 0))
+  if @books.stories[entry.story].archived and not @is_breaking(line.id, 0) { return 0 }
+
   var cut = 1
   while cut < @cuts.size - 1
       and @event_from(line.id, cut) == event

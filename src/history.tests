@@ -19,7 +19,9 @@ type Offset = Int where -2 <= it <= 3  // in half hours from now
 type Gap = Int where 1 <= it <= 8
 type Amount = Int where 0 <= it <= 40  // It's squared, to range from part of a view to plenty.
 
-data DrawnStory { age: Few, priority: Priority, breaks_until: Offset? }
+// A story is archived if its `shelf` is 4, so that most still compete for the quota.
+data DrawnStory { age: Few, priority: Priority, breaks_until: Offset?, shelf: Few }
+
 data DrawnCosts { cheapest: Position, gaps: [Gap; 2] }
 data DrawnEvent { starts: Offset, longer_by: Few, topics: [Topic; 2], amount: Amount }
 data DrawnCount { slot: Slot, version: Position, views: Few }
@@ -60,11 +62,17 @@ fn History.describe(edit self, id: Str, drawn: DrawnStory) {
     published_at: @now - 8h * drawn.age,
     priority: drawn.priority,
     breaking_until: drawn.breaks_until.map(offset => @now + 30m * offset),
+    archived: drawn.shelf == 4,
   }
 
-  body = json.object().put("published_at", story.published_at).put("priority", story.priority)
-  reply = editor().put("/stories/{id}", body.put("breaking_until", story.breaking_until).finish())
-  expect refusal(reply) == ""
+  body = json.object()
+    .put("published_at", story.published_at)
+    .put("priority", story.priority)
+    .put("breaking_until", story.breaking_until)
+    .put("archived", story.archived)
+    .finish()
+
+  expect refusal(editor().put("/stories/{id}", body)) == ""
   @books.stories[id] = story
 }
 

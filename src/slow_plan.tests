@@ -21,8 +21,9 @@ type Gap = Int where 1 <= it <= 8
 type Day = Int where -1 <= it <= 9
 type Amount = Int where 0 <= it <= 40
 
-// Its age is in thirds of a day, so that different priorities can rank equally.
-data DrawnStory { age: Day, priority: Priority, breaks_until: Day? }
+// Its age is in thirds of a day, so that different priorities can rank equally. It's archived if
+// its `shelf` is 4, so that most stories still compete for the quota.
+data DrawnStory { age: Day, priority: Priority, breaks_until: Day?, shelf: Few }
 
 // The costs go up from `cheapest` by the `gaps`. A wait may have ended, or may last into April.
 data DrawnGraphic {
@@ -47,6 +48,7 @@ fn Twins.add_story(edit self, id: Str, drawn: DrawnStory) {
     published_at: today() - 8h * drawn.age,
     priority: drawn.priority,
     breaking_until: drawn.breaks_until.map(day => today() + 24h * day),
+    archived: drawn.shelf == 4,
   }
 
   @state.stories.put(id, story)
@@ -350,4 +352,44 @@ test "a preview's later step downs are the model's, whatever day an event is mov
 
     expect shown.later_step_downs.map(it => "{it.at} {it.graphic} {it.from} {it.to}") == expected
   }
+}
+
+test "no amount of quota lifts an archived story off its minimums, once it has stopped breaking" (
+  stories: [DrawnStory; 3],
+  graphics: [DrawnGraphic; 4],
+  events: [DrawnEvent; 4],
+) {
+  var twins = Twins(stories, graphics, events)
+  twins.add_story("flood", DrawnStory { ..stories[0], shelf: 4 })
+  breaking_ends = twins.books.stories["flood"].breaking_until else today()
+  for available in [0, 30, 1_000, 1_000_000_000] {
+    twins.leave_available(available, today())
+    var ahead = Outlook(twins.state, today(), today())
+    for leg in outlook.legs(twins.state, today()) {
+      _ = ahead.play(leg)
+      for id, entry in twins.books.graphics {
+        if entry.story == "flood" and leg.at >= breaking_ends {
+          expect ahead.version_of(id) == entry.minimum
+        }
+      }
+    }
+  }
+}
+
+test "archiving changes no order, forecast or shortfall, and nothing at all for breaking news" (
+  stories: [DrawnStory; 3],
+  graphics: [DrawnGraphic; 4],
+  events: [DrawnEvent; 4],
+  spare: Amount,
+) {
+  var twins = Twins(stories, graphics, events)
+  twins.leave_available(spare * spare, today())
+  twins.add_story("flood", DrawnStory { ..stories[0], shelf: 0 })
+  before = planner.plan(twins.state, today())
+  twins.add_story("flood", DrawnStory { ..stories[0], shelf: 4 })
+  after = planner.plan(twins.state, today())
+
+  expect after.map(it => (it.demand.graphic, it.demand.views, it.shortfall()))
+    == before.map(it => (it.demand.graphic, it.demand.views, it.shortfall()))
+  if twins.books.stories["flood"].is_breaking(today()) { expect after == before }
 }
