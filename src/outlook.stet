@@ -80,6 +80,7 @@ pub fn Outlook.play(edit self, leg: Leg) -> Stop {
   }
 
   claim identical(@state, State { ..old @state, graphics: @state.graphics })
+  claim planner.holds_archived_down(@state, leg.at)
 
   // What's been reserved never goes to everyone.
   claim result.available == old @funds.available and @funds.available <= result.available

@@ -210,6 +210,7 @@ pub fn forecast_for(state: State, id: Str, story: Story, basis: Basis) -> Foreca
 // Every change that could alter the plan ends with this.
 pub fn replan(edit state: State, now: Moment) {
   claim every share in plan_from(old state, now, now) { is_served(state, share) }
+  claim holds_archived_down(state, now)
   claim every id: Text {
     is_only_moved((old state).graphics.row(id), state.graphics.row(id), now)
   }
@@ -227,6 +228,7 @@ pub data Move { graphic: Text, from: Size, to: Size }
 pub fn put_into_effect(edit state: State, shares: [Share], now: Moment) -> List<Move> {
   proved require is_plan_of(state, shares, now)
   claim every share in shares { is_served(state, share) }
+  claim holds_archived_down(state, now)
   claim every id: Text {
     is_only_moved((old state).graphics.row(id), state.graphics.row(id), now)
   }
@@ -286,6 +288,19 @@ pub spec fn follows_the_rules(state: State, shares: [Share], now: Moment) -> Boo
 
 pub spec fn is_served(state: State, share: Share) -> Bool {
   state.graphics.row(share.demand.graphic) is some(graphic) and graphic.current == share.version
+}
+
+// No graphic of an archived story that isn't breaking is being served above its minimum.
+pub spec fn holds_archived_down(state: State, now: Moment) -> Bool {
+  every id: Text {
+    if state.graphics.row(id) is some(graphic) and is_archived(state, graphic, now) {
+      graphic.current == graphic.minimum
+    }
+  }
+}
+
+spec fn is_archived(state: State, graphic: Graphic, now: Moment) -> Bool {
+  state.stories.row(graphic.story) is some(its) and its.archived and not its.breaks_at(now)
 }
 
 // Only the graphic's version may have changed, and with a step down, its wait. It hasn't stepped up
@@ -385,8 +400,9 @@ spec fn fits_events_to_come(state: State, shares: [Share], now: Moment) -> Bool 
     }
 }
 
-// The demand has its graphic's own costs and minimum, is held back only by a waiting period, and
-// names the event that covers its story, if one does. It says whether that story is breaking.
+// The demand has its graphic's own costs and minimum, is held back only by a waiting period or by
+// archiving, and names the event that covers its story, if one does. It says whether that story is
+// breaking.
 spec fn is_true_of(state: State, demand: Demand, now: Moment) -> Bool {
   graphic = state.graphics.row(demand.graphic) else return false
   has_limits_of(state, demand, graphic, now)
@@ -395,9 +411,11 @@ spec fn is_true_of(state: State, demand: Demand, now: Moment) -> Bool {
 
 spec fn has_limits_of(state: State, demand: Demand, graphic: Graphic, now: Moment) -> Bool {
   is_waiting = graphic.wait_ends is some(ends) and now < ends
+  unarchived_best = if is_waiting { graphic.current } else { 0 }
   demand.costs.size == graphic.versions.size
     and (every at, version in graphic.versions { demand.costs[at] == version.cost })
-    and demand.best == (if is_waiting { graphic.current } else { 0 })
+    and demand.best
+      == (if is_archived(state, graphic, now) { graphic.minimum } else { unarchived_best })
     and (demand.current, demand.minimum) == (graphic.current, graphic.minimum)
     and demand.is_breaking == (state.stories.row(graphic.story) is some(its) and its.breaks_at(now))
     and demand.near_views + demand.protected_views <= demand.views
