@@ -14,8 +14,8 @@ const counts_per_report = 1_000
 pub data Version is Json { name: Text, cost: Int }
 pub data Count is Json { graphic: Text, version: Text, views: Int }
 pub data Quota is Json { spent_units: Int }
-data Planned is Json { version: Text }
-data Plan is Json { graphics: List<Planned> }
+pub data Planned is Json { version: Text }
+pub data Plan is Json { graphics: List<Planned> }
 data Stop is Json { at: Moment }
 data Outlook is Json { stops: List<Stop>, until: Moment, unpaid_views: Int }
 data Preview is Json { shortfall_views_before: Int, shortfall_views_after: Int }
@@ -70,6 +70,11 @@ pub fn put(api: web.Client, kind: Str, id: Str, body: json.Whole) {
   _ = api.request("/{kind}/{id}", web.Request { method: "PUT", body: :json(body) })
 }
 
+pub fn set_largest_quota() {
+  quota = json.object().put("monthly_units", 1_000_000_000_000_000).finish()
+  _ = client("editor").request("/quota", web.Request { method: "PUT", body: :json(quota) })
+}
+
 pub fn longest_name(number: Int) -> Text { number.zero_pad(64) }
 
 fn main() { run_with(graphics: 1_000, events: 20, outlook_limit: 5s) }
@@ -83,8 +88,7 @@ pub fn run_with(graphics: Int, events: Int, outlook_limit: Duration) {
 
 fn fill(edit server: Server, graphics: Int, events: Int) {
   (editor, developer, pages) = (client("editor"), client("developer"), client("pages"))
-  quota = json.object().put("monthly_units", 1_000_000_000_000_000).finish()
-  _ = editor.request("/quota", web.Request { method: "PUT", body: :json(quota) })
+  set_largest_quota()
 
   story_ids = List.filled_by(stories, number => longest_name(number))
   for id in story_ids { put(editor, "stories", id, json.object().finish()) }
