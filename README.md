@@ -3,7 +3,8 @@
 An HTTP service that stretches a newspaper's monthly map quota. Developers register each graphic's
 versions and their costs, and page servers report views. The service forecasts each story's fading
 traffic, and steps older graphics down to cheaper versions until the rest of the month fits. Editors
-set priorities and minimum versions, mark breaking news, and reserve quota for events.
+set priorities and minimum versions, mark breaking news, archive stories, and reserve quota for
+events.
 
 ## Running it
 
@@ -49,7 +50,7 @@ are RFC 3339. You choose the ids, from up to 64 of `a-z`, `0-9`, `-` and `_`.
 |-|-|-|
 | `PUT /quota` | editor | Sets `monthly_units`, for this month and later ones |
 | `GET /quota` | | This month's spent, held, available and overrun units |
-| `PUT /stories/:id` | editor | Sets `priority` (1 to 10, the highest; default 5), `breaking_until` and `published_at` |
+| `PUT /stories/:id` | editor | Sets `priority` (1 to 10, the highest; default 5), `breaking_until`, `published_at` and `archived` (false if it's left out) |
 | `GET /stories/:id` | | Shows those |
 | `DELETE /stories/:id` | editor | Removes a story that no graphic or event names |
 | `PUT /graphics/:id` | developer | Registers a `story` and its `versions`, best first, each cheaper than the last |
@@ -91,6 +92,11 @@ The plan is made again with every change, and once a minute.
 Views during an event, begun or not, use its reservation and then what's available to everyone.
 Other views use only what's available. So a reservation can carry its story at a better version
 through the event, even though later views have a shortfall.
+
+**An archived story's graphics get no better versions,** whatever is spare or reserved. They step down
+at once to their minimums, which are their cheapest versions unless an editor has raised them, and
+start their waiting periods. They keep their places in the plan, and their views are still charged and
+forecast. The switch has no effect until the story stops breaking. Outlooks and previews follow it too.
 
 ## Looking ahead
 
@@ -173,6 +179,8 @@ The proofs are about calls that return, and they trust the library that stores t
   It counts the forecast views to the month's end, whatever events there are, and prices a better
   version until the story's next event starts or ends, or it stops breaking if that's sooner.
 - It's in the order given above, with ties in order of id.
+- If a story is archived and isn't breaking, its graphics are allowed only their minimums, whatever
+  is spare or reserved. Any other graphic is allowed every better version, unless it's waiting.
 - It gives out no more than is available, and no more than each event that's on still holds. Such a
   reservation goes only to the graphics that its event covers.
 - It takes no more from events to come than they hold between them, and nothing for a story that
@@ -196,6 +204,7 @@ The proofs are about calls that return, and they trust the library that stores t
 
 **Proved of an outlook,** at each stop:
 - No graphic goes below its minimum or steps up while it's waiting, and a step down starts a wait.
+- Every graphic of an archived story that isn't breaking then is at its minimum.
 - The available quota never grows, and charging a graphic's views takes nothing from any reservation
   but the one that its plan names.
 
