@@ -81,12 +81,12 @@ fn main() { run_with(graphics: 1_000, events: 20, outlook_limit: 5s) }
 
 pub fn run_with(graphics: Int, events: Int, outlook_limit: Duration) {
   with_server(server => {
-    fill(edit server, graphics, events)
+    fill(edit server, graphics, events, preview_limit: outlook_limit * 2)
     look_ahead_while_reporting(outlook_limit)
   })
 }
 
-fn fill(edit server: Server, graphics: Int, events: Int) {
+fn fill(edit server: Server, graphics: Int, events: Int, preview_limit: Duration) {
   (editor, developer, pages) = (client("editor"), client("developer"), client("pages"))
   set_largest_quota()
 
@@ -131,10 +131,14 @@ fn fill(edit server: Server, graphics: Int, events: Int) {
 
   event =
     json.object().put("starts", "{today}").put("ends", "{today + 24h}").put("stories", story_ids)
-  reply = editor.post(
-    "/events/{longest_name(0)}/preview",
-    :json(event.put("reserved_units", 2_000).finish()),
-  )
+  began = Clock.monotonic()
+  reply = editor.request("/events/{longest_name(0)}/preview", web.Request {
+    method: "POST",
+    body: :json(event.put("reserved_units", 2_000).finish()),
+    timeout: preview_limit,
+  })
+
+  Log.line("a preview took {Clock.monotonic() - began}")
   preview = json.decode<Preview>(reply.body)
   if preview.shortfall_views_before != 0 or preview.shortfall_views_after != 0 {
     fail Broken { rule: "there's quota for every minimum" }
@@ -177,7 +181,8 @@ fn report_until(ends: MonotonicTime) -> Int {
 
 fn check_outlook(limit: Duration) {
   began = Clock.monotonic()
-  outlook = client("pages").get_json<Outlook>("/outlook")
+  reply = client("pages").request("/outlook", web.Request { timeout: limit })
+  outlook = json.decode<Outlook>(reply.body)
   took = Clock.monotonic() - began
   Log.line("an outlook of {outlook.stops.size} stops took {took}")
   if took > limit { fail Broken { rule: "an outlook is answered in time" } }
