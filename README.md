@@ -94,9 +94,10 @@ Other views use only what's available. So a reservation can carry its story at a
 through the event, even though later views have a shortfall.
 
 **An archived story's graphics get no better versions,** whatever is spare or reserved. They step down
-at once to their minimums, which are their cheapest versions unless an editor has raised them, and
-start their waiting periods. They keep their places in the plan, and their views are still charged and
-forecast. The switch has no effect until the story stops breaking. Outlooks and previews follow it too.
+at once to their minimums, and start their waiting periods. A minimum is the cheapest version unless
+an editor has raised it, or a developer has since added a cheaper one. The graphics keep their places
+in the plan, and their views are still charged and forecast. The switch has no effect until the story
+stops breaking. Outlooks and previews follow it too.
 
 ## Looking ahead
 
@@ -152,12 +153,11 @@ The proofs are about calls that return, and they trust the library that stores t
 **Proved of every route and timer,** including any that's added later:
 - No stored graphic is below its minimum version.
 - A step down starts a waiting period, and until that ends the graphic isn't stepped up or deleted.
-- Quota isn't promised twice. If a change adds to what a month's events hold, or cuts the quota of a
-  month in which they hold any, then the quota covers all that the month has spent and holds. That's
-  as of the change. Reported views can still cause an overrun, and so can a clock that's set back
-  into an event that had ended.
-- Each event lies within one month, and no story is in two at once. That's true of a new store, and
-  every change keeps it so. Rows from elsewhere aren't checked.
+- Quota isn't promised twice. Whenever more is reserved, or the quota is cut in a month that has a
+  reservation, the quota covers all that the month has spent and holds. Reported views can still
+  cause an overrun afterwards, and so can a clock that's set back into an event that had ended.
+- Each event lies within one month, and no story is in two at once, as long as only this service has
+  written the data.
 - If a deleted graphic is remembered, it's with the costs and story that it had, and the time of its
   deletion. It may lose that story, but never gets another.
 
@@ -172,7 +172,8 @@ The proofs are about calls that return, and they trust the library that stores t
   at that version's cost.
 - Recording views adds exactly their price to this month's spending, and nothing to another's. It's
   refused only past 10^15 units. An event that's on pays for all of its own stories' views, as far
-  as its reservation goes, and no event pays for anything else.
+  as its reservation goes, and no event pays for anything else. The limit of 10^9 views of a graphic
+  in an hour comes on top of this.
 
 **Proved of a plan,** whatever the forecast says:
 - It has every graphic once, with its stored costs, minimum and wait, and the event that covers it.
@@ -186,27 +187,28 @@ The proofs are about calls that return, and they trust the library that stores t
 - It takes no more from events to come than they hold between them, and nothing for a story that
   none of them lists. When one graphic draws on them, each that lists its story pays for the views
   that are forecast during it, as far as it can, and no other pays anything.
-- It pays for all of a graphic's forecast views, apart from views at its minimum for which no quota
-  is available and none is left in an event that's on. No better version gets quota that those
-  views could have used.
+- Minimums are paid for first. A forecast view goes unpaid only at its graphic's minimum, and only
+  if the available quota has run out. If it's during its story's event that's on now, that
+  reservation has to have run out too. No better version gets quota that the view could have used.
 - It holds a graphic below the best version that it's allowed only if no better one would fit, even
-  with what the graphics after it got for their better versions. An ordinary story's has to fit in
-  what isn't kept back. So breaking news never gives way to an ordinary story's better version in
-  the same plan, unless that's paid for by another event's reservation.
-- Only breaking news keeps quota back. Given the later views that it has to protect, it keeps no
-  more than they need to stay at its version. In its turn it keeps enough for the best version up to
-  that which fits, and the rest holds no breaking graphic down. If any ordinary story's better
-  version gets available quota, there's enough left for all those views to stay at their versions.
-  It never protects more views than are forecast before it stops breaking.
+  with what the graphics after it got for their better versions. An ordinary story can't use what's
+  kept back. So unless it's waiting, breaking news is never held down while an ordinary story's
+  better version gets quota that would have lifted it.
+- Only breaking news keeps quota back, and only for views before it stops breaking. Which of those
+  views it protects is only tested. For those, it keeps enough to stay at its version, or else at
+  the best one that fits, and no more. An ordinary story's better version gets available quota only
+  if that leaves enough for every protected view to stay at its version. Other breaking news may
+  still use whatever wasn't kept.
 - Given what the plan pays for a graphic, its shortfall is the fewest whole views that will do.
 - Putting it into effect serves every graphic at its planned version, starts the waiting periods,
   and changes nothing else.
 
-**Proved of an outlook,** at each stop:
+**Proved of an outlook,** at each stop that it plays. That its reply reports them rightly is only
+tested.
 - No graphic goes below its minimum or steps up while it's waiting, and a step down starts a wait.
 - Every graphic of an archived story that isn't breaking then is at its minimum.
-- The available quota never grows, and charging a graphic's views takes nothing from any reservation
-  but the one that its plan names.
+- The available quota never grows, and a graphic's views are charged to no reservation but the one
+  that the stop's plan gives it.
 
 **Checked on every change,** at run time: a graphic's story exists, a story that's in use isn't
 deleted, and there are at most 10,000 graphics and 1,000 events. A remembered graphic loses its story
@@ -216,8 +218,7 @@ when that's deleted, and is forgotten when its id is registered again.
 - The forecast, and where each month begins and ends. The claims use the same code for both.
 - That each graphic draws on events to come in its turn, with its own forecast and cost, and which
   of its views each event pays for in full.
-- That breaking news protects enough of its later views, and that it stays up from one plan to the
-  next.
+- That breaking news stays up from one plan to the next.
 - The rest of an outlook: its stops, changes and totals, that it begins with today's plan, and that
   it adds no unpaid views unless that plan has a shortfall. Its route and a preview's are declared
   as reads, so the compiler checks that they save nothing.
