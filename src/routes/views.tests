@@ -1,7 +1,7 @@
 import tasks
 import server/scenarios { Reply, day }
 import /src/newsroom {
-  editor, page_server, publish, quota, report, report_of, set_quota, with_server,
+  editor, page_server, publish, quota, register, report, report_of, set_quota, with_server,
 }
 
 with scenarios
@@ -157,5 +157,64 @@ test "whatever fails, reports that race with their graphic's deletion are each c
 
     expect [0, 2].all(key => report_once(key).status() == 204)
     expect quota("spent_units") == 20 and event_spent() == 20
+  })
+}
+
+// The census has the graphic `map`, and the election has 10,000 units reserved until 19:00.
+fn publish_census_and_election() {
+  _ = set_quota(5_000_000)
+  expect editor().put("/stories/census", newsroom.Sample.census.body).status() == 201
+  expect editor().put("/stories/election", `{}`).status() == 201
+  expect register("map", story: "census").status() == 201
+  body = newsroom.event_of("03-01T09", "03-01T19", ["election"], 10_000)
+  expect editor().put("/events/vote", body).status() == 201
+}
+
+fn expect_story_fixed(reply: Reply) {
+  expect reply.status() == 409 and reply.text_at("error") == "story_fixed"
+}
+
+test "a deleted graphic's id can't go to another story for seven days" {
+  with_server(() => {
+    publish_census_and_election()
+    delete("/graphics/map")
+    expect_story_fixed(register("map", story: "election"))
+    newsroom.restart_after(0s)
+    expect_story_fixed(register("map", story: "election"))
+    report("map", "full", 1_000)
+    expect quota("spent_units") == 10_000 and event_spent() == 0
+
+    newsroom.restart_after(day * 7 - 1m)
+    expect_story_fixed(register("map", story: "election"))
+    scenarios.wait(1m)
+    expect register("map", story: "election").status() == 201
+  })
+}
+
+test "a deleted graphic's id can go back to its own story, but not to a new one with the same id" {
+  with_server(() => {
+    publish_census_and_election()
+    delete("/graphics/map")
+    expect register("map", story: "census").status() == 201
+    delete("/graphics/map")
+    delete("/stories/census")
+    expect editor().put("/stories/census", `{}`).status() == 201
+    expect_story_fixed(register("map", story: "census"))
+  })
+}
+
+test "a deletion, a registration and a report that arrive together leave another's reservation whole" {
+  with_server(() => {
+    publish_census_and_election()
+    statuses = simulate(only: [], () => {
+      tasks.map_index(3, caller => match caller {
+        0 => editor().delete("/graphics/map").status()
+        1 => register("map", story: "election").status()
+        else => page_server().post("/views", report_of([("map", "full", 1_000)])).status()
+      })
+    })
+
+    expect statuses == [204, 409, 204]
+    expect quota("spent_units") == 10_000 and event_spent() == 0
   })
 }
