@@ -90,6 +90,13 @@ pub State is saved_state.Stored {
 
     tx.guard_rule("a deleted graphic doesn't name a deleted story", none_dangle)
 
+    stories_hold = graphics.all_changes(before.graphics, (id, earlier, later) => {
+      keeps_story(before, id, earlier, later else return true, tx.now)
+    })
+
+    kept_stories = tx.keeps_rule("a graphic's id doesn't pass to another story", stories_hold)
+    proved require kept_stories
+
     none_twice = graphics.all_changes(before.graphics, (id, _, _) => {
       not (graphics.has(id) and deleted_graphics.has(id))
     })
@@ -143,6 +150,13 @@ fn is_faithful(
 
   live = graphic else return false
   deleted.story == live.story and deleted.versions == live.versions and deleted.deleted_at == now
+}
+
+// Views are reported by id, so an id keeps its story for as long as it's registered or remembered.
+fn keeps_story(before: State, id: Str, earlier: Graphic?, later: Graphic, now: Moment) -> Bool {
+  if earlier is some(was) { return was.story == later.story }
+  deleted = deletions.remembered(before, id, now) else return true
+  deleted.story == later.story
 }
 
 // The rest of this file defines terms for claims.

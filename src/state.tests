@@ -11,7 +11,10 @@ fn is_allowed(now: Moment, make_edit: fn(edit State)) -> Bool {
   map.move_to(1, start)
   before.stories.put("flood", Story { published_at: start, priority: 5 })
   before.graphics.put("map", map)
+  is_allowed_from(before, now, make_edit)
+}
 
+fn is_allowed_from(before: State, now: Moment, make_edit: fn(edit State)) -> Bool {
   var after = copy before, tx = saved_state.fake_tx("", now)
   make_edit(edit after)
   saved_state.run_rules(before, after, edit tx)
@@ -78,6 +81,31 @@ test "a story isn't deleted while a deleted graphic still names it" {
 test "an id isn't both registered and remembered" {
   expect not is_allowed(start + 1h, state => {
     deletions.delete_graphic(edit state, "map", "1", start + 1h)
+    state.graphics.put("map", full_map("flood"))
+  })
+}
+
+test "a graphic doesn't move to another story" {
+  expect not is_allowed(start + 1h, state => {
+    state.stories.put("fire", Story { published_at: start, priority: 5 })
+    state.graphics.put("map", full_map("fire"))
+  })
+}
+
+test "a deleted graphic's id goes only to its own story, until it's forgotten" {
+  owner: Text? = each(some("flood"), some("fire"), none)
+  (now, is_forgotten) = each((start + 168h - 1ms, false), (start + 168h, true))
+  var before = State {}
+  before.stories.put("flood", Story { published_at: start, priority: 5 })
+  before.deleted_graphics.put("map", DeletedGraphic {
+    story: owner,
+    versions: full_map("flood").versions,
+    deleted_at: start,
+    order: "1",
+  })
+
+  expect (owner == "flood" or is_forgotten) == is_allowed_from(before, now, state => {
+    state.deleted_graphics.remove("map")
     state.graphics.put("map", full_map("flood"))
   })
 }
