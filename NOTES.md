@@ -13,7 +13,7 @@
 7. A report of views that was acknowledged is counted, and a retry isn't counted twice.
 8. A plan uses a reservation only for its own stories' views while its event is on.
 9. No ordinary story's better version gets available quota that breaking news needs to stay at its version until it stops breaking, however much I reserved.
-10. Views of a graphic that's deleted but remembered are counted once, and never come out of another story's reservation.
+10. Views of a graphic that's deleted but remembered are counted once, and never come out of another story's reservation, whatever anyone tries to register under its id.
 11. An outlook begins with the versions in today's plan, and keeps the rules on minimums, waits and reservations at every stop. If today's plan has no shortfall, it adds no unpaid views.
 12. Asking for an outlook or a preview changes nothing.
 13. No amount of spare or reserved quota steps up a graphic of an archived story that isn't breaking.
@@ -35,7 +35,8 @@
 - A graphic's story is fixed. Its costs can change and cheaper versions can be added, but none can be removed, renamed or reordered. An added version isn't used until an editor lowers the minimum to it.
 - A deleted graphic is remembered for seven days, at the costs that it had, and its views are charged as any others of its story are. Once that story is deleted too, no reservation pays for them, even if its id is used again.
 - A remembered graphic is in no list, forecast, plan or preview, doesn't count toward the limit on graphics, and doesn't stop its story being deleted. It has no traffic, so the limit on an hour's views doesn't apply to it.
-- Registering a deleted graphic's id makes a new graphic with no traffic, and the old one is forgotten. At most 10,000 are remembered, and past that the one that was deleted first is forgotten.
+- While a deleted graphic is remembered, registering its id for another story gets 409 `story_fixed`. If its story has been deleted too, every story counts as another.
+- Registering it for its own story makes a new graphic with no traffic, and the old one is forgotten. At most 10,000 are remembered, and past that the one that was deleted first is forgotten.
 - A new minimum that would cut a waiting period short is refused until the wait ends.
 - Each step down starts a waiting period. A change to `wait_minutes` affects only later ones.
 - An event lies within one month, and a story is in one event at a time. One that crosses midnight at the month's end takes two reservations.

@@ -57,7 +57,7 @@ are RFC 3339. You choose the ids, from up to 64 of `a-z`, `0-9`, `-` and `_`.
 | `PATCH /graphics/:id` | editor | Sets `minimum` (at first the cheapest) and `wait_minutes` (at first 60) |
 | `GET /graphics/:id` | | The `version` to serve, `affordable_views` of it (null if it's free), and `waiting_until` |
 | `GET /graphics` | | The same in pages, with `limit`, and `from` set to the last page's `next` |
-| `DELETE /graphics/:id` | editor | Removes a graphic, unless it is waiting. Its views can be reported for seven more days |
+| `DELETE /graphics/:id` | editor | Removes a graphic, unless it is waiting. For seven more days its views can be reported, and no other story can have its id |
 | `POST /views` | page server | Reports up to 1,000 `counts`. Send an `Idempotency-Key`, so that a retry isn't counted twice |
 | `GET /plan` | | Each graphic's version, and its `forecast_views`, `planned_units` and `shortfall_views` for the rest of the month, the most important first |
 | `GET /outlook` | | Plays the rest of the month forward, and lists the steps down and up to come |
@@ -160,6 +160,7 @@ The proofs are about calls that return, and they trust the library that stores t
   written the data.
 - If a deleted graphic is remembered, it's with the costs and story that it had, and the time of its
   deletion. It may lose that story, but never gets another.
+- While a graphic is registered or remembered, its id isn't registered for another story.
 
 **Proved of the accounts:**
 - What's available in a month is its quota, less what it has spent and what its events still hold.

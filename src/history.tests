@@ -30,6 +30,7 @@ type Step =
   | set_quota(Amount)
   | describe(Topic, DrawnStory)
   | register(Slot, DrawnCosts)
+  | register_under(Slot, Topic, DrawnCosts)
   | set_limits(Slot, minimum: Position, wait: Few)
   | remove(Slot)
   | replace_story(Topic, DrawnStory)
@@ -41,7 +42,7 @@ type Step =
 
 const versions: List<Text> = ["full", "lite", "still"]
 
-// Two graphics share a story.
+// The story that each graphic starts with. Two of them share one.
 table story_of(slot: Slot) -> Topic {
   :chart         => :flood
   :globe         => :polls
@@ -76,13 +77,17 @@ fn History.describe(edit self, id: Str, drawn: DrawnStory) {
   @books.stories[id] = story
 }
 
-fn History.register(edit self, slot: Slot, drawn: DrawnCosts) {
-  (story, lite) = (story_of(slot).name, drawn.cheapest + drawn.gaps[0])
+fn History.register(edit self, slot: Slot, topic: Topic, drawn: DrawnCosts) {
+  (story, lite) = (topic.name, drawn.cheapest + drawn.gaps[0])
   costs: List<Int> = [lite + drawn.gaps[1], lite, drawn.cheapest]
   ladder = List.filled_by(3, place => Version { name: versions[place], cost: costs[place] })
   body = json.object().put("story", story).put("versions", ladder).finish()
-  expect refusal(developer().put("/graphics/{slot.name}", body)) == ""
+  code = refusal(developer().put("/graphics/{slot.name}", body))
+  if @books.tariff(slot.name, @now) is some(tariff) and tariff.story != story {
+    return expect_code(code, "story_fixed")
+  }
 
+  expect code == ""
   new = Entry { story, costs, current: 2, minimum: 2 }
   @books.graphics.get_or_insert(slot.name, new).costs = costs
 }
@@ -217,7 +222,8 @@ fn History.apply(edit self, step: Step) {
       expect refusal(newsroom.set_quota(units)) == @books.set_quota(units, @now)
     }
     :describe(topic, drawn) => @describe(topic.name, drawn)
-    :register(slot, drawn) => @register(slot, drawn)
+    :register(slot, drawn) => @register(slot, story_of(slot), drawn)
+    :register_under(slot, topic, drawn) => @register(slot, topic, drawn)
     :set_limits(slot, minimum, wait) => @set_limits(slot.name, minimum, 30 * wait)
     :remove(slot) => @remove(slot.name)
     :replace_story(topic, drawn) => @replace_story(topic.name, drawn)

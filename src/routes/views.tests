@@ -166,6 +166,7 @@ fn publish_census_and_election() {
   expect editor().put("/stories/census", newsroom.Sample.census.body).status() == 201
   expect editor().put("/stories/election", `{}`).status() == 201
   expect register("map", story: "census").status() == 201
+  expect editor().patch("/graphics/map", `{"wait_minutes":0}`).status() == 200
   body = newsroom.event_of("03-01T09", "03-01T19", ["election"], 10_000)
   expect editor().put("/events/vote", body).status() == 201
 }
