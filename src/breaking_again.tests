@@ -1,0 +1,52 @@
+// How a story's traffic is forecast once it has broken, however long ago it was published.
+import server/scenarios { kill, start }
+import ./newsroom { Sample, at_nine_sharp, developer, editor, report, rows, served, set_quota }
+import ./samples { at }
+
+with scenarios
+
+// The polls story is 60 days old, and its map has no free version.
+fn publish_polls() {
+  _ = set_quota(5_000_000)
+  expect editor().put("/stories/polls", Sample.polls.body).status() == 201
+  versions = `[{"name":"full","cost":10},{"name":"lite","cost":2},{"name":"still","cost":1}]`
+  _ = developer().put("/graphics/polls-map", "\{\"story\":\"polls\",\"versions\":{versions}}")
+  expect editor().patch("/graphics/polls-map", `{"wait_minutes":0}`).status() == 200
+}
+
+fn break_polls_until(hour: Int) {
+  saved = editor().put("/stories/polls", "\{\"breaking_until\":\"2027-03-01T{hour}:00:00Z\"}")
+  expect saved.text_at("published_at") == "2026-12-31T09:00:00.000Z"
+}
+
+fn move_clock_to(moment: Moment) { scenarios.move_clock(moment - Clock.now().round_down(1ms)) }
+
+fn forecast() -> Int { editor().get("/plan").int_at("graphics.0.forecast_views") }
+
+test "an old story that breaks again is forecast as a new one is, and stays up" {
+  at_nine_sharp(() => {
+    publish_polls()
+    break_polls_until(15)
+    report("polls-map", "full", 25_000)
+    expect served("polls-map") == "full"
+    fields = ["forecast_views", "planned_units", "shortfall_views"]
+    expect rows(editor().get("/plan"), "graphics", fields) == ["581028 1661028 0"]
+  })
+}
+
+test "its age counts from then for seven days, through a restart and a save that keeps it breaking" {
+  (day, expected) = each((7, 130_036), (8, 420_545))
+  at_nine_sharp(() => {
+    publish_polls()
+    break_polls_until(15)
+    report("polls-map", "full", 25_000)
+    move_clock_to(at("2027-03-01T12:00:00Z"))
+    break_polls_until(18)
+    kill()
+    start([])
+
+    move_clock_to(at("2027-03-0{day}T09:00:00Z"))
+    report("polls-map", "still", 1_000)
+    expect forecast() == expected
+  })
+}
