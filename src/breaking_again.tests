@@ -1,4 +1,5 @@
 // How a story's traffic is forecast once it has broken, however long ago it was published.
+import json
 import server/scenarios { kill, start }
 import ./newsroom { Sample, at_nine_sharp, developer, editor, report, rows, served, set_quota }
 import ./samples { at }
@@ -49,4 +50,47 @@ test "its age counts from then for seven days, through a restart and a save that
     report("polls-map", "still", 1_000)
     expect forecast() == expected
   })
+}
+
+// Whole days, so that steps often fall just as a story stops breaking, or its seven days end.
+type Days = Int where -1 <= it <= 8
+type Pause = Int where 1 <= it <= 4
+
+// A save's times are from now.
+type Step = save(published: Days?, breaks_until: Days?) | wait(Pause)
+
+test "however a story is saved, it's forecast like one that was published when its age counts from" (
+  steps: [Step; 12],
+) {
+  at_nine_sharp(() => {
+    for id in ["polls", "twin"] { newsroom.publish(id, Sample.polls.body) }
+
+    var now = at("2027-03-01T09:00:00Z"), published_at = at("2026-12-31T09:00:00Z")
+    var breaking_until: Moment? = none, breaks = List<Moment>()
+    for step in steps {
+      match step {
+        :save(published, breaks_until) => {
+          if (breaking_until else now) <= now and (breaks_until else 0) > 0 { breaks.push(now) }
+          if published is some(days) { published_at = now + 24h * days }
+          breaking_until = breaks_until.map(days => now + 24h * days)
+          save("polls", published_at, breaking_until)
+        }
+        :wait(days) => {
+          now += 24h * days
+          move_clock_to(now)
+        }
+      }
+
+      last_break = breaks.last_where(moment => now < moment + 168h)
+      save("twin", max(published_at, last_break else published_at), none)
+      for id in ["polls", "twin"] { report(id, "still", 1_000) }
+      forecasts = rows(editor().get("/plan"), "graphics", ["forecast_views"])
+      expect forecasts[0] == forecasts[1]
+    }
+  })
+}
+
+fn save(id: Str, published_at: Moment, breaking_until: Moment?) {
+  body = json.object().put("published_at", published_at).put("breaking_until", breaking_until)
+  expect editor().put("/stories/{id}", body.finish()).status() == 200
 }
