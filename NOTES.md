@@ -26,6 +26,7 @@
 - A report with one bad count is refused whole. An idempotency key is remembered for a day.
 - `overrun_units` shrinks if the quota is raised or a reservation is given back. `unpaid_views` counts the views that had no quota when they were reported, and doesn't.
 - A story's `published_at` defaults to when it's first saved, and is kept if an edit leaves it out. Its other fields go back to their defaults. A story that's dated in the future counts as new.
+- A story that was stored before breaks were recorded counts as not having broken, even if it's breaking.
 - A story's first minutes count as a whole hour's views, so that a burst at launch doesn't step breaking news down.
 - An archived story's graphics follow their minimums. Raising one steps the graphic up, unless it's waiting, and lowering one steps it down and starts a wait.
 - Archiving starts no wait for a graphic that's already at its minimum. A wait that it does start runs its course, even if the switch is turned off or the story starts breaking.

@@ -75,7 +75,7 @@ The plan is made again with every change, and once a minute.
 1. **Forecast.** A story's views are taken to fall with the square of one plus its age in days. That
    curve is fitted to each graphic's last hour and last day, and the higher forecast is used. It's
    for the whole rest of the month, and events don't change it. It runs low until a graphic has had
-   an hour of views.
+   an hour of views. A story's age counts from `published_at`, unless it has broken lately (below).
 2. **Minimums.** Every graphic's minimum version is paid for first, to the month's end. Views that
    can't be paid for at the minimum's cost are its shortfall, in a plan and in a preview.
 3. **Better versions.** Each graphic in turn gets the best version that still fits, until its
@@ -92,6 +92,12 @@ The plan is made again with every change, and once a minute.
 Views during an event, begun or not, use its reservation and then what's available to everyone.
 Other views use only what's available. So a reservation can carry its story at a better version
 through the event, even though later views have a shortfall.
+
+**An old story that breaks again is forecast as a new one.** A story *breaks* when a save makes it
+breaking and it wasn't just before, which includes its first save. For seven days from when it last
+broke, even once it stops breaking, its forecast counts its age from that moment, unless
+`published_at` is later. Its place in the order still goes by `published_at`. **So a story that's
+marked breaking but has no surge is forecast low for those days, and so is its shortfall.**
 
 **An archived story's graphics get no better versions,** whatever is spare or reserved. They step down
 at once to their minimums, and start their waiting periods. A minimum is the cheapest version unless
@@ -110,7 +116,8 @@ month's end, or the first stop that was left out, and has the month's `spent_uni
 
 It assumes that:
 - Views come just as they're forecast now, and each is served at its graphic's planned version.
-  There's no surge, even during an event, and no cached page shows an older version.
+  There's no surge, even during an event, and no cached page shows an older version. A story that
+  has broken keeps today's curve, even past its seven days.
 - An event spends all of its reservation, since its traffic can't be forecast. Really, what's left
   goes back to everyone.
 - Nobody changes a story, a graphic, an event or the quota.

@@ -52,6 +52,33 @@ test "its age counts from then for seven days, through a restart and a save that
   })
 }
 
+test "a story breaks on its first save, but still ranks by when it was published" {
+  at_nine_sharp(() => {
+    for (id, date) in [("older", "2026-12-31"), ("recent", "2027-02-28")] {
+      body = json.object().put("published_at", "{date}T09:00:00Z")
+      newsroom.publish(id, body.put("breaking_until", "2027-03-01T15:00:00Z").finish())
+      report(id, "still", 25_000)
+    }
+
+    expect rows(editor().get("/plan"), "graphics", ["id", "forecast_views"])
+      == ["recent 581028", "older 581028"]
+  })
+}
+
+// By that curve April has 9,237 views. By the story's date it would have over six million.
+test "an outlook and a preview keep today's curve, though they go on past the seven days" {
+  at_nine_sharp(() => {
+    publish_polls()
+    break_polls_until(15)
+    _ = set_quota(0)
+    report("polls-map", "still", 25_000)
+    expect newsroom.look_ahead().int_at("unpaid_views") == 25_000 + 581_028
+
+    april = newsroom.event_of("04-10T09", "04-10T10", [], 0)
+    expect editor().post("/events/vote/preview", april).int_at("shortfall_views_after") == 9_237
+  })
+}
+
 // Whole days, so that steps often fall just as a story stops breaking, or its seven days end.
 type Days = Int where -1 <= it <= 8
 type Pause = Int where 1 <= it <= 4

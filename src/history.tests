@@ -59,11 +59,14 @@ fn refusal(reply: Reply) -> Text {
 }
 
 fn History.describe(edit self, id: Str, drawn: DrawnStory) {
+  was = @books.stories.get(id)
+  breaks = (was?.breaking_until else @now) <= @now and (drawn.breaks_until else 0) > 0
   story = Story {
     published_at: @now - 8h * drawn.age,
     priority: drawn.priority,
     breaking_until: drawn.breaks_until.map(offset => @now + 30m * offset),
     archived: drawn.shelf == 4,
+    broke_at: if breaks { @now } else { was?.broke_at },
   }
 
   body = json.object()

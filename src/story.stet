@@ -7,11 +7,21 @@ pub data Story {
   priority: Priority,
   breaking_until: Moment? = none,
   archived: Bool = false,
+  broke_at: Moment? = none,  // the last save that made it breaking when it wasn't just before
 }
 
-// One more than the story's age in days. A story that isn't published yet counts as new.
-pub fn Story.staleness(self, now: Moment) -> F64 {
-  1.0 + max(now - @published_at, 0s).float_seconds() / 24h.float_seconds()
+// What's stored when an editor saves this story in place of `earlier`.
+pub fn Story.saved_over(self, earlier: Story?, now: Moment) -> Story {
+  was_breaking = earlier is some(was) and was.is_breaking(now)
+  breaks = @is_breaking(now) and not was_breaking
+  Story { ..self, broke_at: if breaks { now } else { earlier?.broke_at } }
+}
+
+// Where its age counts from, in a forecast that's made `now`. A surge fades as a new story's
+// traffic does, however old the story is.
+pub fn Story.ages_from(self, now: Moment) -> Moment {
+  broke_at = @broke_at else return @published_at
+  if now - broke_at < 24h * 7 { max(broke_at, @published_at) } else { @published_at }
 }
 
 pub fn Story.is_breaking(self, now: Moment) -> Bool {

@@ -15,3 +15,13 @@ test "a story from the future counts as new, and breaking news of any age comes 
   ancient = Story { published_at: at("0001-01-01T00:00:00Z"), priority: 1, breaking_until: now }
   expect ancient.rank(now - 1us) < future.rank(now - 1us) and ancient.rank(now) > future.rank(now)
 }
+
+test "a story that was stored as breaking, before breaks were recorded, hasn't broken" {
+  now = at("2027-03-26T00:00:00Z")
+  stored = Story { published_at: now - 999h, priority: 5, breaking_until: now + 1h }
+  expect stored.ages_from(now) == stored.published_at
+
+  extended = Story { ..stored, breaking_until: now + 2h }
+  expect extended.saved_over(stored, now).ages_from(now) == stored.published_at
+  expect extended.saved_over(stored, now + 1h).ages_from(now + 1h) == now + 1h
+}

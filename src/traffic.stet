@@ -39,9 +39,9 @@ fn Traffic.views_in_last(self, window: Duration, now: Moment) -> F64 {
 }
 
 // The scale at which the curve gives as many views in the window as there were.
-fn Traffic.fitted_scale(self, story: Story, window: Duration, now: Moment) -> F64 {
+fn Traffic.fitted_scale(self, origin: Moment, window: Duration, now: Moment) -> F64 {
   views_per_day = @views_in_last(window, now) / in_days(window)
-  views_per_day * story.staleness(now - window) * story.staleness(now)
+  views_per_day * staleness(origin, now - window) * staleness(origin, now)
 }
 
 // The curve that's fitted to a graphic's traffic, from the moment that a plan starts.
@@ -50,9 +50,11 @@ pub type Forecast { from: Moment, staleness: F64, scale: F64, cutoff: Moment? = 
 pub fn Traffic.forecast(self, story: Story, now: Moment, from: Moment) -> Forecast {
   require now <= from
 
+  origin = story.ages_from(now)
+
   // The last hour catches a surge, and the last day keeps a quiet night from looking like the end.
-  scale = max(@fitted_scale(story, 1h, now), @fitted_scale(story, 24h, now))
-  Forecast { from, staleness: story.staleness(now) + in_days(from - now), scale }
+  scale = max(@fitted_scale(origin, 1h, now), @fitted_scale(origin, 24h, now))
+  Forecast { from, staleness: staleness(origin, now) + in_days(from - now), scale }
 }
 
 // The same forecast, but with no views from `cutoff` on.
@@ -76,5 +78,8 @@ pub fn Forecast.views_until(self, until: Moment) -> ExpectedViews {
 pub fn Forecast.views_between(self, starts: Moment, ends: Moment) -> ExpectedViews {
   @views_until(ends) - @views_until(starts)
 }
+
+// One more than a story's age in days. It counts as new until `origin`.
+fn staleness(origin: Moment, now: Moment) -> F64 { 1.0 + in_days(max(now - origin, 0s)) }
 
 fn in_days(time: Duration) -> F64 { time.float_seconds() / 24h.float_seconds() }

@@ -60,7 +60,7 @@ fn put(editor: Editor, request: Request, id: Name, body: StoryBody) -> Response 
       archived: body.archived,
     }
 
-    state.stories.put(id, story)
+    state.stories.put(id, story.saved_over(existing, tx.now))
     planner.replan(edit state, tx.now)
     http.json_of(if existing is none { 201 } else { 200 }, reply_for(id, story))
   })
