@@ -1,0 +1,43 @@
+// What an ordinary story keeps back for after its next event starts or ends.
+import server/scenarios
+import ./newsroom {
+  at_nine_sharp, changes, editor, event_of, look_ahead, publish_and_read, quota, rows, set_quota,
+}
+
+with scenarios
+
+fn publish_polls_and_census() {
+  _ = set_quota(5_000_000)
+  publish_and_read([:polls, :census], `{"wait_minutes":0}`)
+}
+
+fn small_event() -> Text { event_of("03-11T09", "03-11T10", ["polls"], 5_000) }
+
+fn planned() -> List<Text> {
+  rows(editor().get("/plan"), "graphics", ["id", "version", "planned_units"])
+}
+
+test "a small reservation doesn't cost its own story its version" {
+  at_nine_sharp(() => {
+    publish_polls_and_census()
+    expect changes(look_ahead()) == ["03-27T00 census-map census still lite"]
+    shown = editor().post("/events/vote/preview", small_event())
+    expect shown.int_at("step_downs.size") == 0 and shown.int_at("later_step_downs.size") == 0
+
+    expect editor().put("/events/vote", small_event()).status() == 201
+    expect planned() == ["polls-map full 2060570", "census-map still 0"]
+    expect quota("available_units") == 4_995_000
+    expect changes(look_ahead()) == ["03-27T00 census-map census still lite"]
+  })
+}
+
+test "a story that can't keep back enough for its version keeps enough for the next" {
+  at_nine_sharp(() => {
+    publish_polls_and_census()
+    expect editor().put("/events/vote", small_event()).status() == 201
+    expect set_quota(3_000_000).status() == 200
+    expect planned() == ["polls-map full 2060570", "census-map still 0"]
+    expect changes(look_ahead())
+      == ["03-11T10 polls-map polls full lite", "03-15T00 census-map census still lite"]
+  })
+}
