@@ -194,17 +194,19 @@ test "ordinary stories never get quota that breaking news needs to keep its vers
 }
 
 // The least available quota that could pay for the rest of the month, with each graphic at its
-// version in `versions` while it's breaking, and each reservation put to its best use.
+// version in `versions`, and each reservation put to its best use. A graphic that isn't listed is
+// at its minimum, and so is breaking news once it stops breaking.
 fn Twins.least_needed(self, versions: Map<Text, Int>) -> Int {
   end = books.month_end(today())
   var needed = 0, held = @books.held(end, today())
   for id, entry in @books.graphics {
-    needed += @price_until(id, versions[id], end)
+    version = versions.get(id) else entry.minimum
+    needed += @price_until(id, version, end)
     for name in held.keys() {
       event = @books.events[name]
       if not event.stories.any(it => it == entry.story) { continue }
-      price = @price_until(id, versions[id], event.ends)
-        - @price_until(id, versions[id], max(event.starts, today()))
+      price = @price_until(id, version, event.ends)
+        - @price_until(id, version, max(event.starts, today()))
       paid = min(price, held[name])
       held[name] -= paid
       needed -= paid
@@ -218,10 +220,9 @@ fn Twins.price_until(self, id: Str, version: Int, until: Moment) -> Int {
   entry = @books.graphics[id]
   story = @books.stories[entry.story]
   forecast = entry.traffic.forecast(story, today(), today())
-  breaking_ends = max(story.breaking_until else today(), today())
-  breaking_views = forecast.views_until(min(breaking_ends, until))
-  breaking_views * entry.costs[version]
-    + (forecast.views_until(until) - breaking_views) * entry.costs[entry.minimum]
+  better_views = forecast.views_until(min(story.stops_breaking(today()) else until, until))
+  better_views * entry.costs[version]
+    + (forecast.views_until(until) - better_views) * entry.costs[entry.minimum]
 }
 
 test "however much is reserved, ordinary stories get only what breaking news can stay up without" (
@@ -235,13 +236,42 @@ test "however much is reserved, ordinary stories get only what breaking news can
     var versions = Map<Text, Int>(), for_ordinary_upgrades = 0
     for share in planner.plan(twins.state, today()) {
       entry = twins.books.graphics[share.demand.graphic]
-      versions[share.demand.graphic] = share.version
-      if not twins.books.stories[entry.story].is_breaking(today()) {
+      if twins.books.stories[entry.story].is_breaking(today()) {
+        versions[share.demand.graphic] = share.version
+      } else {
         for_ordinary_upgrades += share.for_upgrade.from_available
       }
     }
 
     expect for_ordinary_upgrades <= max(available - twins.least_needed(versions), 0)
+  }
+}
+
+test "if the leading graphics can all stay at their versions, later ones don't get what that takes" (
+  stories: [DrawnStory; 3],
+  graphics: [DrawnGraphic; 4],
+  events: [DrawnEvent; 3],
+) {
+  // Drawn graphics seldom compete, so they're also tried with readers and every version to choose.
+  rivals = graphics.map(it => DrawnGraphic { ..it, minimum: 2, waits_until: none, readers: 2 })
+  var twins = Twins(stories, each(rivals, copy graphics[..]), events)
+  end = books.month_end(today())
+  for available in 0..4_000 by 97 {
+    twins.leave_available(available, today())
+    shares = planner.plan(twins.state, today())
+    var versions = Map<Text, Int>()
+    for place, share in shares {
+      versions[share.demand.graphic] = share.version
+
+      // They surely can, if that fits with no help from reservations, and a view each to spare.
+      prices = twins.books.graphics.map((id, entry) => {
+        twins.price_until(id, versions.get(id) else entry.minimum, end) + entry.costs[0]
+      })
+
+      if prices.sum() > available { break }
+      expect shares[place + 1..].sum(it => it.for_upgrade.from_available)
+        <= available - twins.least_needed(versions)
+    }
   }
 }
 
