@@ -8,7 +8,7 @@
 2. My graphic never drops below the minimum version that I set.
 3. If the minimums can't be paid for to the month's end, I'm told by how many whole views, whatever events there are.
 4. A graphic that was stepped down doesn't step up until its waiting period ends.
-5. The chosen versions fit the remaining quota, and nothing is stepped down without need. Keeping quota back for breaking news counts as a need, and so does archiving.
+5. The chosen versions fit the remaining quota, and nothing is stepped down without need. Keeping quota back for a graphic that comes before it counts as a need, and so does archiving.
 6. Breaking news is never stepped down to give an ordinary story a better version, unless that quota was reserved for it.
 7. A report of views that was acknowledged is counted, and a retry isn't counted twice.
 8. A plan uses a reservation only for its own stories' views while its event is on.
@@ -17,6 +17,7 @@
 11. An outlook begins with the versions in today's plan, and keeps the rules on minimums, waits and reservations at every stop. If today's plan has no shortfall, it adds no unpaid views.
 12. Asking for an outlook or a preview changes nothing.
 13. No amount of spare or reserved quota steps up a graphic of an archived story that isn't breaking.
+14. No graphic's better version gets available quota that a graphic before it kept back.
 
 ## Other rules
 - A month is a calendar month in UTC, and nothing carries over.
@@ -44,7 +45,7 @@
 - A reservation is held from when it's made, and pays from `starts` until `ends`. What's left then goes back to everyone.
 - An event can't be cut below what it has spent, or moved to another month once it has spent anything.
 - A plan doesn't count on what's left of a reservation coming back.
-- Breaking news keeps quota back only for its views until it stops breaking, and not for those of them that an event to come can pay for at the best version that's allowed. What it does keep back only affects which versions are chosen: it's still in `available_units`, and isn't in `planned_units`.
+- A graphic keeps nothing back for views that an event to come can pay for at the best version that's allowed. What it does keep back only affects which versions are chosen: it's still in `available_units`, and isn't in `planned_units`.
 - If a reservation can't pay for all of its stories' minimums, the graphics that rank highest get it first.
 - Quota that's too little for one view at a graphic's minimum doesn't pass to a cheaper graphic, since that view is served anyway.
 - A view that a reservation only partly pays for is a shortfall, unless what's available pays the rest. Two events' reservations never add up to one view.

@@ -82,12 +82,14 @@ The plan is made again with every change, and once a minute.
    story's next event starts or ends, or it stops breaking. Breaking news goes first. Within that,
    and after it, the order is by priority divided by one plus age in days. A story that stops
    breaking is then an ordinary one, and may have to step down for the rest of the month.
-4. **Keeping breaking news up.** If a story will still be breaking when its next event starts or
-   ends, then in their turns its graphics also keep back what they need to stay at their versions
-   until it stops breaking, or else at the best ones that fit. Graphics after them can't have that.
-   Once all breaking news has had its turn, it keeps back the rest of what it needs, as far as the
-   available quota goes. That can hold ordinary graphics at their minimums, even if breaking news
-   will have to step down anyway. They can still use their own events' reservations.
+4. **Keeping quota back.** In its turn, a graphic also keeps back what it needs after its story's
+   next event starts or ends, to stay at its version, or else at the best one that fits. That's to
+   the month's end, or for breaking news until it stops breaking, and leaves out views that an event
+   to come can pay for. Graphics after it can't have that for better versions.
+5. **Keeping breaking news up.** Once all breaking news has had its turn, it keeps back the rest of
+   what it needs, as far as the available quota goes. That can hold ordinary graphics at their
+   minimums, even if breaking news will have to step down anyway. They can still use their own
+   events' reservations.
 
 Views during an event, begun or not, use its reservation and then what's available to everyone.
 Other views use only what's available. So a reservation can carry its story at a better version
@@ -131,8 +133,8 @@ reservation, with its `at`, `graphic`, `story`, `from` and `to`.
 
 With 10,000 graphics and ten events, an outlook takes about 2 seconds. Reports don't wait for it, and
 don't slow it if there's a core to spare. On one core that reports keep busy, it can take 10. If every
-graphic is breaking and has 1,000 well-funded events to come, it takes over 20, and if every one
-changes at every stop, it needs about 800 MB. A preview takes twice as long.
+graphic has 1,000 well-funded events to come, it takes over 20, and if every one changes at every
+stop, it needs about 800 MB. A preview takes twice as long.
 
 ## For page servers
 
@@ -149,9 +151,8 @@ refused for one count, send the rest again.
 Cached pages go on showing a deleted graphic, so report those views too. They're accepted for seven
 days, at the costs that it had, and after that they get `unknown_graphic`.
 
-A plan takes about 15 ms with 10,000 graphics, or about 130 ms if every one of them also has 1,000
-events to come, and twice that if they're all breaking news. Changes happen one at a time. So report
-every few seconds, and not for each view.
+A plan takes about 20 ms with 10,000 graphics, or about 200 ms if every one of them also has 1,000
+events to come. Changes happen one at a time. So report every few seconds, and not for each view.
 
 ## What's proved and what's tested
 
@@ -199,14 +200,16 @@ The proofs are about calls that return, and they trust the library that stores t
   if the available quota has run out. If it's during its story's event that's on now, that
   reservation has to have run out too. No better version gets quota that the view could have used.
 - It holds a graphic below the best version that it's allowed only if no better one would fit, even
-  with what the graphics after it got for their better versions. An ordinary story can't use what's
-  kept back. So unless it's waiting, breaking news is never held down while an ordinary story's
-  better version gets quota that would have lifted it.
-- Only breaking news keeps quota back, and only for views before it stops breaking. Which of those
-  views it protects is only tested. For those, it keeps enough to stay at its version, or else at
-  the best one that fits, and no more. An ordinary story's better version gets available quota only
-  if that leaves enough for every protected view to stay at its version. Other breaking news may
-  still use whatever wasn't kept.
+  with what the graphics after it got for their better versions or kept back. So unless it's
+  waiting, breaking news is never held down while an ordinary story gets quota above its minimum
+  that would have lifted it.
+- A graphic keeps quota back only for views after its story's next event starts or ends, and if it's
+  breaking news, before it stops breaking. Which of those views it protects is only tested. For
+  those, it keeps enough to stay at its version, or else at the best one that fits, and no more than
+  its version needs. No graphic's better version gets what another kept back.
+- An ordinary story gets available quota above its minimum only if that leaves enough for all of
+  breaking news's protected views to stay at their versions. Other breaking news may still use
+  whatever wasn't kept.
 - Given what the plan pays for a graphic, its shortfall is the fewest whole views that will do.
 - Putting it into effect serves every graphic at its planned version, starts the waiting periods,
   and changes nothing else.
@@ -224,9 +227,10 @@ when that's deleted, and is forgotten when its id is registered again.
 
 **Only tested:**
 - The forecast, and where each month begins and ends. The claims use the same code for both.
+- When a story breaks, and where its age then counts from.
 - That each graphic draws on events to come in its turn, with its own forecast and cost, and which
   of its views each event pays for in full.
-- That breaking news stays up from one plan to the next.
+- That a graphic which keeps quota back stays up from one plan to the next.
 - The rest of an outlook: its stops, changes and totals, that it begins with today's plan, and that
   it adds no unpaid views unless that plan has a shortfall. Its route and a preview's are declared
   as reads, so the compiler checks that they save nothing.

@@ -1,8 +1,9 @@
 // Shares out the quota that's left. Every graphic's minimum is paid for first, to the month's end,
 // since that will be served whatever happens. Then each graphic in turn gets the best version that
-// still fits, until its story's next event starts or ends, or it stops breaking. Breaking news also
-// keeps back what it needs for the rest of its breaking hours, so that the graphics behind it don't
-// spend it meanwhile. What it can't keep back in its turn is still withheld from ordinary stories.
+// still fits, until its story's next event starts or ends, or it stops breaking. It also keeps back
+// what it needs for the rest of the month, or of its breaking hours, so that the graphics behind it
+// don't spend it meanwhile. What breaking news can't keep back in its turn is still withheld from
+// ordinary stories.
 import ./funds { Funds, Payment, Prepaid }
 import ./values { Cost, ExpectedViews, Units }
 
@@ -20,7 +21,8 @@ pub data Demand {
   prepaid: Prepaid = Prepaid {},  // what events to come pay toward the later ones, at the minimum
   is_breaking: Bool = false,
 
-  // Later views while it's still breaking, whose better version no reservation would pay for.
+  // Later views whose better version no reservation would pay for. For breaking news, they're only
+  // those before it stops breaking.
   protected_views: ExpectedViews = 0,
 }
   where best <= minimum < costs.size
@@ -28,7 +30,6 @@ pub data Demand {
     and upgrade_views <= near_views
     and near_views + prepaid.views + prepaid.parts.size <= views
     and near_views + protected_views <= views
-    and (is_breaking or protected_views == 0)
 
 pub fn Demand.minimum_cost(self) -> Cost { @costs[@minimum] }
 
@@ -169,8 +170,11 @@ fn upgrade_in_order(minimums: [Share], edit left: Funds) -> List<Share> {
     invariant keeps_breaking_news_up(shares, left)
 
     share = minimum.upgraded(edit left, if minimum.demand.is_breaking { 0 } else { withheld })
-    rest = share.demand.units_to_stay_at(share.version) - share.kept_back
-    withheld = min(withheld + rest, left.available)
+    if share.demand.is_breaking {
+      rest = share.demand.units_to_stay_at(share.version) - share.kept_back
+      withheld = min(withheld + rest, left.available)
+    }
+
     shares.push(share)
   }
 
@@ -185,7 +189,8 @@ fn upgrade_in_order(minimums: [Share], edit left: Funds) -> List<Share> {
   shares
 }
 
-// Its better version has to leave `withheld` units of the available quota.
+// Its better version, and what it keeps back, have to leave `withheld` units of the available
+// quota.
 fn Share.upgraded(self, edit left: Funds, withheld: Units) -> Share {
   proved require @is_at_minimum() and @is_sound(left) and withheld <= left.available
   claim result.demand == @demand and result.is_sound(left)
@@ -199,15 +204,16 @@ fn Share.upgraded(self, edit left: Funds, withheld: Units) -> Share {
     left.reach(event) == (old left).reach(event) - result.taken_from(event)
   }
 
-  claim withheld <= left.available + result.kept_back
+  claim withheld <= left.available
   claim result.is_best_with(left.reach(@demand.event) - withheld)
-  claim @demand.is_kept_up_by(result.kept_back, result.version, left.available)
+  claim @demand.is_kept_up_by(result.kept_back, result.version, left.available - withheld)
 
   for version in @demand.best..@demand.minimum {
     extra = @demand.price_of(version) - @for_minimum.total()
     if extra <= left.reach(@demand.event) - withheld {
       for_upgrade = left.pay(@demand.event, extra)
-      kept_back = left.pay(none, @demand.units_to_keep(version, left.available)).from_available
+      to_keep = @demand.units_to_keep(version, left.available - withheld)
+      kept_back = left.pay(none, to_keep).from_available
       return Share { ..self, version, for_upgrade, kept_back }
     }
   }
@@ -238,15 +244,17 @@ spec fn has_breaking_first(demands: [Demand]) -> Bool {
   }
 }
 
-// An ordinary story's better version gets available quota only if that leaves all that breaking
-// news still needs.
+// An ordinary story gets available quota, for a better version or to keep back, only if that leaves
+// all that breaking news still needs.
 spec fn keeps_breaking_news_up(shares: [Share], left: Funds) -> Bool {
   shares.sum(it => it.still_needs()) <= left.available
     or every share in shares { share.demand.is_breaking or share.taken_from(none) == 0 }
 }
 
-// What it needs to stay at its version, beyond what it kept back in its turn.
-pub spec fn Share.still_needs(self) -> Int { @demand.price_to_stay_at(@version) - @kept_back }
+// What breaking news needs to stay at its version, beyond what it kept back in its turn.
+pub spec fn Share.still_needs(self) -> Int {
+  if @demand.is_breaking { @demand.price_to_stay_at(@version) - @kept_back } else { 0 }
+}
 
 pub spec fn Share.from_available(self) -> Int {
   @for_minimum.from_available + @for_later + @for_upgrade.from_available + @kept_back
@@ -345,7 +353,7 @@ pub spec fn comes_first(shares: [Share], at: Size, left: Funds) -> Bool {
   needed = if share.demand.is_breaking { 0 } else { shares[..at].sum(it => it.still_needs()) }
   reach = left.reach(event) + shares[at + 1..].sum(it => it.taken_from(event))
   share.is_best_with(reach - min(needed, spare))
-    and share.demand.is_kept_up_by(share.kept_back, share.version, spare)
+    and share.demand.is_kept_up_by(share.kept_back, share.version, spare - min(needed, spare))
 }
 
 // They differ at most in what events to come pay for.

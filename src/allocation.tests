@@ -78,6 +78,33 @@ test "a minimum's later views are paid for before any better version" {
   expect versions_of(demands, 199) == [2, 1]
 }
 
+// It has 10 views before its event ends, and 100 after.
+fn demand_with_event(is_breaking: Bool = false) -> Demand {
+  Demand { ..demand_for(110), near_views: 10, upgrade_views: 10, protected_views: 100, is_breaking }
+}
+
+test "an ordinary story keeps back enough for one of its versions, and leaves the rest to others" {
+  demands = [demand_with_event(), demand_for(10)]
+  for (available, kept, next) in [
+    (1_200, 1_000, 0),
+    (1_100, 1_000, 2),
+    (1_099, 200, 0),
+    (299, 0, 0),
+  ] {
+    shares = shares_of(demands, available)
+    expect (shares[0].version, shares[0].kept_back, shares[1].version) == (0, kept, next)
+  }
+}
+
+test "an ordinary story can't keep back what breaking news still needs" {
+  demands = [
+    demand_with_event(is_breaking: true),
+    Demand { ..demand_with_event(), event: "election" },
+  ]
+  shares = shares_of(demands, available: 900, held: 100)
+  expect shares.map(share => (share.version, share.kept_back)) == [(0, 200), (0, 0)]
+}
+
 test "breaking news may need more between them than an Int can hold" {
   busiest = Demand {
     ..demand_for(2_000_000_000_000),

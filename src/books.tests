@@ -321,14 +321,14 @@ fn Draft.pay_minimum(edit self, id: Str) -> Line {
   line
 }
 
-// Counts the views from `first_cut` until the story stops breaking that no reservation can lift to
-// the best version that the graphic is allowed.
+// Counts the views from `first_cut` until the month ends, or the story stops breaking, that no
+// reservation can lift to the best version that the graphic is allowed.
 fn Draft.protected_views(edit self, id: Str, first_cut: Int) -> Int {
   entry = @books.graphics[id]
   best = if entry.is_waiting(@cuts[0]) { entry.current } else { 0 }
   var count = 0
   for cut in first_cut..@cuts.size - 1 {
-    if not @is_breaking(id, cut) { break }
+    if @is_breaking(id, 0) and not @is_breaking(id, cut) { break }
     event = @event_from(id, cut)
     for _ in @views_until(id, cut)..@views_until(id, cut + 1) {
       if @owed_after(event, entry.costs[best] - entry.costs[entry.minimum]) > 0 { count += 1 }

@@ -41,3 +41,15 @@ test "a story that can't keep back enough for its version keeps enough for the n
       == ["03-11T10 polls-map polls full lite", "03-15T00 census-map census still lite"]
   })
 }
+
+// Each time 2,900,000 is available. The polls need 2,060,570 before the event, and 2,829,410 in it.
+test "nothing is kept back for views that an event to come can pay for" {
+  (reserved, census) = each((1, "census-map still 0"), (2_829_410, "census-map lite 667032"))
+  at_nine_sharp(() => {
+    publish_polls_and_census()
+    _ = set_quota(2_900_000 + reserved)
+    rest_of_month = event_of("03-11T09", "04-01T00", ["polls"], reserved)
+    expect editor().put("/events/vote", rest_of_month).status() == 201
+    expect planned() == ["polls-map full 2060570", census]
+  })
+}

@@ -62,7 +62,8 @@ pub fn share_out(state: State, edit left: Funds, basis: Basis, start: Moment) ->
   shares
 }
 
-data Ranked { rank: Rank, story: Text, forecast: Forecast, breaking_ends: Moment, demand: Demand }
+// `horizon` is the month's end, or when its story stops breaking if that's sooner.
+data Ranked { rank: Rank, story: Text, forecast: Forecast, horizon: Moment, demand: Demand }
 
 fn in_id_order(state: State, basis: Basis, start: Moment) -> List<Ranked> {
   claim result.map(entry => entry.demand.graphic) == graphic_ids(state)
@@ -115,7 +116,7 @@ fn ranked_for(
 
   // Other funds pay from the boundary on, so a better version has to fit only until then. And a
   // story is planned afresh once it stops breaking, so it needs only its minimum after that.
-  breaking_ends = min(month_end, story.stops_breaking(start) else month_end)
+  horizon = min(month_end, story.stops_breaking(start) else month_end)
   demand = Demand {
     graphic: id,
     costs: graphic.versions.map(version => version.cost),
@@ -124,17 +125,13 @@ fn ranked_for(
     minimum: graphic.minimum,
     views: forecast.views_between(start, month_end),
     near_views: forecast.views_between(start, boundary),
-    upgrade_views: forecast.views_between(start, min(boundary, breaking_ends)),
+    upgrade_views: forecast.views_between(start, min(boundary, horizon)),
     event,
     is_breaking: story.is_breaking(start),
-    protected_views: if story.is_breaking(boundary) {
-      forecast.views_between(boundary, breaking_ends)
-    } else {
-      0
-    },
+    protected_views: if boundary < horizon { forecast.views_between(boundary, horizon) } else { 0 },
   }
 
-  Ranked { rank: story.rank(start), story: graphic.story, forecast, breaking_ends, demand }
+  Ranked { rank: story.rank(start), story: graphic.story, forecast, horizon, demand }
 }
 
 fn in_rank_order(state: State, basis: Basis, start: Moment) -> List<Ranked> {
@@ -192,8 +189,8 @@ fn with_reserved_upgrades(
     var protected_views = demand.protected_views
     if protected_views > 0 {
       extra = demand.costs[demand.best] - demand.minimum_cost()
-      while_breaking = ranked[at].forecast.cut_off_at(ranked[at].breaking_ends)
-      protected_views -= to_come.prepay(ranked[at].story, while_breaking, extra).views
+      forecast = ranked[at].forecast.cut_off_at(ranked[at].horizon)
+      protected_views -= to_come.prepay(ranked[at].story, forecast, extra).views
     }
 
     demands.push(Demand { ..demand, protected_views })
@@ -281,7 +278,6 @@ pub spec fn follows_the_rules(state: State, shares: [Share], now: Moment) -> Boo
   is_news_first = every share in shares { spares_breaking_news(state, share, shares, now) }
   is_in_order
     and is_news_first
-    and (every share in shares { share.kept_back == 0 or is_breaking(state, share, now) })
     and (every share in shares { pays_real_prices(state, share) })
     and fits_events_to_come(state, shares, now)
 }
@@ -348,11 +344,11 @@ spec fn spares_breaking_news(state: State, share: Share, shares: [Share], now: M
 }
 
 // If ordinary stories' better versions get any of the available quota, then it covers the whole
-// plan, with all of breaking news's protected views at the versions that it has now.
+// plan and what they keep back, with all of breaking news's protected views at the versions that it
+// has now.
 spec fn leaves_enough_to_stay_up(state: State, shares: [Share], now: Moment) -> Bool {
-  spent = shares.sum(it => it.from_available()) - shares.sum(it => it.kept_back)
   if any share in shares { ordinary_upgrade(state, share, none, now) > 0 } {
-    spent + shares.sum(it => it.demand.price_to_stay_at(it.version))
+    shares.sum(it => it.from_available()) + shares.sum(it => it.still_needs())
       <= state.monthly_quota - state.promised_in(month.containing(now), now)
   }
 }
@@ -362,6 +358,7 @@ spec fn ordinary_upgrade(state: State, share: Share, event: Text?, now: Moment) 
 }
 
 // The shares take no more than what's neither spent nor held, and no more than each event holds.
+// What one keeps back counts as taken, so no other's better version has it.
 spec fn fits_quota(state: State, shares: [Share], now: Moment) -> Bool {
   period = month.containing(now)
   shares.sum(it => it.from_available())
@@ -424,19 +421,19 @@ spec fn has_limits_of(state: State, demand: Demand, graphic: Graphic, now: Momen
 // The demand has all of its graphic's forecast views, to the month's end, whatever events there
 // are. Its near views are those before its story's next event starts or ends. A better version is
 // priced for all of those, unless the story stops breaking first. No view is protected unless it
-// comes after them, and while the story is still breaking.
+// comes after them and, for breaking news, before it stops breaking.
 spec fn is_for_whole_month(state: State, demand: Demand, basis: Basis, start: Moment) -> Bool {
   if expected_views(state, demand.graphic, basis, start) returns expected {
     expected is some(views) and has_views(demand, views)
   }
 }
 
-data ViewCounts { in_month: Int, near: Int, upgrade: Int, later_breaking: Int }
+data ViewCounts { in_month: Int, near: Int, upgrade: Int, later: Int }
 
 spec fn has_views(demand: Demand, views: ViewCounts) -> Bool {
   (demand.views, demand.near_views, demand.upgrade_views)
       == (views.in_month, views.near, views.upgrade)
-    and demand.protected_views <= views.later_breaking
+    and demand.protected_views <= views.later
 }
 
 // Only claims use these two. They aren't spec functions, because those can't call code that may
@@ -453,11 +450,12 @@ fn views_in(state: State, id: Text, story_id: Text, basis: Basis, span: Span) ->
   story = try state.stories.get(story_id)
   forecast = forecast_for(state, id, story, basis)
   calms = min(story.breaking_until else start, month_end)
+  kept_until = if start < calms { calms } else { month_end }
   ViewCounts {
     in_month: forecast.views_between(start, month_end),
     near: forecast.views_between(start, boundary),
     upgrade: forecast.views_between(start, if start < calms < boundary { calms } else { boundary }),
-    later_breaking: if boundary < calms { forecast.views_between(boundary, calms) } else { 0 },
+    later: if boundary < kept_until { forecast.views_between(boundary, kept_until) } else { 0 },
   }
 }
 
@@ -517,7 +515,4 @@ proof fn breaking_news_stays_up(
   require every share in shares { share.demand.is_breaking == is_breaking(state, share, now) }
   require ledger.are_funds_of(state, month.containing(now), now, before)
   claim leaves_enough_to_stay_up(state, shares, now)
-
-  prove shares.sum(it => it.still_needs())
-    == shares.sum(it => it.demand.price_to_stay_at(it.version)) - shares.sum(it => it.kept_back)
 }
