@@ -3,9 +3,9 @@ import /src/newsroom { developer, editor, page_server, publish, served, with_ser
 
 with scenarios
 
-fn put_versions(id: Str, versions: [(Str, Int)]) -> Reply {
+fn put_versions(id: Str, versions: [(Str, Int)], story: Str = "flood") -> Reply {
   items = versions.map(((name, cost)) => json.object().put("name", name).put("cost", cost).finish())
-  developer().put("/graphics/{id}", "\{\"story\":\"flood\",\"versions\":[{items.join(",")}]}")
+  developer().put("/graphics/{id}", "\{\"story\":\"{story}\",\"versions\":[{items.join(",")}]}")
 }
 
 test "graphics are registered under a story, and listed in pages" {
@@ -90,5 +90,27 @@ test "page servers are told how many views can be paid for, without another even
     expect page_server().get("/graphics/flood").int_at("affordable_views") == 0
     freed = editor().patch("/graphics/flood", `{"minimum":"still"}`)
     expect freed.text_at("version") == "still" and freed.json_at("affordable_views") == "null"
+  })
+}
+
+test "a cheaper version that's added later becomes the minimum, unless an editor has set one" {
+  (limits, minimum, planned) = each(
+    (`{"wait_minutes":0}`, "still", "lite 977996 0"),
+    (`{"wait_minutes":0,"minimum":"full"}`, "full", "full 1000000 388998"),
+  )
+
+  newsroom.at_nine_sharp(() => {
+    _ = newsroom.set_quota(1_000_000)
+    _ = editor().put("/stories/polls", newsroom.Sample.polls.body)
+    expect put_versions("polls-map", [("full", 10)], story: "polls").status() == 201
+    expect editor().patch("/graphics/polls-map", limits).status() == 200
+    newsroom.restart_after(0s)
+    expect newsroom.register("polls-map", story: "polls").text_at("minimum") == minimum
+
+    newsroom.report("polls-map", "still", 1_000)
+    fields = ["version", "planned_units", "shortfall_views"]
+    expect newsroom.rows(editor().get("/plan"), "graphics", fields) == [planned]
+    expect editor().put("/stories/polls", `{"archived":true}`).status() == 200
+    expect served("polls-map") == minimum
   })
 }
