@@ -9,7 +9,7 @@ import server/verbs
 // No role includes another, so these are only ever compared for equality.
 const page_server_role = 1
 const developer_role = 2
-const editor_role = 3
+pub const editor_role = 3
 
 pub type Tokens { editors: config.Tokens, developers: config.Tokens, page_servers: config.Tokens }
 

@@ -28,16 +28,20 @@ pub type Graphic {
   pub readonly minimum: Size,
   pub wait_minutes: WaitMinutes = 60,  // the length of the next waiting period
   pub readonly wait_ends: Moment? = none,
+  pub readonly is_minimum_set: Bool = true,  // The default is for rows that were stored without it.
 }
   // A graphic is never below its editor's minimum.
   claim @current <= @minimum < @versions.size
+
+  // And only an editor's minimum keeps it from its cheapest version.
+  claim @is_minimum_set or @minimum == @versions.size - 1
 
 pub Graphic is store.Row
 
 // A graphic starts at its cheapest version, which is the only one that's known to be safe.
 pub fn Graphic.new(story: Str, take versions: Versions) -> Graphic {
   cheapest = versions.size - 1
-  Graphic { story, versions, current: cheapest, minimum: cheapest }
+  Graphic { story, versions, current: cheapest, minimum: cheapest, is_minimum_set: false }
 }
 
 pub fn Graphic.served(self) -> Version { @versions[@current] }
@@ -71,11 +75,12 @@ pub fn Graphic.move_to(edit self, position: Size, now: Moment) {
 // would cut a waiting period short.
 pub fn Graphic.set_minimum(edit self, position: Size, now: Moment) -> Bool {
   require position < @versions.size
-  claim if result { @minimum == position } else { identical(self, old self) }
+  claim if result { @minimum == position and @is_minimum_set } else { identical(self, old self) }
 
   if position < @best_allowed(now) { return false }
   @current = min(@current, position)
   @minimum = position
+  @is_minimum_set = true
   true
 }
 

@@ -304,8 +304,8 @@ spec fn is_archived(state: State, graphic: Graphic, now: Moment) -> Bool {
 pub spec fn is_only_moved(before: Graphic?, after: Graphic?, now: Moment) -> Bool {
   was = before else return after is none
   graphic = after else return false
-  if (graphic.story, graphic.minimum, graphic.wait_minutes)
-      != (was.story, was.minimum, was.wait_minutes) {
+  if (graphic.story, graphic.minimum, graphic.is_minimum_set, graphic.wait_minutes)
+      != (was.story, was.minimum, was.is_minimum_set, was.wait_minutes) {
     return false
   }
 

@@ -1,6 +1,7 @@
 // The stored data, and the rules that every change to it has to pass.
 import server/saved_state { Tx }
 import server/store
+import ./access
 import ./deletions { DeletedGraphic }
 import ./event { Event }
 import ./graphic { Graphic }
@@ -66,6 +67,13 @@ pub State is saved_state.Stored {
 
     kept_waits = tx.keeps_rule("a graphic doesn't step up while it waits", waits_hold)
     proved require kept_waits
+
+    minimums_hold = tx.role == access.editor_role
+      or graphics.all_changes(before.graphics, (_, earlier, later) => {
+        editors_minimum(earlier) == editors_minimum(later)
+      })
+
+    tx.guard_rule("only an editor sets a minimum, or changes one that's set", minimums_hold)
 
     has_story = graphics.all_new_values(before.graphics, it => it.story, id => stories.has(id))
     tx.guard_rule("a graphic's story exists", has_story)
@@ -135,6 +143,12 @@ fn keeps_wait(earlier: Graphic, later: Graphic?, now: Moment) -> Bool {
   moved = later else return true
   moved.current <= earlier.current
     or (moved.wait_ends is some(new_end) and new_end >= now + 1m * moved.wait_minutes)
+}
+
+// The name of the version that an editor has set as the minimum, if one has.
+fn editors_minimum(row: Graphic?) -> Str? {
+  graphic = try row
+  if graphic.is_minimum_set { graphic.versions[graphic.minimum].name } else { none }
 }
 
 // A deleted graphic's row starts as a true record of it, and after that can only lose its story.

@@ -14,8 +14,8 @@ fn is_allowed(now: Moment, make_edit: fn(edit State)) -> Bool {
   is_allowed_from(before, now, make_edit)
 }
 
-fn is_allowed_from(before: State, now: Moment, make_edit: fn(edit State)) -> Bool {
-  var after = copy before, tx = saved_state.fake_tx("", now)
+fn is_allowed_from(before: State, now: Moment, role: Int = 0, make_edit: fn(edit State)) -> Bool {
+  var after = copy before, tx = saved_state.fake_tx("", now, role)
   make_edit(edit after)
   saved_state.run_rules(before, after, edit tx)
   tx.broken_rule is none
@@ -108,4 +108,24 @@ test "a deleted graphic's id goes only to its own story, until it's forgotten" {
     state.deleted_graphics.remove("map")
     state.graphics.put("map", full_map("flood"))
   })
+}
+
+fn map_with_minimum(position: Size?) -> Graphic {
+  var map = full_map("flood")
+  if position is some(minimum) { expect map.set_minimum(minimum, start) }
+  map
+}
+
+test "only an editor sets a minimum, changes it or takes it away" {
+  minimums: List<Size?> = [none, some(1), some(2)]
+  (earlier, later, role) = (each(minimums), each(minimums), each(0..=3))
+  var before = State {}
+  before.stories.put("flood", Story { published_at: start, priority: 5 })
+  before.graphics.put("map", map_with_minimum(earlier))
+  expect (earlier == later or role == access.editor_role) == is_allowed_from(
+    before,
+    start,
+    role,
+    state => state.graphics.put("map", map_with_minimum(later)),
+  )
 }
