@@ -1,7 +1,7 @@
 # Notes
 
 ## Open questions
-- Should archiving override a graphic's minimum? The ticket sends an archived story's graphics to "their cheapest versions", but SPEC.md says that no graphic drops below its editor's minimum. The minimum wins, so an editor who has raised one has to lower it to free the rest of that quota.
+None.
 
 ## Rules that must always hold
 1. Quota that I reserved for an event is never spent on other stories, or promised twice.
@@ -18,6 +18,7 @@
 12. Asking for an outlook or a preview changes nothing.
 13. No amount of spare or reserved quota steps up a graphic of an archived story that isn't breaking.
 14. No graphic's better version gets available quota that a graphic before it kept back.
+15. Nothing that a developer does changes a minimum that I set.
 
 ## Other rules
 - A month is a calendar month in UTC, and nothing carries over.
@@ -29,12 +30,13 @@
 - A story's `published_at` defaults to when it's first saved, and is kept if an edit leaves it out. Its other fields go back to their defaults. A story that's dated in the future counts as new.
 - A story that was stored before breaks were recorded counts as not having broken, even if it's breaking.
 - A story's first minutes count as a whole hour's views, so that a burst at launch doesn't step breaking news down.
-- An archived story's graphics follow their minimums. Raising one steps the graphic up, unless it's waiting, and lowering one steps it down and starts a wait.
+- An archived story's graphics follow their minimums. Raising one steps the graphic up, unless it's waiting, and lowering one steps it down and starts a wait. So does adding a cheaper version, if no editor has set the minimum.
 - Archiving starts no wait for a graphic that's already at its minimum. A wait that it does start runs its course, even if the switch is turned off or the story starts breaking.
 - Graphics that rank equally go in order of id.
 - A version above the minimum needs quota for at least one view, even if none are forecast.
 - A new graphic gets the best version that fits, or its cheapest if its story is archived and isn't breaking. It has no waiting period.
-- A graphic's story is fixed. Its costs can change and cheaper versions can be added, but none can be removed, renamed or reordered. An added version isn't used until an editor lowers the minimum to it.
+- A graphic's story is fixed. Its costs can change and cheaper versions can be added, but none can be removed, renamed or reordered.
+- Setting only `wait_minutes` doesn't set a graphic's minimum. One that an editor did set stays, even if it was the cheapest then, so a version that's added later isn't used until an editor lowers the minimum to it. Those of graphics that were stored before this was recorded count as set.
 - A deleted graphic is remembered for seven days, at the costs that it had, and its views are charged as any others of its story are. Once that story is deleted too, no reservation pays for them, even if its id is used again.
 - A remembered graphic is in no list, forecast, plan or preview, doesn't count toward the limit on graphics, and doesn't stop its story being deleted. It has no traffic, so the limit on an hour's views doesn't apply to it.
 - While a deleted graphic is remembered, registering its id for another story gets 409 `story_fixed`. If its story has been deleted too, every story counts as another.

@@ -54,7 +54,7 @@ are RFC 3339. You choose the ids, from up to 64 of `a-z`, `0-9`, `-` and `_`.
 | `GET /stories/:id` | | Shows those |
 | `DELETE /stories/:id` | editor | Removes a story that no graphic or event names |
 | `PUT /graphics/:id` | developer | Registers a `story` and its `versions`, best first, each cheaper than the last |
-| `PATCH /graphics/:id` | editor | Sets `minimum` (at first the cheapest) and `wait_minutes` (at first 60) |
+| `PATCH /graphics/:id` | editor | Sets `minimum` (until then, always the cheapest) and `wait_minutes` (at first 60) |
 | `GET /graphics/:id` | | The `version` to serve, `affordable_views` of it (null if it's free), and `waiting_until` |
 | `GET /graphics` | | The same in pages, with `limit`, and `from` set to the last page's `next` |
 | `DELETE /graphics/:id` | editor | Removes a graphic, unless it is waiting. For seven more days its views can be reported, and no other story can have its id |
@@ -102,10 +102,10 @@ broke, even once it stops breaking, its forecast counts its age from that moment
 marked breaking but has no surge is forecast low for those days, and so is its shortfall.**
 
 **An archived story's graphics get no better versions,** whatever is spare or reserved. They step down
-at once to their minimums, and start their waiting periods. A minimum is the cheapest version unless
-an editor has raised it, or a developer has since added a cheaper one. The graphics keep their places
-in the plan, and their views are still charged and forecast. The switch has no effect until the story
-stops breaking. Outlooks and previews follow it too.
+at once to their minimums, and start their waiting periods. Archiving doesn't override an editor's
+minimum. Until an editor sets one, it's the cheapest version, including one that's added later. The
+graphics keep their places in the plan, and their views are still charged and forecast. The switch
+has no effect until the story stops breaking. Outlooks and previews follow it too.
 
 ## Looking ahead
 
@@ -159,7 +159,7 @@ events to come. Changes happen one at a time. So report every few seconds, and n
 The proofs are about calls that return, and they trust the library that stores the data.
 
 **Proved of every route and timer,** including any that's added later:
-- No stored graphic is below its minimum version.
+- No stored graphic is below its minimum version, and a minimum that hasn't been set is the cheapest.
 - A step down starts a waiting period, and until that ends the graphic isn't stepped up or deleted.
 - Quota isn't promised twice. Whenever more is reserved, or the quota is cut in a month that has a
   reservation, the quota covers all that the month has spent and holds. Reported views can still
@@ -223,7 +223,8 @@ tested.
 
 **Checked on every change,** at run time: a graphic's story exists, a story that's in use isn't
 deleted, and there are at most 10,000 graphics and 1,000 events. A remembered graphic loses its story
-when that's deleted, and is forgotten when its id is registered again.
+when that's deleted, and is forgotten when its id is registered again. Nobody but an editor sets a
+minimum, or changes one that's set.
 
 **Only tested:**
 - The forecast, and where each month begins and ends. The claims use the same code for both.
@@ -237,8 +238,8 @@ when that's deleted, and is forgotten when its id is registered again.
 - What the routes do around the proved parts: recording each of a report's counts once, passing on
   what an editor asked for, and making the plan again after each change and once a minute.
 - That deleting a graphic remembers it and drops its traffic, and which is forgotten past 10,000.
-- That only an editor's request changes a minimum or a waiting period's length, and that only a
-  report spends a reservation. The proofs about every route would allow another to do those.
+- That only an editor's request changes a waiting period's length, and that only a report spends a
+  reservation. The proofs about every route would allow another to do those.
 - Previews, `planned_units`, `affordable_views`, `unpaid_views`, and the rest of each reply.
 - Roles, refusing to start with one token under two roles, and that reports survive crashes and
   retries.

@@ -12,6 +12,7 @@ pub data Entry {
   costs: List<Int>,
   current: Int,
   minimum: Int,
+  editors_minimum: Int? = none,
   wait_minutes: Int = 60,
   wait_ends: Moment? = none,
   traffic: Traffic = Traffic(),

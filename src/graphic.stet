@@ -88,7 +88,11 @@ pub fn Graphic.set_minimum(edit self, position: Size, now: Moment) -> Bool {
 // or moved, since page servers may still report it, and editors' choices go by position.
 pub fn Graphic.revise(edit self, take versions: Versions) -> Bool {
   // A developer can't change which version an editor's minimum names.
-  claim @minimum == old @minimum and @versions[@minimum].name == (old @versions)[@minimum].name
+  claim @is_minimum_set == old @is_minimum_set
+  claim if @is_minimum_set {
+    @minimum == old @minimum and @versions[@minimum].name == (old @versions)[@minimum].name
+  }
+
   claim if result { @versions == old versions } else { identical(self, old self) }
 
   if versions.size < @versions.size { return false }
@@ -97,5 +101,6 @@ pub fn Graphic.revise(edit self, take versions: Versions) -> Bool {
   }
 
   @versions = versions
+  if not @is_minimum_set { @minimum = @versions.size - 1 }
   true
 }

@@ -22,7 +22,10 @@ type Amount = Int where 0 <= it <= 40  // It's squared, to range from part of a 
 // A story is archived if its `shelf` is 4, so that most still compete for the quota.
 data DrawnStory { age: Few, priority: Priority, breaks_until: Offset?, shelf: Few }
 
-data DrawnCosts { cheapest: Position, gaps: [Gap; 2] }
+// A `stage` of 3 leaves out the last version and 4 the last two, so that most graphics have them
+// all.
+data DrawnCosts { cheapest: Position, gaps: [Gap; 2], stage: Few }
+
 data DrawnEvent { starts: Offset, longer_by: Few, topics: [Topic; 2], amount: Amount }
 data DrawnCount { slot: Slot, version: Position, views: Few }
 
@@ -82,23 +85,31 @@ fn History.describe(edit self, id: Str, drawn: DrawnStory) {
 
 fn History.register(edit self, slot: Slot, topic: Topic, drawn: DrawnCosts) {
   (story, lite) = (topic.name, drawn.cheapest + drawn.gaps[0])
-  costs: List<Int> = [lite + drawn.gaps[1], lite, drawn.cheapest]
-  ladder = List.filled_by(3, place => Version { name: versions[place], cost: costs[place] })
+  var costs: List<Int> = [lite + drawn.gaps[1], lite, drawn.cheapest]
+  costs.truncate(5 - drawn.stage)
+  ladder =
+    List.filled_by(costs.size, place => Version { name: versions[place], cost: costs[place] })
   body = json.object().put("story", story).put("versions", ladder).finish()
   code = refusal(developer().put("/graphics/{slot.name}", body))
   if @books.tariff(slot.name, @now) is some(tariff) and tariff.story != story {
     return expect_code(code, "story_fixed")
   }
 
+  cheapest = costs.size - 1
+  new = Entry { story, costs, current: cheapest, minimum: cheapest }
+  edit entry = @books.graphics.get_or_insert(slot.name, new)
+  if costs.size < entry.costs.size { return expect_code(code, "versions_fixed") }
+
   expect code == ""
-  new = Entry { story, costs, current: 2, minimum: 2 }
-  @books.graphics.get_or_insert(slot.name, new).costs = costs
+  entry.costs = costs
+  entry.minimum = entry.editors_minimum else cheapest
 }
 
 fn History.set_limits(edit self, id: Str, minimum: Int, wait_minutes: Int) {
   body = json.object().put("minimum", versions[minimum]).put("wait_minutes", wait_minutes).finish()
   code = refusal(editor().patch("/graphics/{id}", body))
   entry = copy @books.graphics.get(id) else return expect_code(code, "not_found")
+  if minimum >= entry.costs.size { return expect_code(code, "unknown_version") }
   if entry.is_waiting(@now) and minimum < entry.current {
     return expect_code(code, "still_waiting")
   }
@@ -107,6 +118,7 @@ fn History.set_limits(edit self, id: Str, minimum: Int, wait_minutes: Int) {
   @books.graphics[id] = Entry {
     ..entry,
     minimum,
+    editors_minimum: minimum,
     wait_minutes,
     current: min(entry.current, minimum),
   }
@@ -182,16 +194,19 @@ fn check_preview(shown: Reply, before: [Line], after: [Line]) {
 fn History.report(edit self, counts: [DrawnCount], is_retried: Bool) {
   @reports += 1
   body = newsroom.report_of(counts.map(it => (it.slot.name, versions[it.version][..], it.views)))
-  is_known = counts.all(count => @books.tariff(count.slot.name, @now) is not none)
+  code = counts.filter_map(count => @fault_in(count)).first() else ""
   sender = page_server().with_header("idempotency-key", "report-{@reports}")
-  for _ in 0..if is_retried { 2 } else { 1 } {
-    expect refusal(sender.post("/views", body)) == if is_known { "" } else { "unknown_graphic" }
-  }
+  for _ in 0..if is_retried { 2 } else { 1 } { expect refusal(sender.post("/views", body)) == code }
 
-  if not is_known { return }
+  if code != "" { return }
   for count in counts {
     @books.record(count.slot.name, count.version, count.views, @now)
   }
+}
+
+fn History.fault_in(self, count: DrawnCount) -> Text? {
+  tariff = @books.tariff(count.slot.name, @now) else return "unknown_graphic"
+  if count.version < tariff.costs.size { none } else { "unknown_version" }
 }
 
 fn History.move_clock_to(edit self, moment: Moment) {
