@@ -209,3 +209,20 @@ test "a preview is refused just as the reservation is, once there are 1,000 even
     expect editor().post("/events/7/preview", body).status() == 200
   })
 }
+
+test "an event can't start in December 9999, since no reply could show when that month ends" {
+  with_server(() => {
+    _ = set_quota(5_000_000)
+    december = event_of("12-30T00", "12-30T01", [], 1).replace("2027", "9999")
+    for reply in [
+      editor().post("/events/vote/preview", december),
+      editor().put("/events/vote", december),
+    ] {
+      expect reply.status() == 400 and reply.text_at("error") == "bad_request"
+      expect reply.text_at("field") == "starts"
+    }
+
+    shown = editor().post("/events/vote/preview", december.replace("12-30", "11-30"))
+    expect shown.status() == 200 and shown.text_at("until") == "9999-12-01T00:00:00.000Z"
+  })
+}
