@@ -44,6 +44,7 @@ None.
 - A new minimum that would cut a waiting period short is refused until the wait ends.
 - Each step down starts a waiting period. A change to `wait_minutes` affects only later ones.
 - An event lies within one month, and a story is in one event at a time. One that crosses midnight at the month's end takes two reservations.
+- An event that starts in December 9999, in UTC, gets 400 for its `starts`, whether it's previewed or saved. One that's already stored can still be listed and deleted.
 - A reservation is held from when it's made, and pays from `starts` until `ends`. What's left then goes back to everyone.
 - An event can't be cut below what it has spent, or moved to another month once it has spent anything.
 - A plan doesn't count on what's left of a reservation coming back.

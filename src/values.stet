@@ -12,6 +12,10 @@ pub type Time = Moment
   where -62_167_219_200_000_000 <= it.micros() < 253_402_300_800_000_000,
     "must be in the years 0 to 9999 in UTC"
 
+// When an event may start. Its preview shows the end of its month, so that has to be a Time too.
+pub type StartTime = Time
+  where it.micros() < 253_399_622_400_000_000, "must be before December 9999 in UTC"
+
 // What one view costs, in the units that the supplier's quota counts.
 pub type Cost = Int where 0 <= it <= 1_000_000
 

@@ -14,11 +14,35 @@ test "a time is accepted just if a reply can show it in RFC 3339" with scenarios
         }
       }
 
-      event = newsroom.event_of("12-01T00", "12-31T00", [], 0)
-      body = event.replace("2027-12-31T00:00:00Z", late).replace("2027", "9999")
-      check_time("/events/vote", body, "ends", late)
+      // An event that ends so late has to start in an earlier month.
+      reply = editor().put("/events/vote", event_between("9999-11-30T00:00:00Z", late))
+      if time.parse(late) is none {
+        expect reply.status() == 400 and reply.text_at("field") == "ends"
+      } else {
+        expect reply.text_at("error") == "spans_months"
+      }
     }
   })
+}
+
+test "whether an event starts in December 9999 goes by UTC" with scenarios {
+  with_server(() => {
+    ends = "9999-12-01T01:00:00+01:00"
+    for starts in ["9999-11-30T23:59:59.999999Z", "9999-12-01T00:59:00+01:00"] {
+      check_time("/events/vote", event_between(starts, ends), "starts", starts)
+      check_time("/events/vote", event_between(starts, ends), "ends", ends)
+    }
+
+    for starts in ["9999-12-01T00:00:00Z", "9999-11-30T23:00:00-01:00"] {
+      reply = editor().put("/events/vote", event_between(starts, "9999-12-02T00:00:00Z"))
+      expect reply.status() == 400 and reply.text_at("field") == "starts"
+    }
+  })
+}
+
+fn event_between(starts: Str, ends: Str) -> Text {
+  body = json.object().put("starts", starts).put("ends", ends)
+  body.put("stories", List<Text>()).put("reserved_units", 0).finish()
 }
 
 fn check_time(path: Str, body: Str, field: Str, sent: Str) {
@@ -52,8 +76,11 @@ test "however late an event is, every time in every reply is RFC 3339" (
       .put("reserved_units", 100)
       .finish()
     shown = editor().post("/events/vote/preview", event)
-    expect shown.status() == 200 or starts >= samples.at("9999-12-01T00:00:00Z")
     check_times_in(shown.body)
+    is_too_late = starts >= samples.at("9999-12-01T00:00:00Z")
+    spans_months = hours < 0 < hours + length
+    expect shown.status() == if is_too_late { 400 } else if spans_months { 422 } else { 200 }
+
     check_times_in(editor().put("/events/vote", event).body)
     for path in ["/events", "/stories/flood", "/graphics", "/plan", "/outlook", "/quota"] {
       check_times_in(editor().get(path).body)

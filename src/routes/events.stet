@@ -10,7 +10,7 @@ import /src/planner
 import /src/preview
 import /src/reservations
 import /src/state { database }
-import /src/values { Name, Time, Units }
+import /src/values { Name, StartTime, Time, Units }
 
 pub fn add_routes(edit router: http.Router<Text>) {
   router.read("GET /events", list)
@@ -50,7 +50,7 @@ fn list(_: SignedIn<Text>, request: Request) -> EventsReply {
   })
 }
 
-data EventBody is Json { starts: Time, ends: Time, stories: Stories, reserved_units: Units }
+data EventBody is Json { starts: StartTime, ends: Time, stories: Stories, reserved_units: Units }
 
 fn EventBody.event(self) -> Event {
   if @ends <= @starts {
