@@ -200,9 +200,9 @@ The proofs are about calls that return, and they trust the library that stores t
   if the available quota has run out. If it's during its story's event that's on now, that
   reservation has to have run out too. No better version gets quota that the view could have used.
 - It holds a graphic below the best version that it's allowed only if no better one would fit, even
-  with what the graphics after it got for their better versions or kept back. So unless it's
-  waiting, breaking news is never held down while an ordinary story gets quota above its minimum
-  that would have lifted it.
+  with what the graphics after it got for their better versions or kept back. It can't use what's
+  kept back for those before it. So unless it's waiting, breaking news is never held down while an
+  ordinary story gets quota above its minimum that would have lifted it.
 - A graphic keeps quota back only for views after its story's next event starts or ends, and if it's
   breaking news, before it stops breaking. Which of those views it protects is only tested. For
   those, it keeps enough to stay at its version, or else at the best one that fits, and no more than
@@ -231,7 +231,7 @@ minimum, or changes one that's set.
 - When a story breaks, and where its age then counts from.
 - That each graphic draws on events to come in its turn, with its own forecast and cost, and which
   of its views each event pays for in full.
-- That a graphic which keeps quota back stays up from one plan to the next.
+- That keeping quota back holds a graphic at its version from one plan to the next.
 - The rest of an outlook: its stops, changes and totals, that it begins with today's plan, and that
   it adds no unpaid views unless that plan has a shortfall. Its route and a preview's are declared
   as reads, so the compiler checks that they save nothing.
@@ -240,7 +240,8 @@ minimum, or changes one that's set.
 - That deleting a graphic remembers it and drops its traffic, and which is forgotten past 10,000.
 - That only an editor's request changes a waiting period's length, and that only a report spends a
   reservation. The proofs about every route would allow another to do those.
-- Previews, `planned_units`, `affordable_views`, `unpaid_views`, and the rest of each reply.
+- Previews, `planned_units`, `affordable_views`, `unpaid_views`, that every time is RFC 3339, and the
+  rest of each reply.
 - Roles, refusing to start with one token under two roles, and that reports survive crashes and
   retries.
 

@@ -108,3 +108,7 @@ map and 1,000 views of `still`.
 Two small things: `too_many_views` doesn't say which count passed the hourly limit, so a page server
 can't tell which to leave out. And a preview for December 9999 has an `until` in the year `+010000`,
 which isn't RFC 3339.
+
+## What the owner decided
+Points 1, 2, 9 and 14, and the preview for December 9999, have been fixed. The other points stay as
+they work today.
