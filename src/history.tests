@@ -6,7 +6,7 @@ import server/scenarios { Reply }
 import ./books { Books, Entry, Line, Tariff, month_end }
 import ./event { Event }
 import ./graphic { Version }
-import ./newsroom { developer, editor, page_server, rows, with_server }
+import ./newsroom { developer, editor, event_body, page_server, rows, with_server }
 import ./samples { at }
 import ./story { Priority, Story }
 
@@ -157,13 +157,8 @@ fn History.reserve(edit self, id: Str, drawn: DrawnEvent) {
     reserved: drawn.amount * drawn.amount,
   }
 
-  body = json.object()
-    .put("starts", event.starts)
-    .put("ends", event.ends)
-    .put("stories", event.stories)
-    .put("reserved_units", event.reserved)
-    .finish()
-
+  stories = event.stories.map(story => "{story}")
+  body = event_body("{event.starts}", "{event.ends}", stories, event.reserved)
   as_of = if month_end(event.starts) > month_end(@now) { month_end(@now) } else { Clock.now() }
   before = copy @books
   code = @books.reserve(id, event, @now)

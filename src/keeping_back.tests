@@ -1,7 +1,8 @@
 // What an ordinary story keeps back for after its next event starts or ends.
 import server/scenarios
 import ./newsroom {
-  at_nine_sharp, changes, editor, event_of, look_ahead, publish_and_read, quota, rows, set_quota,
+  add_event, at_nine_sharp, changes, editor, event_of, look_ahead, publish_and_read, quota, rows,
+  set_quota,
 }
 
 with scenarios
@@ -24,7 +25,7 @@ test "a small reservation doesn't cost its own story its version" {
     shown = editor().post("/events/vote/preview", small_event())
     expect shown.int_at("step_downs.size") == 0 and shown.int_at("later_step_downs.size") == 0
 
-    expect editor().put("/events/vote", small_event()).status() == 201
+    add_event("vote", small_event())
     expect planned() == ["polls-map full 2060570", "census-map still 0"]
     expect quota("available_units") == 4_995_000
     expect changes(look_ahead()) == ["03-27T00 census-map census still lite"]
@@ -34,7 +35,7 @@ test "a small reservation doesn't cost its own story its version" {
 test "a story that can't keep back enough for its version keeps enough for the next" {
   at_nine_sharp(() => {
     publish_polls_and_census()
-    expect editor().put("/events/vote", small_event()).status() == 201
+    add_event("vote", small_event())
     expect set_quota(3_000_000).status() == 200
     expect planned() == ["polls-map full 2060570", "census-map still 0"]
     expect changes(look_ahead())
@@ -49,7 +50,7 @@ test "nothing is kept back for views that an event to come can pay for" {
     publish_polls_and_census()
     _ = set_quota(2_900_000 + reserved)
     rest_of_month = event_of("03-11T09", "04-01T00", ["polls"], reserved)
-    expect editor().put("/events/vote", rest_of_month).status() == 201
+    add_event("vote", rest_of_month)
     expect planned() == ["polls-map full 2060570", census]
   })
 }

@@ -100,15 +100,23 @@ pub fn restart_after(time: Duration) {
   scenarios.start([])
 }
 
-// The body of an event. Its times are a month, a day and an hour of 2027, as in "03-01T20".
-pub fn event_of(starts: Str, ends: Str, stories: List<Text>, units: Int) -> Text {
+// The times are text, so that a test can send one with an offset.
+pub fn event_body(starts: Str, ends: Str, stories: List<Text> = [], units: Int = 0) -> Text {
   json.object()
-    .put("starts", "2027-{starts}:00:00Z")
-    .put("ends", "2027-{ends}:00:00Z")
+    .put("starts", starts)
+    .put("ends", ends)
     .put("stories", stories)
     .put("reserved_units", units)
     .finish()
 }
+
+// The same, with each time as a month, a day and an hour of 2027, as in "03-01T20".
+pub fn event_of(starts: Str, ends: Str, stories: List<Text>, units: Int) -> Text {
+  event_body("2027-{starts}:00:00Z", "2027-{ends}:00:00Z", stories, units)
+}
+
+// Saves a new event, which has to be accepted.
+pub fn add_event(id: Str, body: Str) { expect editor().put("/events/{id}", body).status() == 201 }
 
 // Some fields of each item in one of a reply's lists, with spaces between them.
 pub fn rows(reply: Reply, list: Str, fields: [Str]) -> List<Text> {

@@ -1,7 +1,7 @@
 import json
 import time
 import server/scenarios
-import ./newsroom { editor, with_server }
+import ./newsroom { editor, event_body, with_server }
 import ./samples
 
 test "a time is accepted just if a reply can show it in RFC 3339" with scenarios {
@@ -15,7 +15,7 @@ test "a time is accepted just if a reply can show it in RFC 3339" with scenarios
       }
 
       // An event that ends so late has to start in an earlier month.
-      reply = editor().put("/events/vote", event_between("9999-11-30T00:00:00Z", late))
+      reply = editor().put("/events/vote", event_body("9999-11-30T00:00:00Z", late))
       if time.parse(late) is none {
         expect reply.status() == 400 and reply.text_at("field") == "ends"
       } else {
@@ -29,20 +29,15 @@ test "whether an event starts in December 9999 goes by UTC" with scenarios {
   with_server(() => {
     ends = "9999-12-01T01:00:00+01:00"
     for starts in ["9999-11-30T23:59:59.999999Z", "9999-12-01T00:59:00+01:00"] {
-      check_time("/events/vote", event_between(starts, ends), "starts", starts)
-      check_time("/events/vote", event_between(starts, ends), "ends", ends)
+      check_time("/events/vote", event_body(starts, ends), "starts", starts)
+      check_time("/events/vote", event_body(starts, ends), "ends", ends)
     }
 
     for starts in ["9999-12-01T00:00:00Z", "9999-11-30T23:00:00-01:00"] {
-      reply = editor().put("/events/vote", event_between(starts, "9999-12-02T00:00:00Z"))
+      reply = editor().put("/events/vote", event_body(starts, "9999-12-02T00:00:00Z"))
       expect reply.status() == 400 and reply.text_at("field") == "starts"
     }
   })
-}
-
-fn event_between(starts: Str, ends: Str) -> Text {
-  body = json.object().put("starts", starts).put("ends", ends)
-  body.put("stories", List<Text>()).put("reserved_units", 0).finish()
 }
 
 fn check_time(path: Str, body: Str, field: Str, sent: Str) {
@@ -69,12 +64,7 @@ test "however late an event is, every time in every reply is RFC 3339" (
   with_server(() => {
     _ = newsroom.set_quota(100)
     newsroom.publish("flood", json.object().put("breaking_until", ends).finish())
-    event = json.object()
-      .put("starts", starts)
-      .put("ends", ends)
-      .put("stories", ["flood"])
-      .put("reserved_units", 100)
-      .finish()
+    event = event_body("{starts}", "{ends}", ["flood"], 100)
     shown = editor().post("/events/vote/preview", event)
     check_times_in(shown.body)
     is_too_late = starts >= samples.at("9999-12-01T00:00:00Z")

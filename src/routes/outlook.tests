@@ -1,13 +1,11 @@
-import json
 import server/scenarios { Reply }
 import /src/newsroom {
-  at_nine_sharp, changes, editor, event_of, look_ahead, publish_and_read, rows, set_quota,
+  add_event, at_nine_sharp, changes, editor, event_body, event_of, look_ahead, publish_and_read,
+  rows, set_quota,
 }
 import /src/samples { at }
 
 with scenarios
-
-fn reserve(id: Str, body: Str) { expect editor().put("/events/{id}", body).status() == 201 }
 
 test "an outlook shows what follows when news stops breaking, and changes nothing" {
   at_nine_sharp(() => {
@@ -49,7 +47,7 @@ test "a reservation is taken as spent, and the step down after it waits as usual
   at_nine_sharp(() => {
     _ = set_quota(6_000_000)
     publish_and_read([:polls], "\{\"wait_minutes\":{wait_minutes}}")
-    reserve("election", event_of("03-06T20", "03-07T06", ["polls"], 3_000_000))
+    add_event("election", event_of("03-06T20", "03-07T06", ["polls"], 3_000_000))
     shown = look_ahead()
     expect shown.int_at("stops.size") == 33
     expected: List<Text> = [
@@ -66,7 +64,7 @@ test "a shortfall becomes unpaid views, and they don't touch a reservation" {
   at_nine_sharp(() => {
     _ = set_quota(1_000_000)
     publish_and_read([:polls], `{"minimum":"lite"}`)
-    reserve("standby", event_of("03-20T20", "03-20T21", [], 400_000))
+    add_event("standby", event_of("03-20T20", "03-20T21", [], 400_000))
     expect editor().get("/plan").int_at("shortfall_views") == 188_998
     shown = look_ahead()
     expect changes(shown) == []
@@ -76,16 +74,12 @@ test "a shortfall becomes unpaid views, and they don't touch a reservation" {
   })
 }
 
-// The body of an event that reserves one unit for no stories.
-fn ten_minutes_from(starts: Moment) -> Text {
-  body = json.object().put("starts", starts).put("ends", starts + 10m)
-  body.put("stories", List<Text>()).put("reserved_units", 1).finish()
-}
-
+// Each event lasts ten minutes, and reserves one unit for no stories.
 fn reserve_every_hour() {
   _ = set_quota(6_000_000)
   for number in 0..60 {
-    reserve("{number}", ten_minutes_from(at("2027-03-01T09:10:00Z") + 1h * number))
+    starts = at("2027-03-01T09:10:00Z") + 1h * number
+    add_event("{number}", event_body("{starts}", "{starts + 10m}", units: 1))
   }
 
   publish_and_read([:polls])
@@ -153,7 +147,8 @@ test "a preview leaves out step downs that would happen anyway" {
 test "a preview uses the first hundred of both outlooks' stops" {
   at_nine_sharp(() => {
     reserve_every_hour()
-    shown = editor().post("/events/0/preview", ten_minutes_from(at("2027-03-01T09:30:00Z")))
+    moved = event_body("2027-03-01T09:30:00Z", "2027-03-01T09:40:00Z", units: 1)
+    shown = editor().post("/events/0/preview", moved)
     expect shown.text_at("until") == "2027-03-03T08:20:00.000Z"
   })
 }

@@ -1,8 +1,7 @@
-import json
 import server/scenarios { day, wait }
 import /src/newsroom {
-  Sample, editor, event_of, publish, publish_and_read, report, restart_after, served, set_quota,
-  with_server,
+  Sample, add_event, editor, event_body, event_of, publish, publish_and_read, report, restart_after,
+  served, set_quota, with_server,
 }
 
 with scenarios
@@ -134,19 +133,10 @@ fn publish_polls_and_archive() -> Int {
   forecast
 }
 
-// The body of an event for the polls. Its times are from now.
-fn polls_event(starts: Duration, ends: Duration, units: Int) -> Text {
-  now = Clock.now()
-  json.object()
-    .put("starts", "{now + starts}")
-    .put("ends", "{now + ends}")
-    .put("stories", ["polls"])
-    .put("reserved_units", units)
-    .finish()
-}
+fn from_now(time: Duration) -> Text { "{Clock.now() + time}" }
 
 fn reserve_for_polls(id: Str, starts: Duration, ends: Duration, units: Int) {
-  expect editor().put("/events/{id}", polls_event(starts, ends, units)).status() == 201
+  add_event(id, event_body(from_now(starts), from_now(ends), ["polls"], units))
 }
 
 // Also expects that the forecast and both maps' versions are as they were with no events.
@@ -161,7 +151,8 @@ fn polls_shortfall(forecast: Int) -> Int {
 test "a reservation of one unit leaves the plan and its preview as they were" {
   with_server(() => {
     forecast = publish_polls_and_archive()
-    shown = editor().post("/events/vote/preview", polls_event(1h, 2h, 1))
+    body = event_body(from_now(1h), from_now(2h), ["polls"], 1)
+    shown = editor().post("/events/vote/preview", body)
     expect shown.int_at("shortfall_views_before") == forecast - 99_000
     expect shown.int_at("shortfall_views_after") == forecast - 99_000
 
@@ -224,7 +215,7 @@ test "breaking news that the quota can carry all month stays up when its event e
     publish("archive", last_week)
     if has_event {
       first_day = event_of("03-01T09", "03-02T09", ["quake"], 50_000)
-      expect editor().put("/events/rescue", first_day).status() == 201
+      add_event("rescue", first_day)
     }
 
     for tick in 0..300 {  // There are 288 in a day.
@@ -249,7 +240,7 @@ test "nothing is kept back for news that will have stopped breaking, or that has
     publish("quake", "\{\"breaking_until\":\"2027-03-{breaks_until}:00:00Z\"}")
     publish("archive", last_week)
     rest_of_month = event_of("03-01T10", "04-01T00", ["quake"], reserved)
-    expect editor().put("/events/rescue", rest_of_month).status() == 201
+    add_event("rescue", rest_of_month)
     for id in ["quake", "archive"] { read_100_times(id) }
     expect served("quake") == "full" and served("archive") == expected
   })
@@ -266,7 +257,7 @@ fn publish_flood_and_archive(quota: Int, breaks_until: Str = "03-04T09") {
 
 fn reserve_until_three(story: Str, units: Int) {
   body = event_of("03-01T09", "03-01T15", [story], units)
-  expect editor().put("/events/{story}", body).status() == 201
+  add_event(story, body)
 }
 
 fn read_flood_and_archive(others: [(Str, Str, Int)] = []) {
@@ -306,7 +297,7 @@ test "a later reservation lessens what's kept back only if it's for the breaking
   with_server(() => {
     publish_flood_and_archive(3_330_000)
     body = event_of(starts, "03-31T09", ["flood"], 1_000_000)
-    expect editor().put("/events/cleanup", body).status() == 201
+    add_event("cleanup", body)
     read_flood_and_archive()
     expect served("flood") == "full" and served("archive") == expected
   })
@@ -370,7 +361,7 @@ test "an event still pays for the minimum after its story stops breaking" {
     _ = set_quota(1_600_000)
     expect editor().put("/stories/quake", `{}`).status() == 201
     first_day = event_of("03-01T09", "03-02T09", ["quake"], 1_600_000)
-    expect editor().put("/events/rescue", first_day).status() == 201
+    add_event("rescue", first_day)
     if is_breaking { _ = editor().put("/stories/quake", Sample.quake.body) }
     _ = newsroom.register("quake-map", story: "quake")
     _ = editor().patch("/graphics/quake-map", `{"minimum":"lite"}`)
