@@ -2,8 +2,8 @@
 import tasks
 import server/scenarios { kill, start, wait }
 import ./newsroom {
-  Sample, at_nine_sharp, changes, developer, editor, event_of, look_ahead, publish_and_read, quota,
-  register, report, rows, served, set_quota, with_server,
+  Sample, at_nine_sharp, changes, developer, editor, event_of, look_ahead, planned,
+  publish_and_read, quota, register, report, rows, served, set_quota, with_paid_still, with_server,
 }
 import ./samples { at }
 
@@ -15,11 +15,6 @@ const no_wait = `{"wait_minutes":0}`
 fn archive(story: Sample) {
   body = story.body.replace("}", `,"archived":true}`)
   expect editor().put("/stories/{story.name}", body).status() == 200
-}
-
-fn planned() -> List<Text> {
-  fields = ["id", "version", "forecast_views", "planned_units", "shortfall_views"]
-  rows(editor().get("/plan"), "graphics", fields)
 }
 
 fn versions_and_waits() -> List<Text> {
@@ -85,8 +80,7 @@ test "an archived story's views are still paid for, and can fall short" {
   at_nine_sharp(() => {
     _ = set_quota(401_000)
     _ = editor().put("/stories/polls", Sample.polls.body)
-    versions = `[{"name":"full","cost":10},{"name":"lite","cost":2},{"name":"still","cost":1}]`
-    _ = developer().put("/graphics/polls-map", "\{\"story\":\"polls\",\"versions\":{versions}}")
+    _ = register("polls-map", story: "polls", versions: with_paid_still)
     report("polls-map", "still", 1_000)
     expect quota("available_units") == 400_000
 

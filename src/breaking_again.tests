@@ -1,7 +1,10 @@
 // How a story's traffic is forecast once it has broken, however long ago it was published.
 import json
 import server/scenarios { kill, start }
-import ./newsroom { Sample, at_nine_sharp, developer, editor, report, rows, served, set_quota }
+import ./newsroom {
+  Sample, at_nine_sharp, editor, move_clock_to, planned, register, report, served, set_quota,
+  with_paid_still,
+}
 import ./samples { at }
 
 with scenarios
@@ -10,8 +13,7 @@ with scenarios
 fn publish_polls() {
   _ = set_quota(5_000_000)
   expect editor().put("/stories/polls", Sample.polls.body).status() == 201
-  versions = `[{"name":"full","cost":10},{"name":"lite","cost":2},{"name":"still","cost":1}]`
-  _ = developer().put("/graphics/polls-map", "\{\"story\":\"polls\",\"versions\":{versions}}")
+  _ = register("polls-map", story: "polls", versions: with_paid_still)
   expect editor().patch("/graphics/polls-map", `{"wait_minutes":0}`).status() == 200
 }
 
@@ -19,8 +21,6 @@ fn break_polls_until(hour: Int) {
   saved = editor().put("/stories/polls", "\{\"breaking_until\":\"2027-03-01T{hour}:00:00Z\"}")
   expect saved.text_at("published_at") == "2026-12-31T09:00:00.000Z"
 }
-
-fn move_clock_to(moment: Moment) { scenarios.move_clock(moment - Clock.now().round_down(1ms)) }
 
 fn forecast() -> Int { editor().get("/plan").int_at("graphics.0.forecast_views") }
 
@@ -30,8 +30,7 @@ test "an old story that breaks again is forecast as a new one is, and stays up" 
     break_polls_until(15)
     report("polls-map", "full", 25_000)
     expect served("polls-map") == "full"
-    fields = ["forecast_views", "planned_units", "shortfall_views"]
-    expect rows(editor().get("/plan"), "graphics", fields) == ["581028 1661028 0"]
+    expect planned(["forecast_views", "planned_units", "shortfall_views"]) == ["581028 1661028 0"]
   })
 }
 
@@ -60,8 +59,7 @@ test "a story breaks on its first save, but still ranks by when it was published
       report(id, "still", 25_000)
     }
 
-    expect rows(editor().get("/plan"), "graphics", ["id", "forecast_views"])
-      == ["recent 581028", "older 581028"]
+    expect planned(["id", "forecast_views"]) == ["recent 581028", "older 581028"]
   })
 }
 
@@ -111,7 +109,7 @@ test "however a story is saved, it's forecast like one that was published when i
       last_break = breaks.last_where(moment => now < moment + 168h)
       save("twin", max(published_at, last_break else published_at), none)
       for id in ["polls", "twin"] { report(id, "still", 1_000) }
-      forecasts = rows(editor().get("/plan"), "graphics", ["forecast_views"])
+      forecasts = planned(["forecast_views"])
       expect forecasts[0] == forecasts[1]
     }
   })

@@ -5,7 +5,6 @@ import json
 import server/scenarios { Reply }
 import ./books { Books, Entry, Line, Tariff, month_end }
 import ./event { Event }
-import ./graphic { Version }
 import ./newsroom { developer, editor, event_body, page_server, rows, with_server }
 import ./samples { at }
 import ./story { Priority, Story }
@@ -87,10 +86,8 @@ fn History.register(edit self, slot: Slot, topic: Topic, drawn: DrawnCosts) {
   (story, lite) = (topic.name, drawn.cheapest + drawn.gaps[0])
   var costs: List<Int> = [lite + drawn.gaps[1], lite, drawn.cheapest]
   costs.truncate(5 - drawn.stage)
-  ladder =
-    List.filled_by(costs.size, place => Version { name: versions[place], cost: costs[place] })
-  body = json.object().put("story", story).put("versions", ladder).finish()
-  code = refusal(developer().put("/graphics/{slot.name}", body))
+  ladder = List.filled_by(costs.size, place => (versions[place], costs[place]))
+  code = refusal(newsroom.register(slot.name, story, ladder))
   if @books.tariff(slot.name, @now) is some(tariff) and tariff.story != story {
     return expect_code(code, "story_fixed")
   }
@@ -204,8 +201,8 @@ fn History.fault_in(self, count: DrawnCount) -> Text? {
   if count.version < tariff.costs.size { none } else { "unknown_version" }
 }
 
-fn History.move_clock_to(edit self, moment: Moment) {
-  scenarios.move_clock(moment - Clock.now().round_down(1ms))
+fn History.skip_to(edit self, moment: Moment) {
+  newsroom.move_clock_to(moment)
   scenarios.wait(2s)  // The timer notices by then.
   expect Clock.now().round_down(1ms) == moment
   @now = moment
@@ -220,7 +217,7 @@ fn History.outlast_deleted_graphics(edit self) {
   })
 
   for moment in Set.of(ends + ends.map(end => end - 30m)).keys().sorted() {
-    @move_clock_to(moment)
+    @skip_to(moment)
     @books.replan(@now)
     for slot in Slot.all.filter(it => not @books.graphics.has(it.name)) {
       @apply(:report([DrawnCount { slot, version: 0, views: 1 }; 2], false))
@@ -246,7 +243,7 @@ fn History.apply(edit self, step: Step) {
       expect refusal(editor().delete("/events/{occasion.name}")) == expected
     }
     :report(counts, is_retried) => @report(counts, is_retried)
-    :wait(more) => @move_clock_to(@now + 30m * (1 + more))
+    :wait(more) => @skip_to(@now + 30m * (1 + more))
     :lose_power => {
       scenarios.power_loss()
       scenarios.start([])
@@ -319,7 +316,7 @@ fn History.check_outlook(self) {
 fn History.new(quota: Amount, stories: [DrawnStory; 3], costs: [DrawnCosts; 4]) -> History {
   scenarios.main_host().set_clock_speed(0)
   var history = History { now: Clock.now() }
-  history.move_clock_to(at("2027-03-31T21:00:00Z"))
+  history.skip_to(at("2027-03-31T21:00:00Z"))
   history.apply(:set_quota(quota))
   for place, topic in Topic.all { history.apply(:describe(topic, stories[place])) }
   for place, slot in Slot.all { history.apply(:register(slot, costs[place])) }

@@ -36,20 +36,26 @@ pub fn editor() -> TestClient { client("editor") }
 pub fn developer() -> TestClient { client("developer") }
 pub fn page_server() -> TestClient { client("page-server") }
 
-// Registers a graphic whose versions are full, lite and still, at 10, 2 and 0 units a view.
-pub fn register(id: Str, story: Str) -> Reply {
-  versions = `[{"name":"full","cost":10},{"name":"lite","cost":2},{"name":"still","cost":0}]`
-  developer().put("/graphics/{id}", "\{\"story\":\"{story}\",\"versions\":{versions}}")
+// Each version is a name, and the cost of a view.
+const with_free_still: List<(Text, Int)> = [("full", 10), ("lite", 2), ("still", 0)]
+pub const with_paid_still: List<(Text, Int)> = [("full", 10), ("lite", 2), ("still", 1)]
+
+data Version is Json { name: Text, cost: Int }
+
+pub fn register(id: Str, story: Str, versions: List<(Text, Int)> = with_free_still) -> Reply {
+  items = versions.map(((name, cost)) => Version { name, cost })
+  body = json.object().put("story", story).put("versions", items)
+  developer().put("/graphics/{id}", body.finish())
 }
 
-// Adds a story that has one such graphic, with the same id.
+// Adds a story that has one graphic, with the same id.
 pub fn publish(id: Str, story_json: Str = `{}`) {
   expect editor().put("/stories/{id}", story_json).status() == 201
   expect register(id, story: id).status() == 201
 }
 
 // Adds any of the samples, each with a map such as `quake-map`, and then reports their views. For
-// the rest of March, quake is forecast 581,028 more, polls 488,998, and each of the others 333,516.
+// the rest of March, quake is forecast 581,028 more, polls 488,998, and census 333,516.
 pub fn publish_and_read(stories: [Sample], limits: Str = `{}`) {
   for story in stories {
     expect editor().put("/stories/{story.name}", story.body).status() == 201
@@ -68,7 +74,6 @@ pub fn publish_and_read(stories: [Sample], limits: Str = `{}`) {
 
 pub table Sample | views: Int | body: Str {
   quake          | 25_000     | `{"priority":10,"breaking_until":"2027-03-01T15:00:00Z"}`
-  archive        | 500        | `{"priority":1,"published_at":"2026-05-05T09:00:00Z"}`
   census         | 500        | `{"priority":1,"published_at":"2026-05-05T09:00:00Z"}`
   polls          | 1_000      | `{"priority":5,"published_at":"2026-12-31T09:00:00Z"}`
 }
@@ -100,6 +105,8 @@ pub fn restart_after(time: Duration) {
   scenarios.start([])
 }
 
+pub fn move_clock_to(moment: Moment) { scenarios.move_clock(moment - Clock.now().round_down(1ms)) }
+
 // The times are text, so that a test can send one with an offset.
 pub fn event_body(starts: Str, ends: Str, stories: List<Text> = [], units: Int = 0) -> Text {
   json.object()
@@ -123,6 +130,15 @@ pub fn rows(reply: Reply, list: Str, fields: [Str]) -> List<Text> {
   json.decode<List<Map<Text, json.RawJson>>>(reply.json_at(list)).map(item => {
     fields.map(field => item[field].text().replace("\"", "")).join(" ")
   })
+}
+
+const plan_fields: [Str; 5] = [
+  "id", "version", "forecast_views", "planned_units", "shortfall_views",
+]
+
+// The plan's row for each graphic, the most important first.
+pub fn planned(fields: [Str] = plan_fields) -> List<Text> {
+  rows(editor().get("/plan"), "graphics", fields)
 }
 
 pub fn look_ahead() -> Reply { page_server().get("/outlook") }

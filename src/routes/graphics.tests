@@ -1,12 +1,7 @@
-import server/scenarios { Reply }
-import /src/newsroom { developer, editor, page_server, publish, served, with_server }
+import server/scenarios
+import /src/newsroom { developer, editor, page_server, planned, publish, served, with_server }
 
 with scenarios
-
-fn put_versions(id: Str, versions: [(Str, Int)], story: Str = "flood") -> Reply {
-  items = versions.map(((name, cost)) => json.object().put("name", name).put("cost", cost).finish())
-  developer().put("/graphics/{id}", "\{\"story\":\"{story}\",\"versions\":[{items.join(",")}]}")
-}
 
 test "graphics are registered under a story, and listed in pages" {
   with_server(() => {
@@ -25,12 +20,12 @@ test "graphics are registered under a story, and listed in pages" {
 test "versions have different names, and each is cheaper than the last" {
   with_server(() => {
     publish("flood")
-    expect put_versions("map", []).status() == 400
-    expect put_versions("map", [("full", 1), ("still", 2)]).status() == 400
-    expect put_versions("map", [("full", 1), ("still", 1)]).status() == 400
-    expect put_versions("map", [("full", 2), ("full", 1)]).status() == 400
-    expect put_versions("map", [("full", -1)]).status() == 400
-    expect put_versions("map", [("full", 1)]).status() == 201
+    expect newsroom.register("map", "flood", []).status() == 400
+    expect newsroom.register("map", "flood", [("full", 1), ("still", 2)]).status() == 400
+    expect newsroom.register("map", "flood", [("full", 1), ("still", 1)]).status() == 400
+    expect newsroom.register("map", "flood", [("full", 2), ("full", 1)]).status() == 400
+    expect newsroom.register("map", "flood", [("full", -1)]).status() == 400
+    expect newsroom.register("map", "flood", [("full", 1)]).status() == 201
   })
 }
 
@@ -38,11 +33,13 @@ test "costs can change and versions can be added, but nothing else" {
   with_server(() => {
     publish("flood")
     publish("fire")
-    expect put_versions("map", [("full", 5), ("lite", 3)]).status() == 201
-    revised = put_versions("map", [("full", 8), ("lite", 3), ("still", 0)])
+    expect newsroom.register("map", "flood", [("full", 5), ("lite", 3)]).status() == 201
+    revised = newsroom.register("map", "flood", [("full", 8), ("lite", 3), ("still", 0)])
     expect revised.status() == 200 and revised.int_at("versions.0.cost") == 8
-    expect put_versions("map", [("full", 8), ("lite", 3)]).text_at("error") == "versions_fixed"
-    expect put_versions("map", [("lite", 8), ("full", 3), ("still", 0)]).status() == 409
+    expect newsroom.register("map", "flood", [("full", 8), ("lite", 3)]).text_at("error")
+      == "versions_fixed"
+    expect newsroom.register("map", "flood", [("lite", 8), ("full", 3), ("still", 0)]).status()
+      == 409
     expect newsroom.register("map", story: "fire").text_at("error") == "story_fixed"
   })
 }
@@ -94,7 +91,7 @@ test "page servers are told how many views can be paid for, without another even
 }
 
 test "a cheaper version that's added later becomes the minimum, unless an editor has set one" {
-  (limits, minimum, planned) = each(
+  (limits, minimum, row) = each(
     (`{"wait_minutes":0}`, "still", "lite 977996 0"),
     (`{"wait_minutes":0,"minimum":"full"}`, "full", "full 1000000 388998"),
   )
@@ -102,14 +99,13 @@ test "a cheaper version that's added later becomes the minimum, unless an editor
   newsroom.at_nine_sharp(() => {
     _ = newsroom.set_quota(1_000_000)
     _ = editor().put("/stories/polls", newsroom.Sample.polls.body)
-    expect put_versions("polls-map", [("full", 10)], story: "polls").status() == 201
+    expect newsroom.register("polls-map", "polls", [("full", 10)]).status() == 201
     expect editor().patch("/graphics/polls-map", limits).status() == 200
     newsroom.restart_after(0s)
     expect newsroom.register("polls-map", story: "polls").text_at("minimum") == minimum
 
     newsroom.report("polls-map", "still", 1_000)
-    fields = ["version", "planned_units", "shortfall_views"]
-    expect newsroom.rows(editor().get("/plan"), "graphics", fields) == [planned]
+    expect planned(["version", "planned_units", "shortfall_views"]) == [row]
     expect editor().put("/stories/polls", `{"archived":true}`).status() == 200
     expect served("polls-map") == minimum
   })

@@ -10,7 +10,7 @@ with scenarios
 test "an outlook shows what follows when news stops breaking, and changes nothing" {
   at_nine_sharp(() => {
     _ = set_quota(5_000_000)
-    publish_and_read([:quake, :archive])
+    publish_and_read([:quake, :census])
     paths = ["/plan", "/quota", "/graphics"]
     before = paths.map(path => editor().get(path).body)
 
@@ -18,10 +18,10 @@ test "an outlook shows what follows when news stops breaking, and changes nothin
     expect shown.int_at("stops.size") == 32
     expect changes(shown) == [
       "03-01T15 quake-map quake full lite",
-      "03-01T15 archive-map archive full lite",
+      "03-01T15 census-map census full lite",
       "03-02T00 quake-map quake lite full",
-      "03-02T00 archive-map archive lite still",
-      "03-31T00 archive-map archive still lite",
+      "03-02T00 census-map census lite still",
+      "03-31T00 census-map census still lite",
     ]
 
     expect shown.int_at("stops.1.available_units") == 3_770_020
@@ -98,10 +98,8 @@ test "an outlook ends at the first stop after the hundredth" {
 test "a forecast may cost more than a month can record, or an Int can hold" {
   at_nine_sharp(() => {
     _ = editor().put("/stories/old", `{"published_at":"0001-01-01T00:00:00Z"}`)
-    dearest =
-      `{"story":"old","versions":[{"name":"full","cost":1000000},{"name":"still","cost":0}]}`
     for number in 0..20 {
-      _ = newsroom.developer().put("/graphics/{number}", dearest)
+      _ = newsroom.register("{number}", "old", [("full", 1_000_000), ("still", 0)])
       _ = editor().patch("/graphics/{number}", `{"minimum":"full"}`)
       newsroom.report("{number}", "still", 1_000_000_000)
     }
@@ -137,7 +135,7 @@ test "a preview of election night shows the next morning's step down, even in a 
 test "a preview leaves out step downs that would happen anyway" {
   at_nine_sharp(() => {
     _ = set_quota(5_000_000)
-    publish_and_read([:quake, :archive])
+    publish_and_read([:quake, :census])
     shown = editor().post("/events/standby/preview", event_of("03-20T20", "03-20T21", [], 1))
     expect later_step_downs(shown) == []
   })

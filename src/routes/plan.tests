@@ -15,12 +15,12 @@ fn read_100_times(id: Str) { report(id, "still", 100) }
 test "an older story is stepped down before a new one" {
   with_server(() => {
     _ = set_quota(160_000)
-    publish("archive", last_week)
+    publish("budget", last_week)
     publish("flood")
-    read_100_times("archive")
-    expect served("archive") == "full"
+    read_100_times("budget")
+    expect served("budget") == "full"
     read_100_times("flood")
-    expect served("archive") == "lite" and served("flood") == "full"
+    expect served("budget") == "lite" and served("flood") == "full"
     expect editor().get("/plan").text_at("graphics.0.id") == "flood"
   })
 }
@@ -28,10 +28,10 @@ test "an older story is stepped down before a new one" {
 test "a high priority outweighs a week of age" {
   with_server(() => {
     _ = set_quota(160_000)
-    publish("archive", `{"published_at":"2027-02-22T09:00:00Z","priority":10}`)
+    publish("budget", `{"published_at":"2027-02-22T09:00:00Z","priority":10}`)
     publish("flood", `{"priority":1}`)
-    for id in ["archive", "flood"] { read_100_times(id) }
-    expect served("archive") == "full" and served("flood") == "lite"
+    for id in ["budget", "flood"] { read_100_times(id) }
+    expect served("budget") == "full" and served("flood") == "lite"
   })
 }
 
@@ -118,15 +118,15 @@ test "a new month brings a graphic back" {
 }
 
 // Leaves 990,000 units, which is 99,000 views of the polls map at its minimum, and returns that
-// map's forecast. The archive map has no readers, so it steps up if any quota looks spare.
-fn publish_polls_and_archive() -> Int {
+// map's forecast. The census map has no readers, so it steps up if any quota looks spare.
+fn publish_polls_and_census() -> Int {
   _ = set_quota(1_000_000)
-  _ = editor().put("/stories/polls", `{"published_at":"2026-12-31T09:00:00Z","priority":5}`)
+  _ = editor().put("/stories/polls", Sample.polls.body)
   _ = newsroom.register("polls-map", story: "polls")
   _ = editor().patch("/graphics/polls-map", `{"minimum":"full"}`)
   report("polls-map", "full", 1_000)
-  _ = editor().put("/stories/archive", `{"published_at":"2026-05-05T09:00:00Z","priority":1}`)
-  _ = newsroom.register("archive-map", story: "archive")
+  _ = editor().put("/stories/census", Sample.census.body)
+  _ = newsroom.register("census-map", story: "census")
 
   forecast = editor().get("/plan").int_at("graphics.0.forecast_views")
   expect polls_shortfall(forecast) == forecast - 99_000
@@ -143,14 +143,14 @@ fn reserve_for_polls(id: Str, starts: Duration, ends: Duration, units: Int) {
 fn polls_shortfall(forecast: Int) -> Int {
   plan = editor().get("/plan")
   expect plan.int_at("graphics.0.forecast_views") == forecast
-  expect served("polls-map") == "full" and served("archive-map") == "still"
+  expect served("polls-map") == "full" and served("census-map") == "still"
   expect plan.int_at("shortfall_views") == plan.int_at("graphics.0.shortfall_views")
   plan.int_at("shortfall_views")
 }
 
 test "a reservation of one unit leaves the plan and its preview as they were" {
   with_server(() => {
-    forecast = publish_polls_and_archive()
+    forecast = publish_polls_and_census()
     body = event_body(from_now(1h), from_now(2h), ["polls"], 1)
     shown = editor().post("/events/vote/preview", body)
     expect shown.int_at("shortfall_views_before") == forecast - 99_000
@@ -164,7 +164,7 @@ test "a reservation of one unit leaves the plan and its preview as they were" {
 
 test "an event that's under way doesn't hide the shortfall after it" {
   with_server(() => {
-    forecast = publish_polls_and_archive()
+    forecast = publish_polls_and_census()
     reserve_for_polls("vote", -1m, 1h, 5_000)
     expect polls_shortfall(forecast) == forecast - 99_000
   })
@@ -172,7 +172,7 @@ test "an event that's under way doesn't hide the shortfall after it" {
 
 test "the shortfall counts the views before, during, between and after two events" {
   with_server(() => {
-    forecast = publish_polls_and_archive()
+    forecast = publish_polls_and_census()
     reserve_for_polls("vote", 1h, 2h, 1_000)
     reserve_for_polls("count", 3h, 4h, 1_000)
     expect polls_shortfall(forecast) == forecast - 99_000
@@ -181,7 +181,7 @@ test "the shortfall counts the views before, during, between and after two event
 
 test "what an event won't use pays for no other views" {
   with_server(() => {
-    forecast = publish_polls_and_archive()
+    forecast = publish_polls_and_census()
     reserve_for_polls("vote", 1h, 2h, 500_000)
     expect (polls_shortfall(forecast) - (forecast - 49_997)).abs() <= 1
   })
@@ -189,7 +189,7 @@ test "what an event won't use pays for no other views" {
 
 test "a reservation carries a better version through its event, though later views are short" {
   with_server(() => {
-    forecast = publish_polls_and_archive()
+    forecast = publish_polls_and_census()
     reserve_for_polls("vote", -1m, 1h, 990_000)
     _ = editor().patch("/graphics/polls-map", `{"minimum":"lite"}`)
     expect (polls_shortfall(forecast) - (forecast - 999)).abs() <= 1
@@ -198,7 +198,7 @@ test "a reservation carries a better version through its event, though later vie
 
 test "a free minimum has no shortfall, whichever version is being served" {
   with_server(() => {
-    forecast = publish_polls_and_archive()
+    forecast = publish_polls_and_census()
     reserve_for_polls("vote", -1m, 1h, 990_000)
     _ = editor().patch("/graphics/polls-map", `{"minimum":"still"}`)
     expect polls_shortfall(forecast) == 0
@@ -212,7 +212,7 @@ test "breaking news that the quota can carry all month stays up when its event e
   with_server(() => {
     _ = set_quota(1_830_000)
     publish("quake", `{"breaking_until":"2027-03-05T00:00:00Z"}`)
-    publish("archive", last_week)
+    publish("budget", last_week)
     if has_event {
       first_day = event_of("03-01T09", "03-02T09", ["quake"], 50_000)
       add_event("rescue", first_day)
@@ -221,13 +221,13 @@ test "breaking news that the quota can carry all month stays up when its event e
     for tick in 0..300 {  // There are 288 in a day.
       scenarios.move_clock(5m)
       report("quake", served("quake"), 600 * 288 * 288 / (288 + tick).pow(2))
-      report("archive", served("archive"), 40)
+      report("budget", served("budget"), 40)
       expect served("quake") == "full"
     }
   })
 }
 
-// The archive's map needs about 153,000 units in full, and the quake's about 23,000 by 20 March.
+// The budget's map needs about 153,000 units in full, and the quake's about 23,000 by 20 March.
 test "nothing is kept back for news that will have stopped breaking, or that has a reservation" {
   (breaks_until, reserved, expected) = each(
     ("20T00", 1, "lite"),
@@ -238,20 +238,20 @@ test "nothing is kept back for news that will have stopped breaking, or that has
   with_server(() => {
     _ = set_quota(160_000 + reserved)
     publish("quake", "\{\"breaking_until\":\"2027-03-{breaks_until}:00:00Z\"}")
-    publish("archive", last_week)
+    publish("budget", last_week)
     rest_of_month = event_of("03-01T10", "04-01T00", ["quake"], reserved)
     add_event("rescue", rest_of_month)
-    for id in ["quake", "archive"] { read_100_times(id) }
-    expect served("quake") == "full" and served("archive") == expected
+    for id in ["quake", "budget"] { read_100_times(id) }
+    expect served("quake") == "full" and served("budget") == expected
   })
 }
 
 // The flood's map needs 480,000 units in full until 15:00, and 1,320,000 more until it stops
-// breaking. The archive's needs about 667,000.
-fn publish_flood_and_archive(quota: Int, breaks_until: Str = "03-04T09") {
+// breaking. The census's needs about 667,000.
+fn publish_breaking_flood_and_census(quota: Int, breaks_until: Str = "03-04T09") {
   _ = set_quota(quota)
   publish("flood", "\{\"priority\":5,\"breaking_until\":\"2027-{breaks_until}:00:00Z\"}")
-  publish("archive", `{"priority":1,"published_at":"2026-05-05T09:00:00Z"}`)
+  publish("census", Sample.census.body)
   reserve_until_three("flood", 1_200_000)
 }
 
@@ -260,8 +260,8 @@ fn reserve_until_three(story: Str, units: Int) {
   add_event(story, body)
 }
 
-fn read_flood_and_archive(others: [(Str, Str, Int)] = []) {
-  var counts: List<(Str, Str, Int)> = [("flood", "still", 10_000), ("archive", "still", 100)]
+fn read_flood_and_census(others: [(Str, Str, Int)] = []) {
+  var counts: List<(Str, Str, Int)> = [("flood", "still", 10_000), ("census", "still", 100)]
   counts.extend(others)
   expect newsroom.page_server().post("/views", newsroom.report_of(counts)).status() == 204
 }
@@ -270,9 +270,9 @@ test "a large reservation doesn't hand ordinary stories what breaking news needs
   (quota, expected) =
     each((2_330_000, "still"), (3_100_000, "lite"), (3_200_000, "full"), (5_000_000, "full"))
   with_server(() => {
-    publish_flood_and_archive(quota)
-    read_flood_and_archive()
-    expect served("flood") == "full" and served("archive") == expected
+    publish_breaking_flood_and_census(quota)
+    read_flood_and_census()
+    expect served("flood") == "full" and served("census") == expected
     expect newsroom.quota("available_units") == quota - 1_200_000
 
     plan = editor().get("/plan")
@@ -285,29 +285,29 @@ test "a large reservation doesn't hand ordinary stories what breaking news needs
 
 test "with no reservation, ordinary stories get what breaking news leaves in its three days" {
   with_server(() => {
-    publish_flood_and_archive(2_330_000)
+    publish_breaking_flood_and_census(2_330_000)
     expect editor().delete("/events/flood").status() == 204
-    read_flood_and_archive()
-    expect served("flood") == "full" and served("archive") == "lite"
+    read_flood_and_census()
+    expect served("flood") == "full" and served("census") == "lite"
   })
 }
 
 test "a later reservation lessens what's kept back only if it's for the breaking hours" {
   (starts, expected) = each(("03-05T09", "still"), ("03-02T09", "lite"))
   with_server(() => {
-    publish_flood_and_archive(3_330_000)
+    publish_breaking_flood_and_census(3_330_000)
     body = event_of(starts, "03-31T09", ["flood"], 1_000_000)
     add_event("cleanup", body)
-    read_flood_and_archive()
-    expect served("flood") == "full" and served("archive") == expected
+    read_flood_and_census()
+    expect served("flood") == "full" and served("census") == expected
   })
 }
 
 test "breaking news stays up when its event ends, though the reservation was far more than it used" {
   with_server(() => {
-    publish_flood_and_archive(2_330_000)
-    read_flood_and_archive()
-    report("archive", served("archive"), 24_000)
+    publish_breaking_flood_and_census(2_330_000)
+    read_flood_and_census()
+    report("census", served("census"), 24_000)
     for hour in 1..=5 {  // The flood's traffic fades as forecast.
       scenarios.move_clock(if hour == 1 { 119m } else { 1h })
       report("flood", served("flood"), 10_000 * 24 * 24 / ((24 + hour) * (25 + hour)))
@@ -320,35 +320,35 @@ test "breaking news stays up when its event ends, though the reservation was far
 
 test "what's kept back for one breaking story doesn't cost another its version" {
   with_server(() => {
-    publish_flood_and_archive(2_330_000)
+    publish_breaking_flood_and_census(2_330_000)
     publish("fire", `{"priority":4,"breaking_until":"2027-03-04T09:00:00Z"}`)
-    read_flood_and_archive([("fire", "still", 1_000)])
-    expect served("flood") == "full" and served("fire") == "full" and served("archive") == "still"
+    read_flood_and_census([("fire", "still", 1_000)])
+    expect served("flood") == "full" and served("fire") == "full" and served("census") == "still"
   })
 }
 
 test "an ordinary story can use its own reservation while all that's available is kept back" {
   with_server(() => {
-    publish_flood_and_archive(2_330_000)
-    reserve_until_three("archive", 10_000)
-    read_flood_and_archive()
-    expect served("flood") == "full" and served("archive") == "full"
+    publish_breaking_flood_and_census(2_330_000)
+    reserve_until_three("census", 10_000)
+    read_flood_and_census()
+    expect served("flood") == "full" and served("census") == "full"
   })
 }
 
 test "nothing is kept back for news that stops breaking as its event ends" {
   with_server(() => {
-    publish_flood_and_archive(2_330_000, breaks_until: "03-01T15")
-    read_flood_and_archive()
-    expect served("flood") == "full" and served("archive") == "full"
+    publish_breaking_flood_and_census(2_330_000, breaks_until: "03-01T15")
+    read_flood_and_census()
+    expect served("flood") == "full" and served("census") == "full"
   })
 }
 
 test "a breaking story's better version has to fit only until it stops breaking" {
   with_server(() => {
     _ = set_quota(5_000_000)
-    publish_and_read([:quake, :archive])
-    expect served("quake-map") == "full" and served("archive-map") == "full"
+    publish_and_read([:quake, :census])
+    expect served("quake-map") == "full" and served("census-map") == "full"
     plan = editor().get("/plan")
     expect plan.int_at("graphics.0.forecast_views") == 581_028
     expect plan.int_at("graphics.0.planned_units") == 1_200_000

@@ -73,9 +73,9 @@ test "a graphic can't record more than a billion views in an hour" {
 }
 
 // The flood has 1,200,000 units reserved until 15:00, which leaves 3,800,000 available.
-fn publish_flood_and_archive() {
+fn publish_flood_and_storm() {
   _ = set_quota(5_000_000)
-  for id in ["flood", "archive"] {
+  for id in ["flood", "storm"] {
     publish(id)
     report(id, "still", 100)
   }
@@ -101,34 +101,33 @@ fn refusal_of(graphic: Str, version: Str) -> Text {
 
 test "a deleted graphic's views are counted for seven days, even after a restart" {
   with_server(() => {
-    publish_flood_and_archive()
-    delete("/graphics/archive")
+    publish_flood_and_storm()
+    delete("/graphics/storm")
     newsroom.restart_after(0s)
-    counts = report_of([("archive", "full", 50), ("flood", "lite", 100)])
+    counts = report_of([("storm", "full", 50), ("flood", "lite", 100)])
     expect page_server().post("/views", counts).status() == 204 and quota("spent_units") == 700
-    expect editor().get("/graphics/archive").status() == 404
+    expect editor().get("/graphics/storm").status() == 404
     plan = editor().get("/plan")
     expect plan.int_at("graphics.size") == 1 and plan.text_at("graphics.0.id") == "flood"
-    expect refusal_of("archive", "huge") == "unknown_version"
+    expect refusal_of("storm", "huge") == "unknown_version"
 
     newsroom.restart_after(day * 7 - 1m)
-    report("archive", "full", 1)
+    report("storm", "full", 1)
     scenarios.wait(2m)
-    expect refusal_of("archive", "full") == "unknown_graphic"
-    expect refusal_of("archive", "huge") == "unknown_graphic"
+    expect refusal_of("storm", "full") == "unknown_graphic"
+    expect refusal_of("storm", "huge") == "unknown_graphic"
   })
 }
 
 test "a deleted graphic's views come out of its story's reservation, until its id is used again" {
   with_server(() => {
-    publish_flood_and_archive()
+    publish_flood_and_storm()
     delete("/graphics/flood")
     report("flood", "full", 30)
     expect event_spent() == 300 and quota("available_units") == 3_800_000
 
-    plain = `{"story":"flood","versions":[{"name":"plain","cost":1}]}`
-    expect newsroom.developer().put("/graphics/flood", plain).status() == 201
-    delete("/graphics/archive")
+    expect register("flood", story: "flood", versions: [("plain", 1)]).status() == 201
+    delete("/graphics/storm")
     expect editor().get("/plan").int_at("graphics.0.forecast_views") == 0
     expect refusal_of("flood", "full") == "unknown_version"
     delete("/graphics/flood")
@@ -138,19 +137,19 @@ test "a deleted graphic's views come out of its story's reservation, until its i
 
 test "no reservation pays for a deleted story's graphic, even if the story's id is used again" {
   with_server(() => {
-    publish_flood_and_archive()
-    delete("/graphics/archive")
-    delete("/stories/archive")
-    expect editor().put("/stories/archive", `{}`).status() == 201
-    reserve_for(["flood", "archive"])
-    report("archive", "full", 30)
+    publish_flood_and_storm()
+    delete("/graphics/storm")
+    delete("/stories/storm")
+    expect editor().put("/stories/storm", `{}`).status() == 201
+    reserve_for(["flood", "storm"])
+    report("storm", "full", 30)
     expect event_spent() == 0 and quota("available_units") == 3_799_700
   })
 }
 
 test "whatever fails, reports that race with their graphic's deletion are each counted once" {
   with_server(() => {
-    publish_flood_and_archive()
+    publish_flood_and_storm()
     _ = simulate(() => tasks.map_index(3, key => {
       if key == 1 { editor().delete("/graphics/flood") } else { report_once(key) }
     }))
