@@ -98,6 +98,12 @@ pub fn report(graphic: Str, version: Str, views: Int) {
   expect page_server().post("/views", report_of([(graphic, version, views)])).status() == 204
 }
 
+pub const last_week = `{"published_at":"2027-02-22T09:00:00Z"}`
+
+// In the next hours, 100 views of a new story forecast about 2,300 more, and of last week's,
+// 15,300. They're reported at the free version, so that the whole quota is left.
+pub fn read_100_times(id: Str) { report(id, "still", 100) }
+
 // Lets time pass with the server stopped, which is much quicker than simulating its timers.
 pub fn restart_after(time: Duration) {
   scenarios.kill()

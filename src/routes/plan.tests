@@ -1,16 +1,10 @@
 import server/scenarios { day, wait }
 import /src/newsroom {
-  Sample, add_event, editor, event_body, event_of, publish, publish_and_read, report, restart_after,
-  served, set_quota, with_server,
+  Sample, add_event, editor, event_body, event_of, last_week, publish, publish_and_read,
+  read_100_times, report, restart_after, served, set_quota, with_server,
 }
 
 with scenarios
-
-const last_week = `{"published_at":"2027-02-22T09:00:00Z"}`
-
-// In the next hours, 100 views of a new story forecast about 2,300 more, and of last week's,
-// 15,300. They're reported at the free version, so that the whole quota is left.
-fn read_100_times(id: Str) { report(id, "still", 100) }
 
 test "an older story is stepped down before a new one" {
   with_server(() => {
@@ -202,145 +196,6 @@ test "a free minimum has no shortfall, whichever version is being served" {
     reserve_for_polls("vote", -1m, 1h, 990_000)
     _ = editor().patch("/graphics/polls-map", `{"minimum":"still"}`)
     expect polls_shortfall(forecast) == 0
-  })
-}
-
-// The quota is just enough for the quake's map in full all month, and its traffic fades as
-// forecast.
-test "breaking news that the quota can carry all month stays up when its event ends" {
-  has_event = each(false, true)
-  with_server(() => {
-    _ = set_quota(1_830_000)
-    publish("quake", `{"breaking_until":"2027-03-05T00:00:00Z"}`)
-    publish("budget", last_week)
-    if has_event {
-      first_day = event_of("03-01T09", "03-02T09", ["quake"], 50_000)
-      add_event("rescue", first_day)
-    }
-
-    for tick in 0..300 {  // There are 288 in a day.
-      scenarios.move_clock(5m)
-      report("quake", served("quake"), 600 * 288 * 288 / (288 + tick).pow(2))
-      report("budget", served("budget"), 40)
-      expect served("quake") == "full"
-    }
-  })
-}
-
-// The budget's map needs about 153,000 units in full, and the quake's about 23,000 by 20 March.
-test "nothing is kept back for news that will have stopped breaking, or that has a reservation" {
-  (breaks_until, reserved, expected) = each(
-    ("20T00", 1, "lite"),
-    ("01T11", 1, "full"),
-    ("01T10", 1, "full"),
-    ("20T00", 23_000, "full"),
-  )
-  with_server(() => {
-    _ = set_quota(160_000 + reserved)
-    publish("quake", "\{\"breaking_until\":\"2027-03-{breaks_until}:00:00Z\"}")
-    publish("budget", last_week)
-    rest_of_month = event_of("03-01T10", "04-01T00", ["quake"], reserved)
-    add_event("rescue", rest_of_month)
-    for id in ["quake", "budget"] { read_100_times(id) }
-    expect served("quake") == "full" and served("budget") == expected
-  })
-}
-
-// The flood's map needs 480,000 units in full until 15:00, and 1,320,000 more until it stops
-// breaking. The census's needs about 667,000.
-fn publish_breaking_flood_and_census(quota: Int, breaks_until: Str = "03-04T09") {
-  _ = set_quota(quota)
-  publish("flood", "\{\"priority\":5,\"breaking_until\":\"2027-{breaks_until}:00:00Z\"}")
-  publish("census", Sample.census.body)
-  reserve_until_three("flood", 1_200_000)
-}
-
-fn reserve_until_three(story: Str, units: Int) {
-  body = event_of("03-01T09", "03-01T15", [story], units)
-  add_event(story, body)
-}
-
-fn read_flood_and_census(others: [(Str, Str, Int)] = []) {
-  var counts: List<(Str, Str, Int)> = [("flood", "still", 10_000), ("census", "still", 100)]
-  counts.extend(others)
-  expect newsroom.page_server().post("/views", newsroom.report_of(counts)).status() == 204
-}
-
-test "a large reservation doesn't hand ordinary stories what breaking news needs afterward" {
-  (quota, expected) =
-    each((2_330_000, "still"), (3_100_000, "lite"), (3_200_000, "full"), (5_000_000, "full"))
-  with_server(() => {
-    publish_breaking_flood_and_census(quota)
-    read_flood_and_census()
-    expect served("flood") == "full" and served("census") == expected
-    expect newsroom.quota("available_units") == quota - 1_200_000
-
-    plan = editor().get("/plan")
-    expect (plan.int_at("graphics.0.forecast_views") - 232_412).abs() <= 1
-    expect (plan.int_at("graphics.1.forecast_views") - 66_704).abs() <= 1
-    expect plan.int_at("graphics.0.planned_units") == 480_000
-    expect plan.int_at("shortfall_views") == 0
-  })
-}
-
-test "with no reservation, ordinary stories get what breaking news leaves in its three days" {
-  with_server(() => {
-    publish_breaking_flood_and_census(2_330_000)
-    expect editor().delete("/events/flood").status() == 204
-    read_flood_and_census()
-    expect served("flood") == "full" and served("census") == "lite"
-  })
-}
-
-test "a later reservation lessens what's kept back only if it's for the breaking hours" {
-  (starts, expected) = each(("03-05T09", "still"), ("03-02T09", "lite"))
-  with_server(() => {
-    publish_breaking_flood_and_census(3_330_000)
-    body = event_of(starts, "03-31T09", ["flood"], 1_000_000)
-    add_event("cleanup", body)
-    read_flood_and_census()
-    expect served("flood") == "full" and served("census") == expected
-  })
-}
-
-test "breaking news stays up when its event ends, though the reservation was far more than it used" {
-  with_server(() => {
-    publish_breaking_flood_and_census(2_330_000)
-    read_flood_and_census()
-    report("census", served("census"), 24_000)
-    for hour in 1..=5 {  // The flood's traffic fades as forecast.
-      scenarios.move_clock(if hour == 1 { 119m } else { 1h })
-      report("flood", served("flood"), 10_000 * 24 * 24 / ((24 + hour) * (25 + hour)))
-    }
-
-    wait(3m)
-    expect newsroom.quota("held_units") == 0 and served("flood") == "full"
-  })
-}
-
-test "what's kept back for one breaking story doesn't cost another its version" {
-  with_server(() => {
-    publish_breaking_flood_and_census(2_330_000)
-    publish("fire", `{"priority":4,"breaking_until":"2027-03-04T09:00:00Z"}`)
-    read_flood_and_census([("fire", "still", 1_000)])
-    expect served("flood") == "full" and served("fire") == "full" and served("census") == "still"
-  })
-}
-
-test "an ordinary story can use its own reservation while all that's available is kept back" {
-  with_server(() => {
-    publish_breaking_flood_and_census(2_330_000)
-    reserve_until_three("census", 10_000)
-    read_flood_and_census()
-    expect served("flood") == "full" and served("census") == "full"
-  })
-}
-
-test "nothing is kept back for news that stops breaking as its event ends" {
-  with_server(() => {
-    publish_breaking_flood_and_census(2_330_000, breaks_until: "03-01T15")
-    read_flood_and_census()
-    expect served("flood") == "full" and served("census") == "full"
   })
 }
 
