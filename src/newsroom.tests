@@ -98,6 +98,13 @@ pub fn report(graphic: Str, version: Str, views: Int) {
   expect page_server().post("/views", report_of([(graphic, version, views)])).status() == 204
 }
 
+// Reports views of `full` under an idempotency key, so that it can be sent again.
+pub fn report_with_key(key: Int, graphic: Str, views: Int = 1) -> Reply {
+  page_server()
+    .with_header("idempotency-key", "key-{key}")
+    .post("/views", report_of([(graphic, "full", views)]))
+}
+
 pub const last_week = `{"published_at":"2027-02-22T09:00:00Z"}`
 
 // In the next hours, 100 views of a new story forecast about 2,300 more, and of last week's,
