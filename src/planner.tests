@@ -1,5 +1,5 @@
-// Runs random histories of a small newsroom, and tests the rules in NOTES.md after every step
-// against accounts that are kept here, apart from the ledger's.
+// Runs random histories straight on a State, with no server, and tests the rules in NOTES.md after
+// every step.
 import ./event { Event }
 import ./ledger { Charge }
 import ./reservations
@@ -25,7 +25,8 @@ const costs: [Int; 3] = [10, 2, 0]
 // The history starts three hours before April, and the event is the middle one of those.
 fn april() -> Moment { at("2027-04-01T00:00:00Z") }
 
-type Newsroom {
+// A State, and accounts of it that are kept apart from the ledger's.
+type Audit {
   state: State,
   now: Moment,
   quota: Int = 0,
@@ -35,7 +36,7 @@ type Newsroom {
   stepped_down_at: Map<Text, Moment> = Map(),
 }
 
-fn Newsroom.new() -> Newsroom {
+fn Audit.new() -> Audit {
   var state = State {}
   now = april() - 3h
   for topic in Topic.all {
@@ -49,22 +50,22 @@ fn Newsroom.new() -> Newsroom {
     breaking_until: now + 999h,
   })
 
-  var newsroom = Newsroom { state, now }
-  newsroom.apply(:set_quota(30))
-  newsroom
+  var audit = Audit { state, now }
+  audit.apply(:set_quota(30))
+  audit
 }
 
-fn Newsroom.held(self) -> Int {
+fn Audit.held(self) -> Int {
   if @now < april() - 1h { @reserved - @event_spent } else { 0 }
 }
 
-fn Newsroom.available(self) -> Int { max(@quota - @spent - @held(), 0) }
+fn Audit.available(self) -> Int { max(@quota - @spent - @held(), 0) }
 
-fn Newsroom.is_covered(self, story: Str) -> Bool {
+fn Audit.is_covered(self, story: Str) -> Bool {
   story == "results" and april() - 2h <= @now < april() - 1h
 }
 
-fn Newsroom.apply(edit self, step: Step) {
+fn Audit.apply(edit self, step: Step) {
   match step {
     :set_quota(amount) => {
       units = amount * 50
@@ -118,20 +119,20 @@ fn Newsroom.apply(edit self, step: Step) {
   }
 }
 
-fn Newsroom.version(self, id: Str) -> Int {
+fn Audit.version(self, id: Str) -> Int {
   @state.graphics.get(id)?.current else panic("every topic has a graphic")
 }
 
-fn Newsroom.is_waiting(self, id: Str) -> Bool {
+fn Audit.is_waiting(self, id: Str) -> Bool {
   @stepped_down_at.get(id) is some(then) and @now < then + 1h
 }
 
-fn Newsroom.check_accounts(self) {
+fn Audit.check_accounts(self) {
   balance = ledger.balance_in(@state, month.containing(@now), @now)
   expect (balance.spent, balance.held, balance.available()) == (@spent, @held(), @available())
 }
 
-fn Newsroom.views_in_coming_event(self, id: Str) -> Int {
+fn Audit.views_in_coming_event(self, id: Str) -> Int {
   if id != "results" or @now >= april() - 2h { return 0 }
   story = @state.stories.get(id) else panic("every topic has a story")
   recent = @state.traffic.get(id) else return 0
@@ -140,7 +141,7 @@ fn Newsroom.views_in_coming_event(self, id: Str) -> Int {
 
 // What's being served is the plan. It fits, apart from the shortfall, and breaking news is held
 // down only if its next version is beyond all that the minimums leave.
-fn Newsroom.check_plan(self) {
+fn Audit.check_plan(self) {
   var planned = 0, minimums = 0, next_for_quake: Int? = none
   for share in plan(@state, @now) {
     (id, views, near) = (share.demand.graphic, share.demand.views, share.demand.near_views)
@@ -166,26 +167,26 @@ fn Newsroom.check_plan(self) {
 }
 
 test "no history breaks a rule" (steps: List<Step>) {
-  var newsroom = Newsroom()
+  var audit = Audit()
   for step in steps {
-    before = Topic.all.map(topic => newsroom.version(topic.name))
-    newsroom.apply(step)
-    replan(edit newsroom.state, newsroom.now)
+    before = Topic.all.map(topic => audit.version(topic.name))
+    audit.apply(step)
+    replan(edit audit.state, audit.now)
     for index, topic in Topic.all {
-      version = newsroom.version(topic.name)
-      if version < before[index] { expect not newsroom.is_waiting(topic.name) }
-      if version > before[index] { newsroom.stepped_down_at[topic.name] = newsroom.now }
+      version = audit.version(topic.name)
+      if version < before[index] { expect not audit.is_waiting(topic.name) }
+      if version > before[index] { audit.stepped_down_at[topic.name] = audit.now }
     }
 
-    newsroom.check_accounts()
-    newsroom.check_plan()
+    audit.check_accounts()
+    audit.check_plan()
   }
 }
 
 test "a plan for later on has just the views that are left of today's forecast" (minutes: Amount) {
-  var newsroom = Newsroom()
-  newsroom.apply(:view(:quake, 2, 77))
-  (state, now) = (newsroom.state, newsroom.now)
+  var audit = Audit()
+  audit.apply(:view(:quake, 2, 77))
+  (state, now) = (audit.state, audit.now)
   (basis, later) = (Basis { now, from: now }, now + 1m * minutes)
   quake = state.stories.get("quake") else panic("every topic has a story")
   var funds = ledger.funds_at(state, now)
