@@ -1,6 +1,6 @@
 // Draws stories, graphics and events. Their plans and outlooks are compared with the slow ones in
-// books.tests, and also tested for harm in ways that don't depend on that model.
-import ./books { Books, Change, Entry, Line }
+// slow_plan.tests, and also tested for harm in ways that don't depend on that model.
+import ./books { Books, Entry }
 import ./event { Event }
 import ./graphic { Graphic, Version }
 import ./outlook { Outlook }
@@ -8,6 +8,7 @@ import ./planner
 import ./preview
 import ./reservations
 import ./samples { at }
+import ./slow_plan { Change, Line }
 import ./state { State }
 import ./story { Priority, Story }
 
@@ -134,7 +135,7 @@ test "a plan covers every day that's left in the month, whatever events there ar
   })
 
   expect promised <= twins.books.quota
-  expect lines == twins.books.plan(today(), start)
+  expect lines == slow_plan.plan(twins.books, today(), start)
 }
 
 test "whatever day an event is moved to, saving steps nothing down that its preview left out" (
@@ -285,7 +286,7 @@ test "an outlook is what living through the month would bring" (
   var twins = Twins(stories, graphics, events)
   now = today() + 30m * hours
   twins.leave_available(spare * spare, now)
-  visits = twins.books.play(now, twins.books.stops(now))
+  visits = slow_plan.play(edit twins.books, now, slow_plan.stops_from(twins.books, now))
   legs = outlook.legs(twins.state, now)
   expect legs.map(leg => leg.at) == visits.map(visit => visit.at)
 
@@ -375,7 +376,8 @@ test "a preview's later step downs are the model's, whatever day an event is mov
     var after = copy twins.books
     if after.reserve("0", moved, today()) != "" { continue }
     shown = preview.of_reserving(twins.state, "0", moved, today())
-    expected = twins.books.later_step_downs(after, today(), shown.as_of).map(((moment, it)) => {
+    modeled = slow_plan.later_step_downs(twins.books, after, today(), shown.as_of)
+    expected = modeled.map(((moment, it)) => {
       costs = after.graphics[it.id].costs
       "{moment} {it.id} at-{costs[it.from]} at-{costs[it.to]}"
     })

@@ -3,10 +3,11 @@
 // happens on the half hour, so steps often fall just as an event, a wait or the month ends.
 import json
 import server/scenarios { Reply }
-import ./books { Books, Entry, Line, Tariff, month_end }
+import ./books { Books, Entry, Tariff, month_end }
 import ./event { Event }
 import ./newsroom { developer, editor, event_body, page_server, rows, with_server }
 import ./samples { at }
+import ./slow_plan { Line }
 import ./story { Priority, Story }
 
 type Topic = flood | polls | results
@@ -162,10 +163,14 @@ fn History.reserve(edit self, id: Str, drawn: DrawnEvent) {
   shown = editor().post("/events/{id}/preview", body)
   expect refusal(shown) == code and refusal(editor().put("/events/{id}", body)) == code
   if code == "" {
-    check_preview(shown, before.plan(Clock.now(), as_of), @books.plan(Clock.now(), as_of))
+    check_preview(
+      shown,
+      slow_plan.plan(before, Clock.now(), as_of),
+      slow_plan.plan(@books, Clock.now(), as_of),
+    )
     expect at(shown.text_at("until")) == month_end(as_of)
     expect rows(shown, "later_step_downs", ["at", "graphic", "from", "to"])
-      == before.later_step_downs(@books, Clock.now(), as_of)
+      == slow_plan.later_step_downs(before, @books, Clock.now(), as_of)
         .map(((moment, it)) => { "{moment} {it.id} {versions[it.from]} {versions[it.to]}" })
   }
 }
@@ -218,7 +223,7 @@ fn History.outlast_deleted_graphics(edit self) {
 
   for moment in Set.of(ends + ends.map(end => end - 30m)).keys().sorted() {
     @skip_to(moment)
-    @books.replan(@now)
+    slow_plan.replan(edit @books, @now)
     for slot in Slot.all.filter(it => not @books.graphics.has(it.name)) {
       @apply(:report([DrawnCount { slot, version: 0, views: 1 }; 2], false))
     }
@@ -250,7 +255,7 @@ fn History.apply(edit self, step: Step) {
     }
   }
 
-  @books.replan(@now)
+  slow_plan.replan(edit @books, @now)
   @check_plan()
   @check_graphics()
   @check_accounts()
@@ -258,7 +263,7 @@ fn History.apply(edit self, step: Step) {
 }
 
 fn History.check_plan(self) {
-  (plan, lines) = (editor().get("/plan"), @books.plan(Clock.now(), Clock.now()))
+  (plan, lines) = (editor().get("/plan"), slow_plan.plan(@books, Clock.now(), Clock.now()))
   fields = ["id", "version", "forecast_views", "planned_units", "shortfall_views"]
   expect rows(plan, "graphics", fields)
     == lines.map(it => "{it.id} {versions[it.version]} {it.views} {it.units} {it.shortfall}")
@@ -299,7 +304,7 @@ fn History.check_accounts(self) {
 fn History.check_outlook(self) {
   (end, shown) = (month_end(@now), developer().get("/outlook"))
   var later = copy @books
-  visits = later.play(Clock.now(), @books.stops(Clock.now()))
+  visits = slow_plan.play(edit later, Clock.now(), slow_plan.stops_from(@books, Clock.now()))
   expect shown.int_at("stops.size") == visits.size and at(shown.text_at("until")) == end
   for place, visit in visits {
     expect at(shown.text_at("stops.{place}.at")) == visit.at
