@@ -1,17 +1,18 @@
 // Archives a story that has the most graphics, all of the largest size, so that one change steps
 // them all down. Run it as you would largest.stet.
 import json
-import /test/run { Broken, Plan, Server, Version, client, longest_name, put }
+import /test/harness { Broken, Plan, Server, client, longest_name, most_versions, put }
 
 const graphics = 10_000
 
-fn main() { run.with_server(server => archive_and_restore(edit server)) }
+fn main() {
+  harness.with_server(server => archive_and_restore(edit server))
+}
 
 fn archive_and_restore(edit server: Server) {
-  run.set_largest_quota()
+  harness.set_largest_quota()
   set_archived(false)
-  versions = List.filled_by(16, at => Version { name: longest_name(at), cost: 16 - at })
-  body = json.object().put("story", longest_name(0)).put("versions", versions).finish()
+  body = json.object().put("story", longest_name(0)).put("versions", most_versions()).finish()
   for number in 0..graphics {
     put(client("developer"), "graphics", longest_name(number), body)
   }

@@ -2,12 +2,12 @@
 import json
 import tasks
 import web
-import ./run { Broken, Count, Quota, Version, client, put }
+import ./harness { Broken, Count, Quota, Version, client, put }
 
 const workers = 40
 const reports_each = 2_880  // one every 30 seconds
 
-fn main() { run.with_server(_ => send_reports()) }
+fn main() { harness.with_server(_ => send_reports()) }
 
 fn send_reports() {
   put(client("editor"), "stories", "flood", json.object().finish())

@@ -3,9 +3,9 @@
 import json
 import tasks
 import web
-import ./run { Broken, Count, Quota, Server, Version, client, longest_name, put }
+import ./harness { Broken, Count, Quota, Server, client, longest_name, most_versions, put }
 
-fn main() { run.with_server(server => delete_too_many(edit server)) }
+fn main() { harness.with_server(server => delete_too_many(edit server)) }
 
 fn delete_too_many(edit server: Server) {
   story = longest_name(0)
@@ -36,8 +36,7 @@ fn delete_too_many(edit server: Server) {
 }
 
 fn add_and_delete(number: Int, story: Str) {
-  versions = List.filled_by(16, at => Version { name: longest_name(at), cost: 16 - at })
-  body = json.object().put("story", story).put("versions", versions).finish()
+  body = json.object().put("story", story).put("versions", most_versions()).finish()
   put(client("developer"), "graphics", longest_name(number), body)
   delete("graphics", longest_name(number))
 }
