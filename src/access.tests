@@ -46,6 +46,10 @@ test "nothing can be read without a token" {
   })
 }
 
+test "the health check needs no token" {
+  with_server(() => { expect anonymous().get("/healthz").status() == 200 })
+}
+
 test "the server doesn't start if one token is listed under two roles" {
   (one, other) = each(
     ("EDITOR_TOKENS", "DEVELOPER_TOKENS"),

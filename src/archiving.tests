@@ -2,8 +2,9 @@
 import tasks
 import server/scenarios { kill, start, wait }
 import ./newsroom {
-  Sample, at_nine_sharp, changes, developer, editor, event_of, look_ahead, planned,
-  publish_and_read, quota, register, report, rows, served, set_quota, with_paid_still, with_server,
+  Sample, at_nine_sharp, changes, developer, editor, event_of, look_ahead, move_clock_to, planned,
+  publish_and_read, quota, register, report, rows, served, set_quota, versions_and_waits,
+  with_paid_still, with_server,
 }
 import ./samples { at }
 
@@ -15,10 +16,6 @@ const no_wait = `{"wait_minutes":0}`
 fn archive(story: Sample) {
   body = story.body.replace("}", `,"archived":true}`)
   expect editor().put("/stories/{story.name}", body).status() == 200
-}
-
-fn versions_and_waits() -> List<Text> {
-  rows(editor().get("/graphics"), "graphics", ["id", "version", "waiting_until"])
 }
 
 test "archiving steps a story down at once, and frees its quota for others" {
@@ -135,6 +132,20 @@ test "an archived story's graphic stops at its editor's minimum, and follows it"
     expect versions_and_waits() == ["polls-map still 2027-03-01T09:30:00.000Z"]
     expect editor().patch("/graphics/polls-map", `{"minimum":"lite"}`).text_at("error")
       == "still_waiting"
+  })
+}
+
+test "an archived story's graphic steps down again when a cheaper version is added" {
+  at_nine_sharp(() => {
+    _ = set_quota(5_000_000)
+    _ = editor().put("/stories/polls", Sample.polls.body)
+    expect register("polls-map", "polls", [("full", 10), ("lite", 2)]).status() == 201
+    archive(:polls)
+    expect versions_and_waits() == ["polls-map lite 2027-03-01T10:00:00.000Z"]
+
+    move_clock_to(at("2027-03-01T11:00:00Z"))
+    expect register("polls-map", story: "polls").text_at("minimum") == "still"
+    expect versions_and_waits() == ["polls-map still 2027-03-01T12:00:00.000Z"]
   })
 }
 

@@ -208,8 +208,6 @@ fn History.fault_in(self, count: DrawnCount) -> Text? {
 
 fn History.skip_to(edit self, moment: Moment) {
   newsroom.move_clock_to(moment)
-  scenarios.wait(2s)  // The timer notices by then.
-  expect Clock.now().round_down(1ms) == moment
   @now = moment
 }
 

@@ -28,6 +28,15 @@ pub fn at_nine_sharp(scene: fn()) {
   })
 }
 
+// The same again, with a quota, the sample story `polls`, and a `polls-map` that has no views yet.
+pub fn with_polls(units: Int = 5_000_000, scene: fn()) {
+  at_nine_sharp(() => {
+    expect set_quota(units).status() == 200
+    publish_sample(:polls)
+    scene()
+  })
+}
+
 fn client(name: Str) -> TestClient {
   as_user(name).with_header("authorization", "Bearer {name}-token-for-tests")
 }
@@ -54,12 +63,16 @@ pub fn publish(id: Str, story_json: Str = `{}`) {
   expect register(id, story: id).status() == 201
 }
 
+fn publish_sample(story: Sample) {
+  expect editor().put("/stories/{story.name}", story.body).status() == 201
+  expect register("{story.name}-map", story: story.name).status() == 201
+}
+
 // Adds any of the samples, each with a map such as `quake-map`, and then reports their views. For
 // the rest of March, quake is forecast 581,028 more, polls 488,998, and census 333,516.
 pub fn publish_and_read(stories: [Sample], limits: Str = `{}`) {
   for story in stories {
-    expect editor().put("/stories/{story.name}", story.body).status() == 201
-    expect register("{story.name}-map", story: story.name).status() == 201
+    publish_sample(story)
     expect editor().patch("/graphics/{story.name}-map", limits).status() == 200
   }
 
@@ -118,7 +131,12 @@ pub fn restart_after(time: Duration) {
   scenarios.start([])
 }
 
-pub fn move_clock_to(moment: Moment) { scenarios.move_clock(moment - Clock.now().round_down(1ms)) }
+// For a scene whose clock is stopped.
+pub fn move_clock_to(moment: Moment) {
+  scenarios.move_clock(moment - Clock.now().round_down(1ms))
+  scenarios.wait(2s)  // The timer notices by then.
+  expect Clock.now().round_down(1ms) == moment
+}
 
 // The times are text, so that a test can send one with an offset.
 pub fn event_body(starts: Str, ends: Str, stories: List<Text> = [], units: Int = 0) -> Text {
@@ -152,6 +170,10 @@ const plan_fields: [Str; 5] = [
 // The plan's row for each graphic, the most important first.
 pub fn planned(fields: [Str] = plan_fields) -> List<Text> {
   rows(editor().get("/plan"), "graphics", fields)
+}
+
+pub fn versions_and_waits() -> List<Text> {
+  rows(editor().get("/graphics"), "graphics", ["id", "version", "waiting_until"])
 }
 
 pub fn look_ahead() -> Reply { page_server().get("/outlook") }

@@ -1,8 +1,39 @@
 import json
 import time
-import server/scenarios
-import ./newsroom { editor, event_body, with_server }
+import server/scenarios { Reply }
+import ./newsroom { editor, event_body, event_of, page_server, report_of, with_polls, with_server }
 import ./samples
+
+// `send` makes a request in which the field has the given size or value.
+fn check_limit(field: Str, limit: Int, accepted_with: Int, send: fn(Int) -> Reply) {
+  refused = send(limit + 1)
+  expect refused.status() == 400 and refused.text_at("field") == field
+  expect send(limit).status() == accepted_with
+}
+
+test "a request is accepted at each limit, and past it the field is named" with scenarios {
+  with_polls(() => {
+    check_limit("versions", 16, accepted_with: 201, size => {
+      newsroom.register("chart", "polls", List.filled_by(size, at => ("{at}", size - at)))
+    })
+
+    check_limit("stories", 200, accepted_with: 201, size => {
+      stories = List.filled_by(size, at => "{at}")
+      for id in stories { _ = editor().put("/stories/{id}", `{}`) }
+      editor().put("/events/vote", event_of("03-01T20", "03-01T23", stories, 0))
+    })
+
+    check_limit("counts", 1_000, accepted_with: 204, size => {
+      page_server().post("/views", report_of(List.filled(size, ("polls-map", "full", 1))))
+    })
+
+    check_limit("wait_minutes", 44_640, accepted_with: 200, minutes => {
+      editor().patch("/graphics/polls-map", json.object().put("wait_minutes", minutes).finish())
+    })
+
+    check_limit("limit", 1_000, accepted_with: 200, size => editor().get("/graphics?limit={size}"))
+  })
+}
 
 test "a time is accepted just if a reply can show it in RFC 3339" with scenarios {
   with_server(() => {

@@ -1,8 +1,10 @@
 import tasks
 import server/scenarios { Reply }
 import /src/newsroom {
-  editor, event_of, publish, quota, report, restart_after, served, set_quota, with_server,
+  add_event, editor, event_of, move_clock_to, publish, quota, report, restart_after, rows, served,
+  set_quota, versions_and_waits, with_polls, with_server,
 }
+import /src/samples { at }
 
 with scenarios
 
@@ -47,6 +49,39 @@ test "an event that has spent its reservation shares what's available" {
     expect editor().put("/events/election", moved).text_at("error") == "already_spent"
     expect reserve_tonight("election", ["results"], 751).status() == 409
     expect reserve_tonight("election", ["results"], 750).int_at("held_units") == 650
+  })
+}
+
+fn spent_and_held() -> List<Text> {
+  rows(editor().get("/events"), "events", ["spent_units", "held_units"])
+}
+
+test "an event pays for a story from when it's listed, and deleting it gives back only the rest" {
+  with_polls(() => {
+    add_event("vote", event_of("03-01T09", "03-01T19", [], 10_000))
+    report("polls-map", "full", 100)
+    listed = editor().put("/events/vote", event_of("03-01T09", "03-01T19", ["polls"], 10_000))
+    expect listed.int_at("spent_units") == 0
+    report("polls-map", "full", 100)
+    expect spent_and_held() == ["1000 9000"]
+
+    expect editor().delete("/events/vote").status() == 204
+    expect quota("spent_units") == 2_000 and quota("available_units") == 4_998_000
+  })
+}
+
+test "a wait can hold a graphic down during its own event" {
+  with_polls(() => {
+    add_event("vote", event_of("03-01T20", "03-02T02", ["polls"], 4_800_000))
+    move_clock_to(at("2027-03-01T19:55:00Z"))
+    expect served("polls-map") == "full"
+    report("polls-map", "full", 20_000)
+
+    move_clock_to(at("2027-03-01T20:30:00Z"))
+    expect versions_and_waits() == ["polls-map still 2027-03-01T20:55:00.000Z"]
+    expect spent_and_held() == ["0 4800000"]
+    move_clock_to(at("2027-03-01T21:00:00Z"))
+    expect served("polls-map") == "full"
   })
 }
 

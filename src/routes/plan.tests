@@ -1,7 +1,7 @@
 import server/scenarios { day, wait }
 import /src/newsroom {
-  Sample, add_event, editor, event_body, event_of, last_week, publish, publish_and_read,
-  read_100_times, report, restart_after, served, set_quota, with_server,
+  Sample, add_event, editor, event_body, event_of, last_week, planned, publish, publish_and_read,
+  read_100_times, report, restart_after, served, set_quota, with_polls, with_server,
 }
 
 with scenarios
@@ -75,6 +75,16 @@ test "a graphic stays at its minimum when the quota runs out, and the shortfall 
     plan = editor().get("/plan")
     expect plan.int_at("graphics.0.forecast_views") == 2_325
     expect plan.int_at("shortfall_views") == 2_325 - 500
+  })
+}
+
+test "a story that's dated in the future is forecast as a new one, which can hide a shortfall" {
+  with_polls(units: 1_000_000, () => {
+    _ = editor().patch("/graphics/polls-map", `{"minimum":"full"}`)
+    report("polls-map", "still", 1_000)
+    expect planned(["forecast_views", "shortfall_views"]) == ["488998 388998"]
+    _ = editor().put("/stories/polls", `{"published_at":"2027-12-31T09:00:00Z"}`)
+    expect planned(["forecast_views", "shortfall_views"]) == ["23242 0"]
   })
 }
 

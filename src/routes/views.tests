@@ -1,8 +1,10 @@
 import tasks
 import server/scenarios { day }
 import /src/newsroom {
-  editor, page_server, publish, quota, report, report_of, report_with_key, set_quota, with_server,
+  editor, move_clock_to, page_server, publish, quota, register, report, report_of, report_with_key,
+  set_quota, with_polls, with_server,
 }
+import /src/samples { at }
 
 with scenarios
 
@@ -13,6 +15,16 @@ test "views are charged at the cost of the version that was served" {
     counts = report_of([("flood", "full", 30), ("flood", "lite", 7), ("flood", "still", 900)])
     expect page_server().post("/views", counts).status() == 204
     expect quota("spent_units") == 314 and quota("available_units") == 686
+  })
+}
+
+test "a new cost applies only to later views" {
+  with_polls(() => {
+    report("polls-map", "full", 100)
+    expect register("polls-map", "polls", [("full", 20), ("lite", 2), ("still", 0)]).status() == 200
+    expect quota("spent_units") == 1_000
+    report("polls-map", "full", 100)
+    expect quota("spent_units") == 3_000
   })
 }
 
@@ -27,6 +39,16 @@ test "views beyond the quota are an overrun, which the next month doesn't inheri
     newsroom.restart_after(day * 31)
     expect editor().get("/quota").text_at("month") == "2027-04"
     expect quota("available_units") == 95 and quota("unpaid_views") == 0
+  })
+}
+
+test "raising the quota clears an overrun, but not its unpaid views" {
+  with_polls(units: 95, () => {
+    report("polls-map", "full", 12)
+    expect quota("overrun_units") == 25 and quota("unpaid_views") == 3
+    expect set_quota(200).status() == 200
+    expect quota("overrun_units") == 0 and quota("unpaid_views") == 3
+    expect quota("available_units") == 80
   })
 }
 
@@ -56,6 +78,20 @@ test "whatever fails, an acknowledged report is kept and a retry isn't counted t
       .map_index(3, key => report_with_key(key, "flood"))
       .all(reply => reply.status() == 204)
     expect quota("spent_units") == 30
+  })
+}
+
+test "an idempotency key stands for one report, for a day" {
+  with_polls(() => {
+    expect report_with_key(1, "polls-map", views: 100).status() == 204
+    other = report_with_key(1, "polls-map", views: 200)
+    expect other.status() == 409 and other.text_at("error") == "key_reused"
+
+    for (hours, spent) in [(23, 1_000), (25, 2_000)] {
+      move_clock_to(at("2027-03-01T09:00:00Z") + 1h * hours)
+      expect report_with_key(1, "polls-map", views: 100).status() == 204
+      expect quota("spent_units") == spent
+    }
   })
 }
 
