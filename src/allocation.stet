@@ -1,35 +1,39 @@
 // Shares out the quota that's left. Every graphic's minimum is paid for first, to the month's end,
 // since that will be served whatever happens. Then each graphic in turn gets the best version that
-// still fits, until its story's next event starts or ends, or it stops breaking. It also keeps back
-// what it needs for the rest of the month, or of its breaking hours, so that the graphics behind it
-// don't spend it meanwhile. What breaking news can't keep back in its turn is still withheld from
-// ordinary stories.
+// still fits, until its story's next event starts or ends, or it stops breaking.
+//
+// In its turn, a graphic also keeps back what it needs to stay at that version afterward, so that
+// the graphics behind it don't spend it meanwhile. If breaking news can't keep back all of that in
+// its turn, the rest is kept from ordinary stories. Keeping back is only a step in making one plan,
+// and the quota stays available. What an event holds is in the accounts, and isn't available.
 import ./funds { Funds, Payment, Prepaid }
 import ./values { Cost, ExpectedViews, Units }
 
 // What one graphic may need. `current`, `best` and `minimum` are positions in `costs`.
+//
+// Its near views are those before its story's next event starts or ends, and its later views are
+// all the others. If it's breaking news, a better version matters only until it stops breaking.
 pub data Demand {
   graphic: Text,
   costs: List<Cost>,
   current: Size = 0,
   best: Size,
   minimum: Size,
-  views: ExpectedViews,           // in the rest of the month
-  near_views: ExpectedViews,      // those before its story's next event starts or ends
-  upgrade_views: ExpectedViews,   // those of the near views that a better version has to fit for
-  event: Text?,                   // the one whose reservation pays for the near views
-  prepaid: Prepaid = Prepaid {},  // what events to come pay toward the later ones, at the minimum
   is_breaking: Bool = false,
+  views: ExpectedViews,  // in the rest of the month
 
-  // Later views whose better version no reservation would pay for. For breaking news, they're only
-  // those before it stops breaking.
-  protected_views: ExpectedViews = 0,
+  near_views: ExpectedViews,
+  event: Text?,                  // the one whose reservation pays for the near views
+  upgrade_views: ExpectedViews,  // the near views that a better version has to fit for
+
+  prepaid: Prepaid = Prepaid {},       // what events to come pay toward the later views' minimum
+  keep_back_views: ExpectedViews = 0,  // the later views that it keeps quota back for
 }
   where best <= minimum < costs.size
     and (every version in 0..minimum { costs[version] > costs[version + 1] >= costs[minimum] })
     and upgrade_views <= near_views
     and near_views + prepaid.views + prepaid.parts.size <= views
-    and near_views + protected_views <= views
+    and near_views + keep_back_views <= views
 
 pub fn Demand.minimum_cost(self) -> Cost { @costs[@minimum] }
 
@@ -49,22 +53,22 @@ fn Demand.price_of(self, version: Size) -> Int {
   max(@upgrade_views, 1) * @costs[version] + (@near_views - @upgrade_views) * @minimum_cost()
 }
 
-// What the protected views need beyond their minimum, to stay at `version`.
+// What the keep-back views need beyond their minimum, to stay at `version`.
 fn Demand.units_to_stay_at(self, version: Size) -> Int {
   require version <= @minimum
   claim result == @price_to_stay_at(version)
 
-  @protected_views * (@costs[version] - @minimum_cost())
+  @keep_back_views * (@costs[version] - @minimum_cost())
 }
 
 // Enough to stay at `version`, or else at the best one below it that's affordable.
-fn Demand.units_to_keep(self, version: Size, available: Units) -> Units {
+fn Demand.units_to_keep_back(self, version: Size, available: Units) -> Units {
   require version <= @minimum
   claim result <= available and result <= @price_to_stay_at(version)
   claim @is_kept_up_by(result, version, available - result)
 
-  for later_version in version..@minimum {
-    units = @units_to_stay_at(later_version)
+  for fallback in version..@minimum {
+    units = @units_to_stay_at(fallback)
     if units <= available { return units }
   }
 
@@ -72,7 +76,7 @@ fn Demand.units_to_keep(self, version: Size, available: Units) -> Units {
 }
 
 // `for_minimum` and `for_upgrade` are for the near views. The available quota gives `for_later` to
-// the rest at their minimum, and `kept_back` to the protected views above it.
+// the later views at their minimum, and `kept_back` to the keep-back views above it.
 pub data Share {
   demand: Demand,
   version: Size,
@@ -148,9 +152,9 @@ fn upgrade_in_order(minimums: [Share], edit left: Funds) -> List<Share> {
   claim every at in 0..result.size { comes_first(result, at, left) }
   claim keeps_breaking_news_up(result, left)
 
-  // `withheld` is the rest of what breaking news needs, as far as the available quota goes. It
-  // stays in `left`, since other breaking news may still have it.
-  var shares = List<Share>(), withheld: Units = 0
+  // `kept_for_news` is the rest of what breaking news has to keep back, as far as the available
+  // quota goes. It stays in `left`, since other breaking news may still have it.
+  var shares = List<Share>(), kept_for_news: Units = 0
   for done, minimum in minimums {
     invariant shares.size == done
       and every at in 0..done { shares[at].demand == minimums[at].demand }
@@ -166,13 +170,13 @@ fn upgrade_in_order(minimums: [Share], edit left: Funds) -> List<Share> {
 
     invariant every share in shares { share.is_sound(left) }
     invariant every at in 0..done { comes_first(shares, at, left) }
-    invariant withheld == min(shares.sum(it => it.still_needs()), left.available)
+    invariant kept_for_news == min(shares.sum(it => it.rest_to_keep_back()), left.available)
     invariant keeps_breaking_news_up(shares, left)
 
-    share = minimum.upgraded(edit left, if minimum.demand.is_breaking { 0 } else { withheld })
+    share = minimum.upgraded(edit left, if minimum.demand.is_breaking { 0 } else { kept_for_news })
     if share.demand.is_breaking {
       rest = share.demand.units_to_stay_at(share.version) - share.kept_back
-      withheld = min(withheld + rest, left.available)
+      kept_for_news = min(kept_for_news + rest, left.available)
     }
 
     shares.push(share)
@@ -189,10 +193,9 @@ fn upgrade_in_order(minimums: [Share], edit left: Funds) -> List<Share> {
   shares
 }
 
-// Its better version, and what it keeps back, have to leave `withheld` units of the available
-// quota.
-fn Share.upgraded(self, edit left: Funds, withheld: Units) -> Share {
-  proved require @is_at_minimum() and @is_sound(left) and withheld <= left.available
+// Its better version, and what it keeps back, have to leave `kept_for_news` of the available quota.
+fn Share.upgraded(self, edit left: Funds, kept_for_news: Units) -> Share {
+  proved require @is_at_minimum() and @is_sound(left) and kept_for_news <= left.available
   claim result.demand == @demand and result.is_sound(left)
   claim result.for_minimum == @for_minimum and result.for_later == @for_later
   claim result.from_available() - @from_available() == old left.available - left.available
@@ -204,15 +207,15 @@ fn Share.upgraded(self, edit left: Funds, withheld: Units) -> Share {
     left.reach(event) == (old left).reach(event) - result.taken_from(event)
   }
 
-  claim withheld <= left.available
-  claim result.is_best_with(left.reach(@demand.event) - withheld)
-  claim @demand.is_kept_up_by(result.kept_back, result.version, left.available - withheld)
+  claim kept_for_news <= left.available
+  claim result.is_best_with(left.reach(@demand.event) - kept_for_news)
+  claim @demand.is_kept_up_by(result.kept_back, result.version, left.available - kept_for_news)
 
   for version in @demand.best..@demand.minimum {
     extra = @demand.price_of(version) - @for_minimum.total()
-    if extra <= left.reach(@demand.event) - withheld {
+    if extra <= left.reach(@demand.event) - kept_for_news {
       for_upgrade = left.pay(@demand.event, extra)
-      to_keep = @demand.units_to_keep(version, left.available - withheld)
+      to_keep = @demand.units_to_keep_back(version, left.available - kept_for_news)
       kept_back = left.pay(none, to_keep).from_available
       return Share { ..self, version, for_upgrade, kept_back }
     }
@@ -245,14 +248,14 @@ spec fn has_breaking_first(demands: [Demand]) -> Bool {
 }
 
 // An ordinary story gets available quota, for a better version or to keep back, only if that leaves
-// all that breaking news still needs.
+// the rest of what breaking news has to keep back.
 spec fn keeps_breaking_news_up(shares: [Share], left: Funds) -> Bool {
-  shares.sum(it => it.still_needs()) <= left.available
+  shares.sum(it => it.rest_to_keep_back()) <= left.available
     or every share in shares { share.demand.is_breaking or share.taken_from(none) == 0 }
 }
 
 // What breaking news needs to stay at its version, beyond what it kept back in its turn.
-pub spec fn Share.still_needs(self) -> Int {
+pub spec fn Share.rest_to_keep_back(self) -> Int {
   if @demand.is_breaking { @demand.price_to_stay_at(@version) - @kept_back } else { 0 }
 }
 
@@ -317,12 +320,12 @@ pub spec fn Share.is_best_with(self, spare: Int) -> Bool {
 }
 
 pub spec fn Demand.price_to_stay_at(self, version: Int) -> Int {
-  @protected_views * ((@costs.get(version) else 0) - @costs[@minimum])
+  @keep_back_views * ((@costs.get(version) else 0) - @costs[@minimum])
 }
 
 // `kept` pays for every version from this one down that `spare` more units could.
 spec fn Demand.is_kept_up_by(self, kept: Int, version: Int, spare: Int) -> Bool {
-  every later in version..@minimum { not (kept < @price_to_stay_at(later) <= kept + spare) }
+  every fallback in version..@minimum { not (kept < @price_to_stay_at(fallback) <= kept + spare) }
 }
 
 // What this share's upgrade took that a graphic of `event` could have used.
@@ -344,13 +347,13 @@ spec fn puts_minimum_first(share: Share, shares: [Share]) -> Bool {
   )
 }
 
-// A better version wouldn't fit, for its near views or its protected ones, even if no later graphic
-// were above its minimum. An ordinary story has to leave what breaking news still needs.
+// A better version wouldn't fit, for its near views or its keep-back ones, even if no later graphic
+// were above its minimum. An ordinary story has to leave what's kept for breaking news.
 pub spec fn comes_first(shares: [Share], at: Size, left: Funds) -> Bool {
   if at >= shares.size { return false }
   (share, event) = (shares[at], shares[at].demand.event)
   spare = left.reach(none) + shares[at + 1..].sum(it => it.taken_from(none))
-  needed = if share.demand.is_breaking { 0 } else { shares[..at].sum(it => it.still_needs()) }
+  needed = if share.demand.is_breaking { 0 } else { shares[..at].sum(it => it.rest_to_keep_back()) }
   reach = left.reach(event) + shares[at + 1..].sum(it => it.taken_from(event))
   share.is_best_with(reach - min(needed, spare))
     and share.demand.is_kept_up_by(share.kept_back, share.version, spare - min(needed, spare))
@@ -364,7 +367,7 @@ pub spec fn Demand.is_same_need(self, other: Demand) -> Bool {
     and @costs == other.costs
     and @current == other.current
     and @is_breaking == other.is_breaking
-    and @protected_views <= other.protected_views
+    and @keep_back_views <= other.keep_back_views
 }
 
 pub spec fn Demand.prepaid_units(self) -> Int { @prepaid.exact_units(@costs[@minimum]) }

@@ -80,7 +80,7 @@ test "a minimum's later views are paid for before any better version" {
 
 // It has 10 views before its event ends, and 100 after.
 fn demand_with_event(is_breaking: Bool = false) -> Demand {
-  Demand { ..demand_for(110), near_views: 10, upgrade_views: 10, protected_views: 100, is_breaking }
+  Demand { ..demand_for(110), near_views: 10, upgrade_views: 10, keep_back_views: 100, is_breaking }
 }
 
 test "an ordinary story keeps back enough for one of its versions, and leaves the rest to others" {
@@ -112,7 +112,7 @@ test "breaking news may need more between them than an Int can hold" {
     near_views: 1,
     upgrade_views: 1,
     is_breaking: true,
-    protected_views: 1_999_999_999_999,
+    keep_back_views: 1_999_999_999_999,
   }
 
   demands = List.filled(5, busiest) + [demand_for(0)]

@@ -128,7 +128,7 @@ fn ranked_for(
     upgrade_views: forecast.views_between(start, min(boundary, horizon)),
     event,
     is_breaking: story.is_breaking(start),
-    protected_views: if boundary < horizon { forecast.views_between(boundary, horizon) } else { 0 },
+    keep_back_views: if boundary < horizon { forecast.views_between(boundary, horizon) } else { 0 },
   }
 
   Ranked { rank: story.rank(start), story: graphic.story, forecast, horizon, demand }
@@ -186,14 +186,14 @@ fn with_reserved_upgrades(
 
   var demands = List<Demand>()
   for at, demand in prepaid {
-    var protected_views = demand.protected_views
-    if protected_views > 0 {
+    var keep_back_views = demand.keep_back_views
+    if keep_back_views > 0 {
       extra = demand.costs[demand.best] - demand.minimum_cost()
       forecast = ranked[at].forecast.cut_off_at(ranked[at].horizon)
-      protected_views -= to_come.prepay(ranked[at].story, forecast, extra).views
+      keep_back_views -= to_come.prepay(ranked[at].story, forecast, extra).views
     }
 
-    demands.push(Demand { ..demand, protected_views })
+    demands.push(Demand { ..demand, keep_back_views })
   }
 
   demands
@@ -296,7 +296,7 @@ pub spec fn holds_archived_down(state: State, now: Moment) -> Bool {
 }
 
 spec fn is_archived(state: State, graphic: Graphic, now: Moment) -> Bool {
-  state.stories.row(graphic.story) is some(its) and its.archived and not its.breaks_at(now)
+  state.stories.row(graphic.story) is some(its) and its.archived and not its.is_breaking_news(now)
 }
 
 // Only the graphic's version may have changed, and with a step down, its wait. It hasn't stepped up
@@ -332,7 +332,7 @@ spec fn Ranked.has_its_story(self, state: State, now: Moment) -> Bool {
 }
 
 spec fn is_breaking(state: State, share: Share, now: Moment) -> Bool {
-  story_of(state, share.demand.graphic) is some(its) and its.breaks_at(now)
+  story_of(state, share.demand.graphic) is some(its) and its.is_breaking_news(now)
 }
 
 // If it's breaking news, then it couldn't have a better version even with all that ordinary stories
@@ -344,11 +344,11 @@ spec fn spares_breaking_news(state: State, share: Share, shares: [Share], now: M
 }
 
 // If ordinary stories' better versions get any of the available quota, then it covers the whole
-// plan and what they keep back, with all of breaking news's protected views at the versions that it
+// plan and what they keep back, with all of breaking news's keep-back views at the versions that it
 // has now.
 spec fn leaves_enough_to_stay_up(state: State, shares: [Share], now: Moment) -> Bool {
   if any share in shares { ordinary_upgrade(state, share, none, now) > 0 } {
-    shares.sum(it => it.from_available()) + shares.sum(it => it.still_needs())
+    shares.sum(it => it.from_available()) + shares.sum(it => it.rest_to_keep_back())
       <= state.monthly_quota - state.promised_in(month.containing(now), now)
   }
 }
@@ -414,26 +414,27 @@ spec fn has_limits_of(state: State, demand: Demand, graphic: Graphic, now: Momen
     and demand.best
       == (if is_archived(state, graphic, now) { graphic.minimum } else { unarchived_best })
     and (demand.current, demand.minimum) == (graphic.current, graphic.minimum)
-    and demand.is_breaking == (state.stories.row(graphic.story) is some(its) and its.breaks_at(now))
-    and demand.near_views + demand.protected_views <= demand.views
+    and demand.is_breaking
+      == (state.stories.row(graphic.story) is some(its) and its.is_breaking_news(now))
+    and demand.near_views + demand.keep_back_views <= demand.views
 }
 
 // The demand has all of its graphic's forecast views, to the month's end, whatever events there
 // are. Its near views are those before its story's next event starts or ends. A better version is
-// priced for all of those, unless the story stops breaking first. No view is protected unless it
-// comes after them and, for breaking news, before it stops breaking.
+// priced for all of those, unless the story stops breaking first. Quota is kept back only for
+// views after them and, for breaking news, before it stops breaking.
 spec fn is_for_whole_month(state: State, demand: Demand, basis: Basis, start: Moment) -> Bool {
   if expected_views(state, demand.graphic, basis, start) returns expected {
     expected is some(views) and has_views(demand, views)
   }
 }
 
-data ViewCounts { in_month: Int, near: Int, upgrade: Int, later: Int }
+data ViewCounts { in_month: Int, near: Int, upgrade: Int, keep_back_limit: Int }
 
 spec fn has_views(demand: Demand, views: ViewCounts) -> Bool {
   (demand.views, demand.near_views, demand.upgrade_views)
       == (views.in_month, views.near, views.upgrade)
-    and demand.protected_views <= views.later
+    and demand.keep_back_views <= views.keep_back_limit
 }
 
 // Only claims use these two. They aren't spec functions, because those can't call code that may
@@ -455,7 +456,11 @@ fn views_in(state: State, id: Text, story_id: Text, basis: Basis, span: Span) ->
     in_month: forecast.views_between(start, month_end),
     near: forecast.views_between(start, boundary),
     upgrade: forecast.views_between(start, if start < calms < boundary { calms } else { boundary }),
-    later: if boundary < kept_until { forecast.views_between(boundary, kept_until) } else { 0 },
+    keep_back_limit: if boundary < kept_until {
+      forecast.views_between(boundary, kept_until)
+    } else {
+      0
+    },
   }
 }
 

@@ -63,9 +63,9 @@ fn plan_at(books: Books, now: Moment, first: Moment, start: Moment) -> List<Line
   var lines = ids.map(id => draft.pay_minimum(id))
   breaking =
     ids.count(id => start < (books.stories[books.graphics[id].story].breaking_until else start))
-  var still_needed = 0
-  for edit line in lines[..breaking] { still_needed += draft.upgrade(edit line) }
-  draft.available = max(draft.available - still_needed, 0)
+  var rest_to_keep_back = 0
+  for edit line in lines[..breaking] { rest_to_keep_back += draft.upgrade(edit line) }
+  draft.available = max(draft.available - rest_to_keep_back, 0)
   for edit line in lines[breaking..] { _ = draft.upgrade(edit line) }
   lines
 }
@@ -204,7 +204,7 @@ fn Draft.pay_minimum(edit self, id: Str) -> Line {
 
 // Counts the views from `first_cut` until the month ends, or the story stops breaking, that no
 // reservation can lift to the best version that the graphic is allowed.
-fn Draft.protected_views(edit self, id: Str, first_cut: Int) -> Int {
+fn Draft.keep_back_views(edit self, id: Str, first_cut: Int) -> Int {
   entry = @books.graphics[id]
   best = if entry.is_waiting(@cuts[0]) { entry.current } else { 0 }
   var count = 0
@@ -231,7 +231,7 @@ fn Draft.upgrade(edit self, edit line: Line) -> Int {
     cut += 1
   }
 
-  (views, protected) = (@views_until(line.id, cut), @protected_views(line.id, cut))
+  (views, keep_back_views) = (@views_until(line.id, cut), @keep_back_views(line.id, cut))
   for version in 0..entry.minimum {
     if entry.is_waiting(@cuts[0]) and version < entry.current { continue }
     extra = max(views, 1) * entry.costs[version] - views * entry.costs[entry.minimum]
@@ -239,7 +239,7 @@ fn Draft.upgrade(edit self, edit line: Line) -> Int {
       @available -= @owed_after(event, extra)
       line = Line { ..line, version, units: line.units + extra }
       to_stay = entry.costs[version..=entry.minimum].map(
-        cost => protected * (cost - entry.costs[entry.minimum])
+        cost => keep_back_views * (cost - entry.costs[entry.minimum])
       )
       kept =
         to_stay.filter(units => units <= @available).max() else panic("the minimum needs nothing")

@@ -51,11 +51,12 @@ pub fn Story.rank(self, now: Moment) -> Rank {
 // For claims: whether this story should get its pick before the other, in README.md's words. Each
 // priority is divided by one plus an age in days, which is multiplied out here.
 pub spec fn Story.outranks(self, other: Story, now: Moment) -> Bool {
-  if @breaks_at(now) != other.breaks_at(now) { return @breaks_at(now) }
+  if @is_breaking_news(now) != other.is_breaking_news(now) { return @is_breaking_news(now) }
   @priority * other.day_plus_age(now) > other.priority * @day_plus_age(now)
 }
 
-pub spec fn Story.breaks_at(self, now: Moment) -> Bool { (@breaking_until else now) > now }
+// The claims' own test, so that a slip in `is_breaking` doesn't change what they say.
+pub spec fn Story.is_breaking_news(self, now: Moment) -> Bool { (@breaking_until else now) > now }
 
 spec fn Story.day_plus_age(self, now: Moment) -> Int {
   86_400_000_000 + max(now.micros() - @published_at.micros(), 0)

@@ -1,5 +1,6 @@
 // The reservations for a month's events that haven't begun. They can't pay for the versions that
-// are chosen now, so all that they do in a plan is pay for their own stories' minimums.
+// are chosen now, but they do two things in a plan. They pay for their own stories' minimums, and
+// nothing is kept back for the views whose best version they could then also pay for.
 import ./event { Event, Stories }
 import ./funds { Prepaid }
 import ./month
