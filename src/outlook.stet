@@ -1,10 +1,11 @@
 // Plays the rest of a month forward, on a copy of the data. At each stop the planner makes its plan
 // and puts it into effect, and then the forecast views are charged until the next.
 import ./allocation { Share }
+import ./forecaster { Forecaster }
 import ./funds { Funds, unpaid_views }
 import ./ledger
 import ./month
-import ./planner { Basis, Move }
+import ./planner { Move }
 import ./state { State }
 import ./traffic { Forecast }
 import ./values { Units }
@@ -44,7 +45,7 @@ pub data Stop { at: Moment, available: Units, moves: List<Move> }
 // more than a month is able to record.
 pub type Outlook {
   state: State,
-  basis: Basis,
+  forecaster: Forecaster,
   forecasts: Map<Text, Forecast>,  // by graphic
   funds: Funds,
   pub readonly spent: i128,
@@ -53,18 +54,18 @@ pub type Outlook {
 
 // It begins at `start`, going by the traffic that's known `now`.
 pub fn Outlook.new(state: State, now: Moment, start: Moment) -> Outlook {
-  basis = Basis { now, from: start }
+  forecaster = Forecaster { fitted_at: now, counts_from: start }
   var forecasts = Map<Text, Forecast>()
   for row in state.graphics.all() {
     story =
       state.stories.get(row.read(graphic => graphic.story)) else panic("a graphic's story exists")
-    forecasts[row.key()] = planner.forecast_for(state, row.key(), story, basis)
+    forecasts[row.key()] = forecaster.forecast(state, row.key(), story)
   }
 
   usage = ledger.usage_in(state, month.containing(start))
   Outlook {
     state: copy state,
-    basis,
+    forecaster,
     forecasts,
     funds: ledger.funds_at(state, start),
     spent: usage.spent,
@@ -87,7 +88,7 @@ pub fn Outlook.play(edit self, leg: Leg) -> Stop {
 
   available = @funds.available
   var left = copy @funds
-  shares = planner.share_out(@state, edit left, @basis, leg.at)
+  shares = planner.share_out(@state, edit left, @forecaster, leg.at)
   moves = planner.put_into_effect(edit @state, shares, leg.at)
   for share in shares {
     invariant @funds.available <= available

@@ -1,5 +1,6 @@
 // Works out a plan from the stored data, and puts it into effect.
 import ./allocation { Demand, Share }
+import ./forecaster { Forecaster }
 import ./funds { Funds }
 import ./graphic { Graphic }
 import ./ledger
@@ -7,7 +8,7 @@ import ./month
 import ./schedule
 import ./state { State }
 import ./story { Rank, Story }
-import ./traffic { Forecast, Traffic }
+import ./traffic { Forecast }
 import ./upcoming { Upcoming }
 
 // Each graphic's share of the rest of the month, the most important first.
@@ -17,7 +18,12 @@ pub fn plan(state: State, now: Moment) -> List<Share> { plan_from(state, now, no
 pub fn plan_from(state: State, now: Moment, start: Moment) -> List<Share> {
   claim is_plan_of(state, result, start)
   claim every share in result {
-    is_for_whole_month(state, share.demand, Basis { now, from: start }, start)
+    is_for_whole_month(
+      state,
+      share.demand,
+      Forecaster { fitted_at: now, counts_from: start },
+      start,
+    )
   }
 
   // It shares out the quota that's really left.
@@ -31,23 +37,24 @@ pub fn plan_from(state: State, now: Moment, start: Moment) -> List<Share> {
 
   var left = ledger.funds_at(state, start)
   spec before = left
-  shares = share_out(state, edit left, Basis { now, from: start }, start)
+  shares = share_out(state, edit left, Forecaster { fitted_at: now, counts_from: start }, start)
   proof breaking_news_stays_up(state, shares, before, left, start)
   shares
 }
 
-// Forecasts go by the traffic that's known `now`, and round their running totals `from` that
-// moment.
-pub data Basis { now: Moment, from: Moment }
-
 // The plan that would be made at `start` with these funds. What goes to no share stays in `left`.
-pub fn share_out(state: State, edit left: Funds, basis: Basis, start: Moment) -> List<Share> {
+pub fn share_out(
+  state: State,
+  edit left: Funds,
+  forecaster: Forecaster,
+  start: Moment,
+) -> List<Share> {
   claim is_plan_of(state, result, start)
-  claim every share in result { is_for_whole_month(state, share.demand, basis, start) }
+  claim every share in result { is_for_whole_month(state, share.demand, forecaster, start) }
   claim allocation.is_fair(result, old left, left)
   claim follows_the_rules(state, result, start)
 
-  ranked = in_rank_order(state, basis, start)
+  ranked = in_rank_order(state, forecaster, start)
   var to_come = Upcoming(state, start)
   prepaid = with_prepayments(ranked, edit to_come)
   demands = with_reserved_upgrades(ranked, prepaid, edit to_come)
@@ -65,11 +72,11 @@ pub fn share_out(state: State, edit left: Funds, basis: Basis, start: Moment) ->
 // `horizon` is the month's end, or when its story stops breaking if that's sooner.
 data Ranked { rank: Rank, story: Text, forecast: Forecast, horizon: Moment, demand: Demand }
 
-fn in_id_order(state: State, basis: Basis, start: Moment) -> List<Ranked> {
+fn in_id_order(state: State, forecaster: Forecaster, start: Moment) -> List<Ranked> {
   claim result.map(entry => entry.demand.graphic) == graphic_ids(state)
   claim every entry in result { entry.has_its_story(state, start) }
   claim every entry in result { is_true_of(state, entry.demand, start) }
-  claim every entry in result { is_for_whole_month(state, entry.demand, basis, start) }
+  claim every entry in result { is_for_whole_month(state, entry.demand, forecaster, start) }
 
   month_end = month.containing(start).end
   payers = schedule.payers(state, start)
@@ -81,7 +88,7 @@ fn in_id_order(state: State, basis: Basis, start: Moment) -> List<Ranked> {
     entry = state.graphics.read(id, graphic => {
       boundary = min(month_end, boundaries.get(graphic.story) else month_end)
       span = Span { start, boundary, month_end }
-      ranked_for(state, id, graphic, payers.get(graphic.story), basis, span)
+      ranked_for(state, id, graphic, payers.get(graphic.story), forecaster, span)
     })
 
     ranked.push(entry else panic("it was just listed"))
@@ -99,20 +106,20 @@ fn ranked_for(
   id: Text,
   graphic: Graphic,
   take event: Text?,
-  basis: Basis,
+  forecaster: Forecaster,
   span: Span,
 ) -> Ranked {
   claim result.demand.graphic == id and result.story == graphic.story
   claim result.demand.event == old event
   claim state.stories.row(graphic.story)?.rank(span.start) == result.rank
   claim has_limits_of(state, result.demand, graphic, span.start)
-  claim if views_in(state, id, graphic.story, basis, span) returns expected {
+  claim if views_in(state, id, graphic.story, forecaster, span) returns expected {
     expected is some(views) and has_views(result.demand, views)
   }
 
   Span { start, boundary, month_end } = span
   story = state.stories.get(graphic.story) else panic("a graphic's story exists")
-  forecast = forecast_for(state, id, story, basis)
+  forecast = forecaster.forecast(state, id, story)
 
   // Other funds pay from the boundary on, so a better version has to fit only until then. And a
   // story is planned afresh once it stops breaking, so it needs only its minimum after that.
@@ -134,11 +141,11 @@ fn ranked_for(
   Ranked { rank: story.rank(start), story: graphic.story, forecast, horizon, demand }
 }
 
-fn in_rank_order(state: State, basis: Basis, start: Moment) -> List<Ranked> {
+fn in_rank_order(state: State, forecaster: Forecaster, start: Moment) -> List<Ranked> {
   claim is_permutation(result.map(entry => entry.demand.graphic), graphic_ids(state))
   claim every entry in result { entry.has_its_story(state, start) }
   claim every entry in result { is_true_of(state, entry.demand, start) }
-  claim every entry in result { is_for_whole_month(state, entry.demand, basis, start) }
+  claim every entry in result { is_for_whole_month(state, entry.demand, forecaster, start) }
   claim every later in 0..result.size {
     every earlier in 0..later {
       goes_before(state, result[earlier].demand.graphic, result[later].demand.graphic, start)
@@ -147,7 +154,7 @@ fn in_rank_order(state: State, basis: Basis, start: Moment) -> List<Ranked> {
     sorts_by_the_rule(state, result[earlier], result[later], start)
   }
 
-  var ranked = in_id_order(state, basis, start)
+  var ranked = in_id_order(state, forecaster, start)
   ranked.sort_by(entry => entry.rank)  // Ties stay in order of id.
   ranked
 }
@@ -197,11 +204,6 @@ fn with_reserved_upgrades(
   }
 
   demands
-}
-
-pub fn forecast_for(state: State, id: Str, story: Story, basis: Basis) -> Forecast {
-  state.traffic.read(id, recent => recent.forecast(story, basis.now, basis.from))
-    else Traffic().forecast(story, basis.now, basis.from)
 }
 
 // Every change that could alter the plan ends with this.
@@ -423,8 +425,13 @@ spec fn has_limits_of(state: State, demand: Demand, graphic: Graphic, now: Momen
 // are. Its near views are those before its story's next event starts or ends. A better version is
 // priced for all of those, unless the story stops breaking first. Quota is kept back only for
 // views after them and, for breaking news, before it stops breaking.
-spec fn is_for_whole_month(state: State, demand: Demand, basis: Basis, start: Moment) -> Bool {
-  if expected_views(state, demand.graphic, basis, start) returns expected {
+spec fn is_for_whole_month(
+  state: State,
+  demand: Demand,
+  forecaster: Forecaster,
+  start: Moment,
+) -> Bool {
+  if expected_views(state, demand.graphic, forecaster, start) returns expected {
     expected is some(views) and has_views(demand, views)
   }
 }
@@ -439,17 +446,23 @@ spec fn has_views(demand: Demand, views: ViewCounts) -> Bool {
 
 // Only claims use these two. They aren't spec functions, because those can't call code that may
 // panic.
-fn expected_views(state: State, id: Text, basis: Basis, start: Moment) -> ViewCounts? {
+fn expected_views(state: State, id: Text, forecaster: Forecaster, start: Moment) -> ViewCounts? {
   story = (try state.graphics.get(id)).story
   month_end = month.containing(start).end
   boundary = min(schedule.next_boundaries(state, start).get(story) else month_end, month_end)
-  views_in(state, id, story, basis, Span { start, boundary, month_end })
+  views_in(state, id, story, forecaster, Span { start, boundary, month_end })
 }
 
-fn views_in(state: State, id: Text, story_id: Text, basis: Basis, span: Span) -> ViewCounts? {
+fn views_in(
+  state: State,
+  id: Text,
+  story_id: Text,
+  forecaster: Forecaster,
+  span: Span,
+) -> ViewCounts? {
   Span { start, boundary, month_end } = span
   story = try state.stories.get(story_id)
-  forecast = forecast_for(state, id, story, basis)
+  forecast = forecaster.forecast(state, id, story)
   calms = min(story.breaking_until else start, month_end)
   kept_until = if start < calms { calms } else { month_end }
   ViewCounts {

@@ -187,10 +187,10 @@ test "a plan for later on has just the views that are left of today's forecast" 
   var audit = Audit()
   audit.apply(:view(:quake, 2, 77))
   (state, now) = (audit.state, audit.now)
-  (basis, later) = (Basis { now, from: now }, now + 1m * minutes)
+  (forecaster, later) = (Forecaster { fitted_at: now, counts_from: now }, now + 1m * minutes)
   quake = state.stories.get("quake") else panic("every topic has a story")
   var funds = ledger.funds_at(state, now)
-  expect share_out(state, edit funds, basis, later)[0].demand.views
+  expect share_out(state, edit funds, forecaster, later)[0].demand.views
     == plan(state, now)[0].demand.views
-      - forecast_for(state, "quake", quake, basis).views_until(later)
+      - forecaster.forecast(state, "quake", quake).views_until(later)
 }
