@@ -359,15 +359,4 @@ pub spec fn comes_first(shares: [Share], at: Size, left: Funds) -> Bool {
     and share.demand.is_kept_up_by(share.kept_back, share.version, spare - min(needed, spare))
 }
 
-// They differ at most in what events to come pay for.
-pub spec fn Demand.is_same_need(self, other: Demand) -> Bool {
-  (@graphic, @best, @minimum, @event) == (other.graphic, other.best, other.minimum, other.event)
-    and (@views, @near_views, @upgrade_views)
-      == (other.views, other.near_views, other.upgrade_views)
-    and @costs == other.costs
-    and @current == other.current
-    and @is_breaking == other.is_breaking
-    and @keep_back_views <= other.keep_back_views
-}
-
 pub spec fn Demand.prepaid_units(self) -> Int { @prepaid.exact_units(@costs[@minimum]) }
