@@ -5,7 +5,8 @@ import ./forecaster { Forecaster }
 import ./funds { Funds, unpaid_views }
 import ./ledger
 import ./month
-import ./planner { Move }
+import ./planner
+import ./serving { Move }
 import ./state { State }
 import ./traffic { Forecast }
 import ./values { Units }
@@ -77,11 +78,11 @@ pub fn Outlook.new(state: State, now: Moment, start: Moment) -> Outlook {
 pub fn Outlook.play(edit self, leg: Leg) -> Stop {
   // A stop keeps the rules on waits, and alters no minimum, story or event.
   claim every id: Text {
-    planner.is_only_moved((old @state).graphics.row(id), @state.graphics.row(id), leg.at)
+    serving.is_only_moved((old @state).graphics.row(id), @state.graphics.row(id), leg.at)
   }
 
   claim identical(@state, State { ..old @state, graphics: @state.graphics })
-  claim planner.holds_archived_down(@state, leg.at)
+  claim serving.holds_archived_down(@state, leg.at)
 
   // What's been reserved never goes to everyone.
   claim result.available == old @funds.available and @funds.available <= result.available
@@ -89,7 +90,7 @@ pub fn Outlook.play(edit self, leg: Leg) -> Stop {
   available = @funds.available
   var left = copy @funds
   shares = planner.share_out(@state, edit left, @forecaster, leg.at)
-  moves = planner.put_into_effect(edit @state, shares, leg.at)
+  moves = serving.put_into_effect(edit @state, shares, leg.at)
   for share in shares {
     invariant @funds.available <= available
 

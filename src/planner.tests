@@ -2,6 +2,7 @@
 // every step.
 import ./event { Event }
 import ./ledger { Charge }
+import ./month
 import ./reservations
 import ./samples { at, full_map }
 import ./story { Story }

@@ -5,8 +5,9 @@ import ./allocation { Share }
 import ./event { Event }
 import ./month
 import ./outlook { Leg, Outlook }
-import ./planner { Move }
+import ./planner
 import ./reservations
+import ./serving { Move }
 import ./state { State, max_events }
 
 // It has an `as_of` only if that isn't the preview's.

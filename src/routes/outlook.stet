@@ -3,7 +3,7 @@ import json { Json, RawJson }
 import server/http { Request, Response, SignedIn }
 import server/verbs { Verbs }
 import /src/outlook { Outlook }
-import /src/planner { Move }
+import /src/serving { Move }
 import /src/state { State, database }
 
 // With the most graphics and events, an outlook can take half a minute and list a million changes.
