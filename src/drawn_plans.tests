@@ -8,6 +8,7 @@ import ./planner
 import ./preview
 import ./reservations
 import ./samples { at }
+import ./serving { Step }
 import ./slow_plan { Change, Line }
 import ./state { State }
 import ./story { Priority, Story }
@@ -153,11 +154,12 @@ test "whatever day an event is moved to, saving steps nothing down that its prev
     reservations.reserve(edit saved, "0", moved, today()) catch _ { continue }
     planner.replan(edit saved, today())
 
-    shown = preview.of_reserving(twins.state, "0", moved, today()).step_downs
+    shown = preview.of_reserving(twins.state, "0", moved, today())
+    listed = shown.early_step_downs + shown.step_downs
     for (id, was) in twins.state.graphics.all().to_list() {
       map = saved.graphics.get(id) else panic("saving an event removes no graphic")
       if map.current > was.current {
-        expect shown.any(it => it.graphic == id and it.to == map.served().name)
+        expect listed.any(it => it.graphic == id and it.to == map.current)
       }
     }
   }
@@ -276,6 +278,8 @@ test "if the leading graphics can all stay at their versions, later ones don't g
   }
 }
 
+fn as_change(step: Step) -> Change { Change { id: step.graphic, from: step.from, to: step.to } }
+
 test "an outlook is what living through the month would bring" (
   stories: [DrawnStory; 3],
   graphics: [DrawnGraphic; 4],
@@ -294,8 +298,7 @@ test "an outlook is what living through the month would bring" (
   for place, leg in legs {
     stop = ahead.play(leg)
     expect stop.available == visits[place].available
-    expect stop.moves.map(it => Change { id: it.graphic, from: it.from, to: it.to })
-      == visits[place].changes
+    expect stop.steps.map(step => as_change(step)) == visits[place].changes
   }
 
   expect ahead.spent == (twins.books.spent.get(books.month_end(now)) else 0)
@@ -315,16 +318,16 @@ test "an outlook begins with today's plan, keeps minimums and waits, and overspe
     for leg in outlook.legs(twins.state, today()) {
       stop = ahead.play(leg)
       expect stop.available <= available  // No reservation ever goes to everyone.
-      for move in stop.moves {
-        edit entry = entries[move.graphic]
-        expect move.from == entry.current and move.to <= entry.minimum
-        if move.to < move.from {
+      for step in stop.steps {
+        edit entry = entries[step.graphic]
+        expect step.from == entry.current and step.to <= entry.minimum
+        if step.to < step.from {
           expect not entry.is_waiting(leg.at)
         } else {
           entry.wait_ends = max(entry.wait_ends else leg.at, leg.at + 1m * entry.wait_minutes)
         }
 
-        entry.current = move.to
+        entry.current = step.to
       }
 
       if leg.at == today() {
@@ -354,9 +357,9 @@ test "if ordinary stories get any quota, breaking news at its best stays there w
 
     var ahead = Outlook(twins.state, today(), today())
     for leg in outlook.legs(twins.state, today()) {
-      for move in ahead.play(leg).moves {
-        story = twins.books.stories[twins.books.graphics[move.graphic].story]
-        expect move.to == 0 or not story.is_breaking(leg.at)
+      for step in ahead.play(leg).steps {
+        story = twins.books.stories[twins.books.graphics[step.graphic].story]
+        expect step.to == 0 or not story.is_breaking(leg.at)
       }
     }
   }
@@ -376,13 +379,8 @@ test "a preview's later step downs are the model's, whatever day an event is mov
     var after = copy twins.books
     if after.reserve("0", moved, today()) != "" { continue }
     shown = preview.of_reserving(twins.state, "0", moved, today())
-    modeled = slow_plan.later_step_downs(twins.books, after, today(), shown.as_of)
-    expected = modeled.map(((moment, it)) => {
-      costs = after.graphics[it.id].costs
-      "{moment} {it.id} at-{costs[it.from]} at-{costs[it.to]}"
-    })
-
-    expect shown.later_step_downs.map(it => "{it.at} {it.graphic} {it.from} {it.to}") == expected
+    expect shown.later_step_downs.map(((moment, step)) => (moment, as_change(step)))
+      == slow_plan.later_step_downs(twins.books, after, today(), shown.as_of)
   }
 }
 

@@ -6,7 +6,7 @@ import ./funds { Funds, unpaid_views }
 import ./ledger
 import ./month
 import ./planner
-import ./serving { Move }
+import ./serving { Step }
 import ./state { State }
 import ./traffic { Forecast }
 import ./values { Units }
@@ -40,7 +40,7 @@ pub fn legs(state: State, start: Moment, other_stops: [Moment] = []) -> List<Leg
   })
 }
 
-pub data Stop { at: Moment, available: Units, moves: List<Move> }
+pub data Stop { at: Moment, available: Units, steps: List<Step> }
 
 // Only the graphics change in `state`. The accounts are kept beside it, since a forecast can cost
 // more than a month is able to record.
@@ -90,7 +90,7 @@ pub fn Outlook.play(edit self, leg: Leg) -> Stop {
   available = @funds.available
   var left = copy @funds
   shares = planner.share_out(@state, edit left, @forecaster, leg.at)
-  moves = serving.put_into_effect(edit @state, shares, leg.at)
+  steps = serving.put_into_effect(edit @state, shares, leg.at)
   for share in shares {
     invariant @funds.available <= available
 
@@ -98,7 +98,7 @@ pub fn Outlook.play(edit self, leg: Leg) -> Stop {
   }
 
   @close_events(leg.until)
-  Stop { at: leg.at, available, moves }
+  Stop { at: leg.at, available, steps }
 }
 
 // The position of the version that the graphic has reached.

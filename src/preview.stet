@@ -1,26 +1,22 @@
 // What a reservation would do, before an editor makes it.
 import error
-import json { Json }
 import ./allocation { Share }
 import ./event { Event }
 import ./month
 import ./outlook { Leg, Outlook }
 import ./planner
 import ./reservations
-import ./serving { Move }
+import ./serving { Step }
 import ./state { State, max_events }
 
-// It has an `as_of` only if that isn't the preview's.
-pub data StepDown { graphic: Text, story: Text, from: Text, to: Text, as_of: Moment? = none }
-
-pub data LaterStepDown { at: Moment, graphic: Text, story: Text, from: Text, to: Text }
-
-pub data Preview is Json {
+// `as_of` is now, or the start of the event's month if that's later.
+pub data Preview {
   as_of: Moment,
-  step_downs: List<StepDown>,
-  shortfall_views_before: Int,
-  shortfall_views_after: Int,
-  later_step_downs: List<LaterStepDown>,
+  early_step_downs: List<Step>,  // those that would happen now, if `as_of` is later
+  step_downs: List<Step>,
+  shortfall_before: Int,
+  shortfall_after: Int,
+  later_step_downs: List<(Moment, Step)>,
   until: Moment,
 }
 
@@ -37,37 +33,33 @@ pub fn of_reserving(state: State, id: Str, wanted: Event, now: Moment) -> Previe
 
   as_of = max(now, month.containing(wanted.starts).start)
   (before, after) = (planner.plan_from(state, now, as_of), planner.plan_from(trial, now, as_of))
-  var step_downs = step_downs_between(state, before, after)
 
   // But if it's being moved out of this month, its stories may be stepped down at once.
+  var early_step_downs = List<Step>()
   if as_of > now {
-    at_once = step_downs_between(state, planner.plan(state, now), planner.plan(trial, now))
-    step_downs = at_once.map(step => StepDown { ..step, as_of: now }) + step_downs
+    early_step_downs = step_downs_between(planner.plan(state, now), planner.plan(trial, now))
   }
 
   legs = outlook.legs(state, as_of, [wanted.starts, wanted.ends])
   Preview {
     as_of,
-    step_downs,
-    shortfall_views_before: before.sum(share => share.shortfall()),
-    shortfall_views_after: after.sum(share => share.shortfall()),
+    early_step_downs,
+    step_downs: step_downs_between(before, after),
+    shortfall_before: before.sum(share => share.shortfall()),
+    shortfall_after: after.sum(share => share.shortfall()),
     later_step_downs: later_step_downs(state, trial, legs, now),
     until: legs[legs.size - 1].until,
   }
 }
 
 // An event changes no story's rank, so both plans are in the same order.
-fn step_downs_between(state: State, before: [Share], after: [Share]) -> List<StepDown> {
-  var step_downs = List<StepDown>()
+fn step_downs_between(before: [Share], after: [Share]) -> List<Step> {
+  var step_downs = List<Step>()
   for place, share in after {
-    if share.version <= before[place].version { continue }
-    graphic = state.graphics.get(share.demand.graphic) else panic("a planned graphic exists")
-    step_downs.push(StepDown {
-      graphic: share.demand.graphic,
-      story: graphic.story,
-      from: graphic.versions[before[place].version].name,
-      to: graphic.versions[share.version].name,
-    })
+    (from, to) = (before[place].version, share.version)
+    if to > from {
+      step_downs.push(Step { graphic: share.demand.graphic, from, to })
+    }
   }
 
   step_downs
@@ -75,30 +67,20 @@ fn step_downs_between(state: State, before: [Share], after: [Share]) -> List<Ste
 
 // The trial's step downs after its first stop, if they leave a graphic lower than it would be
 // anyway.
-fn later_step_downs(state: State, trial: State, legs: [Leg], now: Moment) -> List<LaterStepDown> {
+fn later_step_downs(state: State, trial: State, legs: [Leg], now: Moment) -> List<(Moment, Step)> {
   start = legs[0].at
   var before = Outlook(state, now, start), after = Outlook(trial, now, start)
-  var step_downs = List<LaterStepDown>()
+  var step_downs = List<(Moment, Step)>()
   for leg in legs {
     // allow(lost-edit): a preview saves nothing
     (_, stop) = (before.play(leg), after.play(leg))
     if leg.at == start { continue }
-    for move in stop.moves {
-      if move.to > move.from and move.to > before.version_of(move.graphic) {
-        step_downs.push(named(state, move, leg.at))
+    for step in stop.steps {
+      if step.to > step.from and step.to > before.version_of(step.graphic) {
+        step_downs.push((leg.at, step))
       }
     }
   }
 
   step_downs
-}
-
-fn named(state: State, move: Move, at: Moment) -> LaterStepDown {
-  state.graphics.read(move.graphic, graphic => LaterStepDown {
-    at,
-    graphic: move.graphic,
-    story: graphic.story,
-    from: graphic.versions[move.from].name,
-    to: graphic.versions[move.to].name,
-  }) else panic("a planned graphic exists")
 }

@@ -6,10 +6,10 @@ import ./ranking { graphic_ids, is_archived }
 import ./state { State }
 
 // A step down or up, between two positions in a graphic's versions.
-pub data Move { graphic: Text, from: Size, to: Size }
+pub data Step { graphic: Text, from: Size, to: Size }
 
-// Returns the moves that it made, in the plan's order.
-pub fn put_into_effect(edit state: State, shares: [Share], now: Moment) -> List<Move> {
+// Returns the steps that it made, in the plan's order.
+pub fn put_into_effect(edit state: State, shares: [Share], now: Moment) -> List<Step> {
   proved require is_plan_of(state, shares, now)
   claim every share in shares { is_served(state, share) }
   claim holds_archived_down(state, now)
@@ -20,7 +20,7 @@ pub fn put_into_effect(edit state: State, shares: [Share], now: Moment) -> List<
   claim identical(state, State { ..old state, graphics: state.graphics })
 
   proof has_no_repeats(state, shares)
-  var moves = List<Move>()
+  var steps = List<Step>()
   for done, share in shares {
     // Those before it are served, and those after it haven't been touched.
     invariant every at in 0..done { is_served(state, shares[at]) }
@@ -36,11 +36,11 @@ pub fn put_into_effect(edit state: State, shares: [Share], now: Moment) -> List<
     (id, current) = (share.demand.graphic, share.demand.current)
     if current != share.version {
       _ = state.graphics.update(id, graphic => graphic.move_to(share.version, now))
-      moves.push(Move { graphic: id, from: current, to: share.version })
+      steps.push(Step { graphic: id, from: current, to: share.version })
     }
   }
 
-  moves
+  steps
 }
 
 // The rest of this file defines the terms that the claims use, and then a lemma.

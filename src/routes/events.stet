@@ -1,15 +1,17 @@
 // The routes by which editors reserve quota for events.
 import error
+import format { Flat }
 import json { Json }
 import server/http { Request, Response, SignedIn }
 import server/verbs { Verbs }
 import ./outlook
+import ./steps { StepReply }
 import /src/access { Editor }
 import /src/event { Event, Stories }
 import /src/planner
-import /src/preview
+import /src/preview { Preview }
 import /src/reservations
-import /src/state { database }
+import /src/state { State, database }
 import /src/values { Name, StartTime, Time, Units }
 
 pub fn add_routes(edit router: http.Router<Text>) {
@@ -71,9 +73,43 @@ fn reserve(editor: Editor, request: Request, id: Name, body: EventBody) -> Respo
   })
 }
 
+// It has an `as_of` only if that isn't the preview's.
+data StepDownReply is Json { step: Flat<StepReply>, as_of: Moment? = none }
+
+data LaterStepDownReply is Json { at: Moment, step: Flat<StepReply> }
+
+data PreviewReply is Json {
+  as_of: Moment,
+  step_downs: List<StepDownReply>,
+  shortfall_views_before: Int,
+  shortfall_views_after: Int,
+  later_step_downs: List<LaterStepDownReply>,
+  until: Moment,
+}
+
+fn preview_reply(state: State, shown: Preview, now: Moment) -> PreviewReply {
+  early = shown.early_step_downs.map(step => {
+    StepDownReply { step: Flat(steps.reply_for(state, step)), as_of: now }
+  })
+
+  others = shown.step_downs.map(step => StepDownReply { step: Flat(steps.reply_for(state, step)) })
+  PreviewReply {
+    as_of: shown.as_of,
+    step_downs: early + others,
+    shortfall_views_before: shown.shortfall_before,
+    shortfall_views_after: shown.shortfall_after,
+    later_step_downs: shown.later_step_downs.map(((at, step)) => {
+      LaterStepDownReply { at, step: Flat(steps.reply_for(state, step)) }
+    }),
+    until: shown.until,
+  }
+}
+
 fn show_preview(_: Editor, request: Request, id: Name, body: EventBody) -> Response {
   (wanted, now) = (body.event(), Clock.now())
-  database.read(request, state => http.json_of(200, preview.of_reserving(state, id, wanted, now)))
+  database.read(request, state => {
+    http.json_of(200, preview_reply(state, preview.of_reserving(state, id, wanted, now), now))
+  })
 }
 
 fn delete(editor: Editor, request: Request, id: Name) -> Response {

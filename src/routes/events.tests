@@ -213,6 +213,23 @@ test "a preview of putting an event off to next month names what that steps down
   })
 }
 
+test "a preview lists what steps down at once, then at its month's start, and then later" {
+  with_polls(units: 6_000_000, () => {
+    report("polls-map", "still", 1_000)
+    add_event("vote", event_of("03-01T09", "03-01T19", ["polls"], 1_000_000))
+    add_event("standby", event_of("03-20T20", "03-20T23", [], 2_000_000))
+    newsroom.publish_and_read([:quake, :census])
+    moved = event_of("04-06T20", "04-07T06", ["polls"], 5_000_000)
+    shown = editor().post("/events/vote/preview", moved)
+    expect rows(shown, "step_downs", ["graphic", "story", "from", "to"])
+      == ["polls-map polls full lite", "census-map census full still"]
+    expect shown.text_at("step_downs.0.as_of").starts_with("2027-03-01T09:00")
+    expect not shown.json_at("step_downs.1").contains("as_of")
+    expect rows(shown, "later_step_downs", ["at", "graphic", "story", "from", "to"])
+      == ["2027-04-07T06:00:00.000Z polls-map polls full still"]
+  })
+}
+
 test "a story's events take turns, and one can't be stretched over the next" {
   with_server(() => {
     _ = set_quota(1_000)

@@ -2,8 +2,8 @@
 import json { Json, RawJson }
 import server/http { Request, Response, SignedIn }
 import server/verbs { Verbs }
+import ./steps { StepReply }
 import /src/outlook { Outlook }
-import /src/serving { Move }
 import /src/state { State, database }
 
 // With the most graphics and events, an outlook can take half a minute and list a million changes.
@@ -14,8 +14,7 @@ pub fn add_routes(edit router: http.Router<Text>) {
   router.with(limits, group => group.read("GET /outlook", show))
 }
 
-data ChangeReply is Json { graphic: Text, story: Text, from: Text, to: Text }
-data StopReply is Json { at: Moment, available_units: Int, changes: List<ChangeReply> }
+data StopReply is Json { at: Moment, available_units: Int, changes: List<StepReply> }
 
 data OutlookReply is Json {
   stops: List<StopReply>,
@@ -24,22 +23,13 @@ data OutlookReply is Json {
   unpaid_views: Int,
 }
 
-fn change_for(state: State, move: Move) -> ChangeReply {
-  state.graphics.read(move.graphic, graphic => ChangeReply {
-    graphic: move.graphic,
-    story: graphic.story,
-    from: graphic.versions[move.from].name,
-    to: graphic.versions[move.to].name,
-  }) else panic("a planned graphic exists")
-}
-
 fn reply_for(state: State, now: Moment) -> OutlookReply {
   legs = outlook.legs(state, now)
   var ahead = Outlook(state, now, now), stops = List<StopReply>()
   for leg in legs {
     // allow(lost-edit): an outlook saves nothing
     stop = ahead.play(leg)
-    changes = stop.moves.map(move => change_for(state, move))
+    changes = stop.steps.map(step => steps.reply_for(state, step))
     stops.push(StopReply { at: stop.at, available_units: stop.available, changes })
   }
 
