@@ -174,8 +174,8 @@ The proofs are about calls that return, and they trust the library that stores t
 - What's available in a month is its quota, less what it has spent and what its events still hold.
 - A reservation is accepted if and only if it isn't over, lies in one month, names stories that
   exist and are free then, keeps what it has spent, and either fits the quota or asks for no more
-  than it had. A new quota is refused only if it's a cut that a reservation wouldn't fit. A refusal
-  changes nothing. The limit of 1,000 events comes on top of this.
+  than it had, and isn't the 1,001st. A new quota is refused only if it's a cut that a reservation
+  wouldn't fit. A refusal changes nothing.
 - A count is priced if and only if it names a version of a graphic that's registered, or that's
   remembered and was deleted under seven days ago. It goes to that graphic's story, if it has one,
   at that version's cost.

@@ -1,5 +1,4 @@
 // What a reservation would do, before an editor makes it.
-import error
 import ./allocation { Share }
 import ./event { Event }
 import ./month
@@ -7,7 +6,7 @@ import ./outlook { Leg, Outlook }
 import ./planner
 import ./reservations
 import ./serving { Step }
-import ./state { State, max_events }
+import ./state { State }
 
 // `as_of` is now, or the start of the event's month if that's later.
 pub data Preview {
@@ -27,9 +26,6 @@ pub fn of_reserving(state: State, id: Str, wanted: Event, now: Moment) -> Previe
 
   // allow(lost-edit): a preview saves nothing
   reservations.reserve(edit trial, id, wanted, now)
-
-  // `State.rules` refuses this of a change, but never sees a trial.
-  if trial.events.size() > max_events { fail error.conflict("There are already 1,000 events.") }
 
   as_of = max(now, month.containing(wanted.starts).start)
   (before, after) = (planner.plan_from(state, now, as_of), planner.plan_from(trial, now, as_of))

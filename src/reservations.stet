@@ -3,7 +3,7 @@ import error
 import ./event { Event }
 import ./ledger
 import ./month { Month }
-import ./state { State }
+import ./state { State, max_events }
 import ./values { Units }
 
 // Adds an event or replaces one, keeping what it has spent. A refusal changes nothing.
@@ -46,6 +46,10 @@ pub fn reserve(edit state: State, id: Text, wanted: Event, now: Moment) {
 
   if event.held(now) > already_held + ledger.balance_in(state, period, now).available() {
     fail error.conflict("the month hasn't that much quota available", code: "not_enough_quota")
+  }
+
+  if state.events.size() >= max_events and not state.events.has(id) {
+    fail error.conflict("There are already 1,000 events.")
   }
 
   prove every other: Month {
@@ -149,11 +153,12 @@ fn held_by_month(state: State, now: Moment) -> Map<Month, Size> {
 // The rest of this file defines the terms that the claims use.
 
 // The event isn't over, lies in one month, keeps what it has spent there, and either fits the quota
-// or asks for no more than it had.
+// or asks for no more than it had. It isn't the 1,001st.
 spec fn can_reserve(state: State, id: Text, wanted: Event, now: Moment) -> Bool {
   period = month.containing(wanted.starts)
   if wanted.ends <= now or not wanted.lies_in(period) { return false }
   if not has_free_stories(state, id, wanted) { return false }
+  if state.events.row(id) is none and state.events.entries().size >= 1_000 { return false }
 
   spent = state.events.row(id)?.spent else wanted.spent
   if state.events.row(id) is some(was) and was.spent > 0 {

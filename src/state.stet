@@ -118,11 +118,7 @@ pub State is saved_state.Stored {
       message: "There are already 10,000 graphics.",
     )
 
-    tx.guard_rule(
-      "there are at most 1,000 events",
-      events.size() <= max_events,
-      message: "There are already 1,000 events.",
-    )
+    tx.guard_rule("there are at most 1,000 events", events.size() <= max_events)
 
     // These two never run. They're proved of every route and job.
     if not tx.skips_proof {

@@ -48,6 +48,14 @@ test "there may be 10,000 graphics and no more" {
   })
 }
 
+test "there may be 1,000 events and no more" {
+  events = each(1_000, 1_001)
+  event = Event { starts: start, ends: start + 1h, stories: [], reserved: 0 }
+  expect (events == 1_000) == is_allowed(start, state => {
+    for number in 0..events { state.events.put("{number}", event) }
+  })
+}
+
 test "a deleted graphic is remembered with its own story, costs and time, or not at all" {
   now = start + 1h
   truth = DeletedGraphic {

@@ -257,6 +257,7 @@ test "a preview is refused just as the reservation is, once there are 1,000 even
     (shown, saved) =
       (editor().post("/events/more/preview", body), editor().put("/events/more", body))
     expect saved.status() == 409
+    expect saved.body == `{"error":"conflict","message":"There are already 1,000 events."}`
     expect (shown.status(), shown.body) == (saved.status(), saved.body)
     expect editor().post("/events/7/preview", body).status() == 200
   })
