@@ -1,7 +1,7 @@
 // The stored data, and the rules that every change to it has to pass.
 import server/saved_state { Tx }
 import server/store
-import ./access
+import ./change_rules
 import ./deletions { DeletedGraphic }
 import ./event { Event }
 import ./graphic { Graphic }
@@ -49,6 +49,8 @@ DeletedIndexes is store.Indexes<Text, DeletedGraphic> {
   }
 }
 
+// Every plan reads every graphic and event, so these bound how long a change takes.
+pub const max_graphics = 10_000
 pub const max_events = 1_000
 
 pub const database = saved_state.Database<State>.new()
@@ -57,116 +59,29 @@ pub State is saved_state.Stored {
   keeps_jobs = true
 
   fn rules(before: State, after: State, edit tx: Tx) {
-    // A new table won't compile until it's listed here. Give it a rule, or write `name: _`.
-    State { monthly_quota: _, usage: _, stories, graphics, traffic: _, events, deleted_graphics } =
-      after
+    // A new table won't compile until it's listed here. Decide whether it needs a rule.
+    State {
+      monthly_quota: _,
+      usage: _,
+      stories: _,
+      graphics: _,
+      traffic: _,
+      events: _,
+      deleted_graphics: _,
+    } = after
 
-    waits_hold = graphics.all_changes(before.graphics, (_, earlier, later) => {
-      keeps_wait(earlier else return true, later, tx.now)
-    })
+    change_rules.on_waits(before, after, edit tx)
+    change_rules.on_minimums(before, after, edit tx)
+    change_rules.on_stories(before, after, edit tx)
+    change_rules.on_deleted_graphics(before, after, edit tx)
+    change_rules.on_sizes(after, edit tx)
 
-    kept_waits = tx.keeps_rule("a graphic doesn't step up while it waits", waits_hold)
-    proved require kept_waits
-
-    minimums_hold = tx.role == access.editor_role
-      or graphics.all_changes(before.graphics, (_, earlier, later) => {
-        editors_minimum(earlier) == editors_minimum(later)
-      })
-
-    tx.guard_rule("only an editor sets a minimum, or changes one that's set", minimums_hold)
-
-    has_story = graphics.all_new_values(before.graphics, it => it.story, id => stories.has(id))
-    tx.guard_rule("a graphic's story exists", has_story)
-
-    none_orphaned = stories.all_changes(before.stories, (id, _, _) => {
-      stories.has(id)
-        or (graphics.count_by(it => it.story, id) == 0 and events.count_by(it => it.story, id) == 0)
-    })
-
-    tx.guard_rule("a story in use is kept", none_orphaned, message: "The story is still in use.")
-
-    are_faithful = deleted_graphics.all_changes(before.deleted_graphics, (id, earlier, later) => {
-      is_faithful(later else return true, earlier, before.graphics.get(id), tx.now)
-    })
-
-    kept_faith = tx.keeps_rule("a deleted graphic is remembered as it was", are_faithful)
-    proved require kept_faith
-
-    none_dangle = stories.all_changes(before.stories, (id, _, _) => {
-      stories.has(id) or deleted_graphics.count_by(it => it.story, id) == 0
-    })
-
-    tx.guard_rule("a deleted graphic doesn't name a deleted story", none_dangle)
-
-    stories_hold = graphics.all_changes(before.graphics, (id, earlier, later) => {
-      keeps_story(before, id, earlier, later else return true, tx.now)
-    })
-
-    kept_stories = tx.keeps_rule("a graphic's id doesn't pass to another story", stories_hold)
-    proved require kept_stories
-
-    none_twice = graphics.all_changes(before.graphics, (id, _, _) => {
-      not (graphics.has(id) and deleted_graphics.has(id))
-    })
-
-    tx.guard_rule("a deleted graphic is forgotten when its id is used again", none_twice)
-
-    // Every plan reads every graphic and event, so these bound how long a change takes.
-    tx.guard_rule(
-      "there are at most 10,000 graphics",
-      graphics.size() <= 10_000,
-      message: "There are already 10,000 graphics.",
-    )
-
-    tx.guard_rule("there are at most 1,000 events", events.size() <= max_events)
-
-    // These two never run. They're proved of every route and job.
+    // These two, on reservations, never run. They're proved of every route and job.
     if not tx.skips_proof {
       proved require after.has_no_new_overbooking(before, tx.now)
       proved require if before.has_orderly_events() { after.has_orderly_events() }
     }
   }
-}
-
-// A step down starts a waiting period. Until that ends, the graphic doesn't step up, its wait isn't
-// shortened, and it isn't deleted, since it could then be registered afresh.
-fn keeps_wait(earlier: Graphic, later: Graphic?, now: Moment) -> Bool {
-  if earlier.wait_ends is some(ends) and now < ends {
-    kept = later else return false
-    if kept.current < earlier.current or (kept.wait_ends else now) < ends { return false }
-  }
-
-  moved = later else return true
-  moved.current <= earlier.current
-    or (moved.wait_ends is some(new_end) and new_end >= now + 1m * moved.wait_minutes)
-}
-
-// The name of the version that an editor has set as the minimum, if one has.
-fn editors_minimum(row: Graphic?) -> Str? {
-  graphic = try row
-  if graphic.is_minimum_set { graphic.versions[graphic.minimum].name } else { none }
-}
-
-// A deleted graphic's row starts as a true record of it, and after that can only lose its story.
-fn is_faithful(
-  deleted: DeletedGraphic,
-  earlier: DeletedGraphic?,
-  graphic: Graphic?,
-  now: Moment,
-) -> Bool {
-  if earlier is some(was) and (deleted == was or deleted == DeletedGraphic { ..was, story: none }) {
-    return true
-  }
-
-  live = graphic else return false
-  deleted.story == live.story and deleted.versions == live.versions and deleted.deleted_at == now
-}
-
-// Views are reported by id, so an id keeps its story for as long as it's registered or remembered.
-fn keeps_story(before: State, id: Str, earlier: Graphic?, later: Graphic, now: Moment) -> Bool {
-  if earlier is some(was) { return was.story == later.story }
-  deleted = deletions.remembered(before, id, now) else return true
-  deleted.story == later.story
 }
 
 // The rest of this file defines terms for claims.

@@ -1,5 +1,6 @@
 // These tests break the rules in `State.rules` on purpose. The routes don't, so nothing else would
 // notice if a rule were weakened.
+import ./access
 import ./samples { full_map }
 
 const start = Moment.epoch()
