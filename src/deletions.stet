@@ -9,12 +9,20 @@ pub data DeletedGraphic {
   order: Text,  // sorts after every earlier deletion's, even one at the same moment
 }
 
+const remembered_for = 24h * 7
 pub const max_remembered = 10_000
 
 // A row that has expired stays until newer ones push it out, so read them only through this.
 pub fn remembered(state: State, id: Str, now: Moment) -> DeletedGraphic? {
   deleted = try state.deleted_graphics.get(id)
-  if now - deleted.deleted_at < 24h * 7 { deleted } else { none }
+  if now - deleted.deleted_at < remembered_for { deleted } else { none }
+}
+
+// An id keeps its story while it's registered or remembered. Otherwise a developer could give a
+// graphic, or a deleted one's cached pages, another story's priority or reservation.
+pub fn has_another_story(state: State, id: Str, story: Text, now: Moment) -> Bool {
+  if state.graphics.read(id, graphic => graphic.story) is some(own) { return own != story }
+  remembered(state, id, now) is some(deleted) and deleted.story != story
 }
 
 pub fn delete_graphic(edit state: State, id: Str, order: Str, now: Moment) {

@@ -17,11 +17,14 @@ pub fn Story.saved_over(self, earlier: Story?, now: Moment) -> Story {
   Story { ..self, broke_at: if breaks { now } else { earlier?.broke_at } }
 }
 
+// How long a story is forecast as a new one after it breaks.
+const surge_lasts = 24h * 7
+
 // Where its age counts from, in a forecast that's made `now`. A surge fades as a new story's
 // traffic does, however old the story is.
 pub fn Story.ages_from(self, now: Moment) -> Moment {
   broke_at = @broke_at else return @published_at
-  if now - broke_at < 24h * 7 { max(broke_at, @published_at) } else { @published_at }
+  if now - broke_at < surge_lasts { max(broke_at, @published_at) } else { @published_at }
 }
 
 pub fn Story.is_breaking(self, now: Moment) -> Bool {

@@ -91,14 +91,13 @@ fn register(developer: Developer, request: Request, id: Name, body: Registration
       fail error.new(422, "there's no such story", code: "unknown_story")
     }
 
-    // Cached pages still report a deleted graphic, and its views go to whichever story has its id.
-    if deletions.remembered(state, id, tx.now) is some(deleted) and deleted.story != body.story {
-      fail story_fixed()
+    if deletions.has_another_story(state, id, body.story, tx.now) {
+      fail error.conflict("a graphic can't move to another story", code: "story_fixed")
     }
 
     existing = state.graphics.get(id)
     graphic = if existing is some(registered) {
-      revised(registered, body)
+      revised(registered, body.versions)
     } else {
       Graphic(body.story, body.versions)
     }
@@ -110,10 +109,8 @@ fn register(developer: Developer, request: Request, id: Name, body: Registration
   })
 }
 
-fn revised(take graphic: Graphic, body: Registration) -> Graphic {
-  // Otherwise a developer could move a graphic to another story's priority or reservation.
-  if graphic.story != body.story { fail story_fixed() }
-  if not graphic.revise(body.versions) {
+fn revised(take graphic: Graphic, take versions: Versions) -> Graphic {
+  if not graphic.revise(versions) {
     fail error.conflict("versions can't be removed, renamed or reordered", code: "versions_fixed")
   }
 
@@ -147,10 +144,6 @@ fn delete(editor: Editor, request: Request, id: Name) -> Response {
     planner.replan(edit state, tx.now)
     http.empty(204)
   })
-}
-
-fn story_fixed() -> error.Error {
-  error.conflict("a graphic can't move to another story", code: "story_fixed")
 }
 
 fn still_waiting() -> error.Error {
