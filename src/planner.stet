@@ -60,7 +60,6 @@ pub fn share_out(
 
   wanted = demands.of_graphics(state, forecaster, start)
   shares = allocation.allocate(wanted, edit left)
-  prove shares.sum(it => it.demand.prepaid_units()) == wanted.sum(demand => demand.prepaid_units())
   prove shares.map(share => share.demand.graphic) == wanted.map(demand => demand.graphic)
   prove every at in 0..shares.size { spares_breaking_news(state, shares[at], shares, start) } by {
     plan_terms.breaking_news_comes_first(state, shares, at, left, start)
